@@ -1,0 +1,64 @@
+// Who is calling, and which tables they may write. Everyone who's signed in works at the one yard,
+// and may read its records. To write a table, a handler has to show a caller whose role allows it.
+
+import json { Json }
+import keys
+import sql { Row }
+import server/auth
+import server/http { SignedIn, Staff }
+import server/row_ids
+import server/tables
+
+// ## Callers
+
+// In order of rank, since the library knows a role by its number. Each may do what those before it
+// may.
+pub type Role = worker | tester | manager
+pub Role is Json
+pub Role is Row
+
+pub type Worker = SignedIn<Text>
+pub type Manager = Staff<Text>
+
+// The first migration adds this account, which is a manager.
+const admin_id: Str = "1"
+
+data TokenOwner is Row { id: Int, role: Role }
+
+// The admin's token is a setting. Every other is stored, as its hash.
+pub fn sign_in(request: http.SignInRequest, admin_token: keys.Key) -> auth.SignIn<Text> {
+  proof = auth.verify_key("ADMIN_TOKEN", request.bearer(), admin_token) catch e {
+    return auth.key_unavailable(e)
+  }
+
+  if proof is not none {
+    return auth.by_proof_lookup(proof, _ => :found(copy admin_id, Int(Role.manager)))
+  }
+
+  auth.by_hash(request.bearer(), hash => {
+    owner = Accounts.whole().find_by_token<TokenOwner>("token_hash", hash) else return :unknown
+    :found("{owner.id}", Int(owner.role))
+  })
+}
+
+// ## Tables
+
+// What a role gets of a table that it may write.
+pub type Writable<T: sql.Named> = sql.Writable<T, sql.Everyone>
+
+pub type Accounts {}
+Accounts is tables.Shared { name = "account" }
+
+pub fn accounts_to_write(_: Manager) -> Writable<Accounts> { Accounts.rows() }
+
+pub type Grades {}
+Grades is tables.Shared { name = "grade" }
+
+// This allows an `Id<Grades>`. A change that replies with a row's text needs one, so that the reply
+// isn't repeated after the row has been deleted.
+pub Grades is row_ids.Table {
+  Key = Int
+  fn column() -> row_ids.Column { Grades.whole().ids_in("id") }
+}
+
+pub fn grades_to_write(_: Manager) -> Writable<Grades> { Grades.rows() }

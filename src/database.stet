@@ -1,0 +1,39 @@
+// The tables. Their constraints and rules hold whichever route or program writes.
+import server/db
+import server/db_rules
+import server/idempotency_sql
+
+pub type Migrations {}
+
+// At startup the server runs any of these that it hasn't run before. To change a table, add a step
+// at the end, and never edit one that has run.
+pub Migrations is db.Schema {
+  steps = [
+    // Another app has another id, so neither starts on the other's database.
+    db.app_id("05b2b03e53333485"),
+    idempotency_sql.create_table,
+    db.step(
+      "create_account",
+      """
+        create table account (
+          id bigserial primary key,
+          name text not null,
+          role text not null,
+          token_hash bytea unique);
+        insert into account (name, role) values ('admin', 'manager')
+        """,
+    ),
+    db.step(
+      "create_grade",
+      """
+        create table grade (
+          id bigserial primary key,
+          name text not null unique,
+          min_mpa numeric(5, 2) not null check (min_mpa > 0))
+        """,
+    ),
+
+    // Old results would be judged anew, so a different strength has to be a new grade.
+    db_rules.on_update("grade_is_final", "grade", "new.min_mpa = old.min_mpa"),
+  ]
+}

@@ -1,0 +1,27 @@
+// The grades that the yard makes and sells. Each has a strength that every sample has to reach.
+import error
+import json { Json }
+import sql { Row }
+import server/db { Tx }
+import server/http { Created }
+import server/row_ids { Id }
+import server/verbs { Verbs }
+import ./access { Grades, Manager }
+import ./units { Name, Strength }
+
+pub fn add_routes(edit router: http.Router<Text>) { router.change("POST /grades", add_grade) }
+
+pub data Grade is Json, Row { id: Id<Grades>, name: Text, min_mpa: Strength }
+
+type MinStrength = Strength where it > 0
+data NewGrade is Json { name: Name, min_mpa: MinStrength }
+
+fn add_grade(manager: Manager, edit tx: Tx, new: NewGrade) -> Created<Grade> {
+  added = tx.execute_one<Grade>("""
+    insert into {access.grades_to_write(manager)} (name, min_mpa) values ({new.name}, {new.min_mpa})
+    on conflict (name) do nothing returning *
+    """)
+    else fail error.conflict("a grade already has that name", code: "name_taken")
+
+  Created(added)
+}

@@ -1,0 +1,9 @@
+// The names and measures that come in from outside, each with its range.
+import unicode
+
+pub type Name = Text
+  where 1 <= it.char_count() <= 100 and unicode.trim(it) == it,
+    "must be 1 to 100 characters, with no space at either end"
+
+// Crushing strength, in megapascals. A sample that crumbles has none.
+pub type Strength = Decimal(2) where 0 <= it <= 500
