@@ -7,3 +7,8 @@ pub type Name = Text
 
 // Crushing strength, in megapascals. A sample that crumbles has none.
 pub type Strength = Decimal(2) where 0 <= it <= 500
+
+pub type Celsius = Decimal(1) where -90 <= it <= 90
+
+// A share of the curing that a block needs.
+pub type Percent = Decimal(2) where 0 <= it <= 100
