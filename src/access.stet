@@ -62,3 +62,21 @@ pub Grades is row_ids.Table {
 }
 
 pub fn grades_to_write(_: Manager) -> Writable<Grades> { Grades.rows() }
+
+pub type CuringBands {}
+CuringBands is tables.Shared { name = "curing_band" }
+
+pub fn curing_bands() -> sql.Rows<CuringBands> { CuringBands.rows().read_only() }
+pub fn curing_bands_to_write(_: Manager) -> Writable<CuringBands> { CuringBands.rows() }
+
+pub type Forecast {}
+Forecast is tables.Shared { name = "forecast" }
+
+pub fn forecast() -> sql.Rows<Forecast> { Forecast.rows().read_only() }
+pub fn forecast_to_write(_: Manager) -> Writable<Forecast> { Forecast.rows() }
+
+pub type Temperatures {}
+Temperatures is tables.Shared { name = "temperature" }
+
+pub fn temperatures() -> sql.Rows<Temperatures> { Temperatures.rows().read_only() }
+pub fn temperatures_to_write(_: Worker) -> Writable<Temperatures> { Temperatures.rows() }

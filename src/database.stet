@@ -35,5 +35,17 @@ pub Migrations is db.Schema {
 
     // Old results would be judged anew, so a different strength has to be a new grade.
     db_rules.on_update("grade_is_final", "grade", "new.min_mpa = old.min_mpa"),
+    db.step(
+      "create_weather",
+      """
+        create table curing_band (
+          from_celsius numeric(3, 1) primary key,
+          percent_per_day numeric(5, 2) not null check (percent_per_day between 0 and 100));
+        create table forecast (
+          is_only_row boolean primary key default true check (is_only_row),
+          expected_celsius numeric(3, 1) not null);
+        create table temperature (day date primary key, celsius numeric(3, 1) not null)
+        """,
+    ),
   ]
 }

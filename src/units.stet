@@ -1,5 +1,9 @@
 // The names and measures that come in from outside, each with its range.
 import unicode
+import server/owned
+
+// Reads a list's `after` and `limit` from the query string.
+pub type Paging = owned.Wanted<100>
 
 pub type Name = Text
   where 1 <= it.char_count() <= 100 and unicode.trim(it) == it,
