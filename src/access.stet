@@ -80,3 +80,17 @@ Temperatures is tables.Shared { name = "temperature" }
 
 pub fn temperatures() -> sql.Rows<Temperatures> { Temperatures.rows().read_only() }
 pub fn temperatures_to_write(_: Worker) -> Writable<Temperatures> { Temperatures.rows() }
+
+pub type CementDeliveries {}
+CementDeliveries is tables.Shared { name = "cement_delivery" }
+
+pub CementDeliveries is row_ids.Table {
+  Key = Int
+  fn column() -> row_ids.Column { CementDeliveries.whole().ids_in("id") }
+}
+
+pub fn cement_deliveries() -> sql.Rows<CementDeliveries> { CementDeliveries.rows().read_only() }
+
+pub fn cement_deliveries_to_write(_: Worker) -> Writable<CementDeliveries> {
+  CementDeliveries.rows()
+}

@@ -47,5 +47,17 @@ pub Migrations is db.Schema {
         create table temperature (day date primary key, celsius numeric(3, 1) not null)
         """,
     ),
+    db.step(
+      "create_cement_delivery",
+      """
+        create table cement_delivery (
+          id bigserial primary key,
+          supplier text not null,
+          docket text not null,
+          kilograms integer not null check (kilograms > 0),
+          delivered_on date not null,
+          unique (supplier, docket))
+        """,
+    ),
   ]
 }

@@ -12,6 +12,7 @@ import server/http
 import ./access { Role }
 import ./accounts
 import ./calendar
+import ./cement
 import ./database
 import ./grades
 import ./weather
@@ -20,6 +21,7 @@ fn add_routes(edit router: http.Router<Text>) {
   accounts.add_routes(edit router)
   grades.add_routes(edit router)
   weather.add_routes(edit router)
+  cement.add_routes(edit router)
   router.health("/healthz", () => true)
 }
 
