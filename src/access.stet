@@ -61,6 +61,7 @@ pub Grades is row_ids.Table {
   fn column() -> row_ids.Column { Grades.whole().ids_in("id") }
 }
 
+pub fn grades() -> sql.Rows<Grades> { Grades.rows().read_only() }
 pub fn grades_to_write(_: Manager) -> Writable<Grades> { Grades.rows() }
 
 pub type CuringBands {}
@@ -94,3 +95,23 @@ pub fn cement_deliveries() -> sql.Rows<CementDeliveries> { CementDeliveries.rows
 pub fn cement_deliveries_to_write(_: Worker) -> Writable<CementDeliveries> {
   CementDeliveries.rows()
 }
+
+pub type Batches {}
+Batches is tables.Shared { name = "batch" }
+
+pub fn batches_to_write(_: Worker) -> Writable<Batches> { Batches.rows() }
+
+pub type Pallets {}
+
+Pallets is tables.Shared {
+  name = "pallet"
+  fixed = ["batch_id", "made"]
+}
+
+pub Pallets is row_ids.Table {
+  Key = Int
+  fn column() -> row_ids.Column { Pallets.whole().ids_in("id") }
+}
+
+pub fn pallets() -> sql.Rows<Pallets> { Pallets.rows().read_only() }
+pub fn pallets_to_write(_: Worker) -> Writable<Pallets> { Pallets.rows() }

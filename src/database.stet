@@ -59,5 +59,27 @@ pub Migrations is db.Schema {
           unique (supplier, docket))
         """,
     ),
+    db.step(
+      "create_batch",
+      """
+        create table batch (
+          id bigserial primary key,
+          made_on date not null,
+          made_grade_id bigint not null references grade,
+          cement_delivery_id bigint not null references cement_delivery);
+        create table pallet (
+          id bigserial primary key,
+          batch_id bigint not null references batch,
+          location text not null,
+          made integer not null,
+          in_stock integer not null check (in_stock >= 0),
+          shipped integer not null default 0,
+          tested integer not null default 0,
+          broken integer not null default 0,
+          constraint blocks_add_up check (made = in_stock + shipped + tested + broken));
+        create index pallet_by_batch on pallet (batch_id, id);
+        create index pallet_in_stock on pallet (batch_id) where in_stock > 0
+        """,
+    ),
   ]
 }

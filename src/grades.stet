@@ -2,16 +2,23 @@
 import error
 import json { Json }
 import sql { Row }
-import server/db { Tx }
+import server/db { Page, Tx }
 import server/http { Created }
 import server/row_ids { Id }
 import server/verbs { Verbs }
-import ./access { Grades, Manager }
-import ./units { Name, Strength }
+import ./access { Grades, Manager, Worker }
+import ./units { Name, Paging, Strength }
 
-pub fn add_routes(edit router: http.Router<Text>) { router.change("POST /grades", add_grade) }
+pub fn add_routes(edit router: http.Router<Text>) {
+  router.read("GET /grades", list_grades)
+  router.change("POST /grades", add_grade)
+}
 
 pub data Grade is Json, Row { id: Id<Grades>, name: Text, min_mpa: Strength }
+
+fn list_grades(_: Worker, paging: Paging) -> Page<Grade> {
+  db.page<Grade>(access.grades(), "id", paging.page())
+}
 
 type MinStrength = Strength where it > 0
 data NewGrade is Json { name: Name, min_mpa: MinStrength }

@@ -11,10 +11,12 @@ import server/db { Db, Tx }
 import server/http
 import ./access { Role }
 import ./accounts
+import ./batches
 import ./calendar
 import ./cement
 import ./database
 import ./grades
+import ./pallets
 import ./weather
 
 fn add_routes(edit router: http.Router<Text>) {
@@ -22,6 +24,8 @@ fn add_routes(edit router: http.Router<Text>) {
   grades.add_routes(edit router)
   weather.add_routes(edit router)
   cement.add_routes(edit router)
+  batches.add_routes(edit router)
+  pallets.add_routes(edit router)
   router.health("/healthz", () => true)
 }
 

@@ -22,5 +22,6 @@ test "the manager adds grades, each with its own name and some strength" {
     expect manager().post("/grades", grade).text_at("code") == "name_taken"
     expect manager().post("/grades", `{"name":"0N","min_mpa":0}`).status() == 400
     expect manager().post("/grades", `{"name":" ","min_mpa":1}`).status() == 400
+    expect manager().get("/grades").int_at("items.size") == 1
   })
 }

@@ -16,3 +16,6 @@ pub type Celsius = Decimal(1) where -90 <= it <= 90
 
 // A share of the curing that a block needs.
 pub type Percent = Decimal(2) where 0 <= it <= 100
+
+// A number of blocks from one pallet.
+pub type Blocks = Int where 1 <= it <= 100_000

@@ -2,7 +2,7 @@
 import json
 import keys { FakeKeys }
 import server/db { Schema }
-import server/scenarios { TestClient, as_user }
+import server/scenarios { Reply, TestClient, as_user }
 import server/test_db
 import ./access { Role }
 import ./database
@@ -29,4 +29,56 @@ pub fn add_person(name: Str, role: Role) -> TestClient {
   body = json.object().text("name", name).text("role", role.name).finish()
   id = manager().post("/accounts", body).int_at("id")
   with_token(name, manager().post("/accounts/{id}/token", "").text_at("token"))
+}
+
+// The ids of the grades that every yard starts with, which need 7, 3.5 and 10 MPa.
+pub const standard = 1
+pub const light = 2
+pub const heavy = 3
+
+// The deliveries are numbered 1 and 2, and came on 2027-02-01.
+pub fn add_grades_and_cement() {
+  for (name, min_mpa) in [("standard", "7"), ("light", "3.5"), ("heavy", "10")] {
+    expect manager().post("/grades", "\{\"name\":\"{name}\",\"min_mpa\":{min_mpa}}").status() == 201
+  }
+
+  delivery = `{"supplier":"Acme","docket":"A1","kilograms":28000,"delivered_on":"2027-02-01"}`
+  for docket in ["A1", "A2"] {
+    expect manager().post("/cement-deliveries", delivery.replace("A1", docket)).status() == 201
+  }
+}
+
+// Blocks take ten days from 5 °C, and four from 15 °C.
+const curing_table = """
+  \{"expected_celsius": 15, "bands": [
+    \{"from_celsius": 5, "percent_per_day": 10}, \{"from_celsius": 15, "percent_per_day": 25}]}
+  """
+
+pub data Yard { worker: TestClient, tester: TestClient }
+
+// Runs a scene on 2027-03-01, in a yard that's ready to make its first batch.
+pub fn with_yard(scene: fn(Yard)) {
+  with_server(() => {
+    add_grades_and_cement()
+    expect manager().put("/curing-table", curing_table).status() == 200
+    scene(Yard { worker: add_person("ann", :worker), tester: add_person("tess", :tester) })
+  })
+}
+
+data NewPallet is json.Json { blocks: Int, location: Text }
+
+pub fn post_batch(
+  client: TestClient,
+  made_on: Str,
+  grade: Int = standard,
+  cement: Int = 1,
+  pallets: [Int] = [100],
+) -> Reply {
+  body = json.object()
+    .put("made_on", made_on)
+    .put("grade_id", grade)
+    .put("cement_delivery_id", cement)
+    .put("pallets", pallets.map(blocks => NewPallet { blocks, location: "bay 1" }))
+
+  client.post("/batches", body.finish())
 }
