@@ -115,3 +115,9 @@ pub Pallets is row_ids.Table {
 
 pub fn pallets() -> sql.Rows<Pallets> { Pallets.rows().read_only() }
 pub fn pallets_to_write(_: Worker) -> Writable<Pallets> { Pallets.rows() }
+
+pub type PalletMoves {}
+PalletMoves is tables.Shared { name = "pallet_move" }
+
+pub fn pallet_moves() -> sql.Rows<PalletMoves> { PalletMoves.rows().read_only() }
+pub fn pallet_moves_to_write(_: Worker) -> Writable<PalletMoves> { PalletMoves.rows() }

@@ -13,3 +13,33 @@ pub type Counts {
 
 pub Counts is Json
 pub Counts is Row
+
+// The ways that a block can leave the stock.
+pub type Fate = shipped | tested | broken
+
+// It's none if there aren't that many in stock.
+pub fn Counts.after(self, fate: Fate, blocks: Size) -> Counts? {
+  claim (result is none) == (blocks > @in_stock)
+  claim if result is some(left) {
+    left.made == @made
+      and left.in_stock == @in_stock - blocks
+      and left.gone(fate) == @gone(fate) + blocks
+      and every other: Fate { other == fate or left.gone(other) == @gone(other) }
+  }
+
+  if blocks > @in_stock { return none }
+  in_stock = @in_stock - blocks
+  match fate {
+    :shipped => Counts { ..self, in_stock, shipped: @shipped + blocks }
+    :tested => Counts { ..self, in_stock, tested: @tested + blocks }
+    :broken => Counts { ..self, in_stock, broken: @broken + blocks }
+  }
+}
+
+pub spec fn Counts.gone(self, fate: Fate) -> Int {
+  match fate {
+    :shipped => @shipped
+    :tested => @tested
+    :broken => @broken
+  }
+}

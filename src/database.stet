@@ -81,5 +81,17 @@ pub Migrations is db.Schema {
         create index pallet_in_stock on pallet (batch_id) where in_stock > 0
         """,
     ),
+    db.step(
+      "create_pallet_move",
+      """
+        create table pallet_move (
+          id bigserial primary key,
+          pallet_id bigint not null references pallet,
+          from_location text not null,
+          to_location text not null,
+          moved_at timestamptz not null default now());
+        create index pallet_move_by_pallet on pallet_move (pallet_id, id)
+        """,
+    ),
   ]
 }
