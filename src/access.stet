@@ -5,9 +5,10 @@ import json { Json }
 import keys
 import sql { Row }
 import server/auth
-import server/http { SignedIn, Staff }
+import server/http { SignedIn }
 import server/row_ids
 import server/tables
+import server/verbs
 
 // ## Callers
 
@@ -18,7 +19,8 @@ pub Role is Json
 pub Role is Row
 
 pub type Worker = SignedIn<Text>
-pub type Manager = Staff<Text>
+pub type Tester = verbs.HasRole<Text, 1>
+pub type Manager = verbs.HasRole<Text, 2>
 
 // The first migration adds this account, which is a manager.
 const admin_id: Str = "1"
@@ -99,6 +101,7 @@ pub fn cement_deliveries_to_write(_: Worker) -> Writable<CementDeliveries> {
 pub type Batches {}
 Batches is tables.Shared { name = "batch" }
 
+pub fn batches() -> sql.Rows<Batches> { Batches.rows().read_only() }
 pub fn batches_to_write(_: Worker) -> Writable<Batches> { Batches.rows() }
 
 pub type Pallets {}
@@ -121,3 +124,19 @@ PalletMoves is tables.Shared { name = "pallet_move" }
 
 pub fn pallet_moves() -> sql.Rows<PalletMoves> { PalletMoves.rows().read_only() }
 pub fn pallet_moves_to_write(_: Worker) -> Writable<PalletMoves> { PalletMoves.rows() }
+
+pub type StrengthTests {}
+
+StrengthTests is tables.Shared {
+  name = "strength_test"
+  fixed = ["pallet_id", "strengths_mpa", "weakest_mpa"]
+}
+
+pub StrengthTests is row_ids.Table {
+  Key = Int
+  fn column() -> row_ids.Column { StrengthTests.whole().ids_in("id") }
+}
+
+pub fn strength_tests() -> sql.Rows<StrengthTests> { StrengthTests.rows().read_only() }
+pub fn strength_tests_to_write(_: Tester) -> Writable<StrengthTests> { StrengthTests.rows() }
+pub fn strength_tests_to_void(_: Manager) -> Writable<StrengthTests> { StrengthTests.rows() }

@@ -93,5 +93,39 @@ pub Migrations is db.Schema {
         create index pallet_move_by_pallet on pallet_move (pallet_id, id)
         """,
     ),
+    db.step(
+      "create_strength_test",
+      """
+        create table strength_test (
+          id bigserial primary key,
+          pallet_id bigint not null references pallet,
+          strengths_mpa numeric(5, 2)[] not null,
+          weakest_mpa numeric(5, 2) not null
+            check (weakest_mpa = any(strengths_mpa) and weakest_mpa <= all(strengths_mpa)),
+          tested_by bigint not null references account,
+          tested_at timestamptz not null default now(),
+          void_reason text);
+        create index strength_test_by_pallet on strength_test (pallet_id);
+        alter table batch add column weakest_mpa numeric(5, 2)
+        """,
+    ),
+    db_rules.always(
+      "tested_blocks_add_up",
+      "pallet",
+      """
+        tested = (
+          select coalesce(sum(cardinality(strengths_mpa)), 0)
+          from strength_test where pallet_id = pallet.id)
+        """,
+    ),
+    db_rules.always(
+      "batch_keeps_its_weakest_result",
+      "batch",
+      """
+        weakest_mpa is not distinct from (
+          select min(t.weakest_mpa) from pallet p join strength_test t on t.pallet_id = p.id
+          where p.batch_id = batch.id and t.void_reason is null)
+        """,
+    ),
   ]
 }

@@ -9,7 +9,7 @@ import system
 import server/config
 import server/db { Db, Tx }
 import server/http
-import ./access { Role }
+import ./access
 import ./accounts
 import ./batches
 import ./calendar
@@ -17,6 +17,7 @@ import ./cement
 import ./database
 import ./grades
 import ./pallets
+import ./samples
 import ./weather
 
 fn add_routes(edit router: http.Router<Text>) {
@@ -26,6 +27,7 @@ fn add_routes(edit router: http.Router<Text>) {
   cement.add_routes(edit router)
   batches.add_routes(edit router)
   pallets.add_routes(edit router)
+  samples.add_routes(edit router)
   router.health("/healthz", () => true)
 }
 
@@ -40,7 +42,7 @@ fn main() {
   }
 
   yard_zone = calendar.zone_from_settings()
-  http_config = http.Config { max_body: 65_536, staff_role: Int(Role.manager) }
+  http_config = http.Config { max_body: 65_536 }
 
   // Check the settings first, since a migration can't be undone.
   http_config.validate(host)

@@ -82,3 +82,8 @@ pub fn post_batch(
 
   client.post("/batches", body.finish())
 }
+
+// `strengths` is a list such as "7.5, 8".
+pub fn crush(client: TestClient, pallet_id: Int, strengths: Str) -> Reply {
+  client.post("/tests", "\{\"pallet_id\":{pallet_id},\"strengths_mpa\":[{strengths}]}")
+}

@@ -1,0 +1,96 @@
+// The routes for strength tests. A test crushes one or more blocks from a pallet.
+import error
+import json { Json }
+import sql { Row }
+import server/db { Page, Tx }
+import server/http { Created }
+import server/row
+import server/row_ids { Id }
+import server/verbs { Verbs }
+import ./access { Manager, StrengthTests, Tester, Worker }
+import ./pallets
+import ./units { Name, Paging, Strength }
+
+pub fn add_routes(edit router: http.Router<Text>) {
+  router.read("GET /tests", list_tests)
+  router.change("POST /tests", add_test)
+  router.change("POST /tests/:id/void", void_test)
+}
+
+pub data StrengthTest is Json, Row {
+  id: Id<StrengthTests>,
+  batch_id: Int,
+  pallet_id: Int,
+  strengths_mpa: List<Strength>,
+  passed: Bool,  // for the grade that the batch was made to
+  tested_by: Int,
+  tested_at: Moment,
+  void_reason: Text?,
+}
+
+fn all_tests() -> sql.Rows<StrengthTest> {
+  """
+    select t.*, p.batch_id, t.weakest_mpa >= g.min_mpa as passed
+    from {access.strength_tests()} t
+      join {access.pallets()} p on p.id = t.pallet_id
+      join {access.batches()} b on b.id = p.batch_id
+      join {access.grades()} g on g.id = b.made_grade_id
+    """
+}
+
+pub fn find(edit tx: Tx, id: Int) -> StrengthTest {
+  tx.find<StrengthTest>(all_tests(), id) else fail error.not_found("there's no test {id}")
+}
+
+data Filter is http.Query { batch_id: Int? = none, passed: Bool? = none }
+
+fn list_tests(_: Worker, filter: Filter, paging: Paging) -> Page<StrengthTest> {
+  var rows = all_tests()
+  if filter.batch_id is some(id) { rows = rows.where("batch_id = {id}") }
+  if filter.passed is some(passed) { rows = rows.where("passed = {passed}") }
+  db.page<StrengthTest>(rows, "id desc", paging.page())
+}
+
+type Strengths = List<Strength> where 1 <= it.size <= 100
+data NewTest is Json { pallet_id: Int, strengths_mpa: Strengths }
+
+fn add_test(tester: Tester, edit tx: Tx, new: NewTest) -> Created<StrengthTest> {
+  pallet =
+    pallets.take_blocks(tester.caller, edit tx, new.pallet_id, :tested, new.strengths_mpa.size)
+  weakest_mpa = new.strengths_mpa.min() else panic("a test has a sample")
+  id = row.required(tx.execute_one<Int>("""
+    insert into {access.strength_tests_to_write(tester)}
+      (pallet_id, strengths_mpa, weakest_mpa, tested_by)
+    values ({pallet.id}, {new.strengths_mpa}::numeric[], {weakest_mpa}, {tester.caller.id}::text::bigint)
+    returning id
+    """))
+
+  update_weakest(tester.caller, edit tx, pallet.batch_id)
+  Created(find(edit tx, id))
+}
+
+data Void is Json { reason: Name }
+
+// The result no longer counts, but it stays on record, and its blocks are still gone.
+fn void_test(manager: Manager, edit tx: Tx, id: Int, void: Void) -> StrengthTest {
+  before = find(edit tx, id)
+  if before.void_reason is not none { fail error.conflict("it's already void", code: "void") }
+
+  tx.must_change(
+    "update {access.strength_tests_to_void(manager)} set void_reason = {void.reason} where id = {id}"
+  )
+
+  update_weakest(manager.caller, edit tx, before.batch_id)
+  find(edit tx, id)
+}
+
+// A batch keeps its weakest result, so that an index can find the nearest batch that has one.
+fn update_weakest(worker: Worker, edit tx: Tx, batch_id: Int) {
+  tx.must_change("""
+    update {access.batches_to_write(worker)} set weakest_mpa = (
+      select min(t.weakest_mpa)
+      from {access.strength_tests()} t join {access.pallets()} p on p.id = t.pallet_id
+      where p.batch_id = {batch_id} and t.void_reason is null)
+    where id = {batch_id}
+    """)
+}
