@@ -3,19 +3,26 @@ import error
 import json { Json }
 import sql { Row }
 import time { Date }
-import server/db { Tx }
+import server/db { Page, Tx }
 import server/http { Created }
 import server/row
 import server/verbs { Verbs }
 import ./access { Worker }
 import ./calendar
 import ./cement { Delivery }
+import ./counts { Counts }
 import ./grades { Grade }
 import ./pallets { Pallet }
-import ./units { Blocks, Name }
+import ./release { Standing, Status }
+import ./standings { Batch }
+import ./units { Blocks, Name, Paging, Percent }
 import ./weather
 
-pub fn add_routes(edit router: http.Router<Text>) { router.change("POST /batches", add_batch) }
+pub fn add_routes(edit router: http.Router<Text>) {
+  router.query("GET /batches", list_batches)
+  router.change("POST /batches", add_batch)
+  router.query("GET /batches/:id", show_batch)
+}
 
 data NewPallet is Json { blocks: Blocks, location: Name }
 type NewPallets = List<NewPallet> where 1 <= it.size <= 500
@@ -56,4 +63,52 @@ fn add_batch(worker: Worker, edit tx: Tx, new: NewBatch) -> Created<Added> {
   _ = tx.insert_all(access.pallets_to_write(worker), rows)
   pallets = tx.all<Pallet>("select * from {access.pallets()} where batch_id = {id} order by id")
   Created(Added { id, pallets })
+}
+
+pub data BatchView {
+  id: Int,
+  made_on: Date,
+  made_grade_id: Int,
+  cement_delivery_id: Int,
+  status: Status,
+  cured_percent: Percent,
+  days_without_temperature: Int,
+  cured_on: Date?,
+  can_ship_on: Date?,
+  covered_by_batch: Int?,
+  held_by_batches: List<Int>,
+  blocks: Counts,
+}
+
+BatchView is Json { writes_null = true }
+
+fn view(batch: Batch, standing: Standing) -> BatchView {
+  BatchView {
+    id: batch.origin.id,
+    made_on: batch.origin.made_on,
+    made_grade_id: batch.origin.made_grade_id,
+    cement_delivery_id: batch.origin.cement_delivery_id,
+    status: standing.status,
+    cured_percent: standing.progress.percent,
+    days_without_temperature: standing.progress.missing_days,
+    cured_on: standing.progress.cured_on.map(day => Date.from_day_number(day)),
+    can_ship_on: standing.can_ship_on().map(day => Date.from_day_number(day)),
+    covered_by_batch: standing.verdict.covered_by,
+    held_by_batches: standing.verdict.held_by,
+    blocks: batch.blocks,
+  }
+}
+
+fn show_batch(_: Worker, edit tx: Tx, id: Int) -> BatchView {
+  batch = standings.find_batch(edit tx, id)
+  view(batch, standings.of_batch(edit tx, batch))
+}
+
+data Filter is http.Query { in_stock: Bool = false }
+
+fn list_batches(_: Worker, edit tx: Tx, filter: Filter, paging: Paging) -> Page<BatchView> {
+  rows = if filter.in_stock { standings.batches_in_stock() } else { standings.all_batches() }
+  page = tx.page<Batch>(rows, "id desc", paging.page())
+  found = standings.of_batches(edit tx, page.items)
+  Page { items: List.filled_by(found.size, i => view(page.items[i], found[i])), next: page.next }
 }

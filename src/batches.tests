@@ -1,6 +1,9 @@
 import keys
-import server/scenarios
-import ./yard { add_grades_and_cement, manager, post_batch, test_keys, with_server, with_yard }
+import server/scenarios { wait }
+import ./yard {
+  add_grades_and_cement, crush, manager, post_batch, record_temperatures, statuses, test_keys,
+  with_server, with_yard,
+}
 
 with scenarios, Keys, keys.KeyChecks = test_keys()
 
@@ -33,5 +36,69 @@ test "a batch needs a curing table" {
   with_server(() => {
     add_grades_and_cement()
     expect post_batch(manager(), "2027-02-20").text_at("code") == "no_curing_table"
+  })
+}
+
+test "a batch is ready once it's both cured and covered, on the day that was predicted" {
+  with_yard(yard => {
+    for made_on in ["2027-02-25", "2027-02-26"] { _ = post_batch(yard.worker, made_on) }
+    record_temperatures(26, 28, celsius: 20)
+    expect yard.worker.get("/batches/1").body
+      == `{"id":1,"made_on":"2027-02-25","made_grade_id":1,"cement_delivery_id":1,`
+        + `"status":"curing","cured_percent":75.00,"days_without_temperature":0,`
+        + `"cured_on":"2027-03-02","can_ship_on":null,"covered_by_batch":null,"held_by_batches":[],`
+        + `"blocks":{"made":100,"in_stock":100,"shipped":0,"tested":0,"broken":0}}`
+
+    _ = crush(yard.tester, 2, "8")
+    expect yard.worker.get("/batches/1").text_at("can_ship_on") == "2027-03-02"
+    _ = yard.worker.put("/temperatures/2027-03-01", `{"celsius":15}`)
+    expect statuses() == "curing curing"
+
+    wait(15h)
+    expect statuses() == "ready curing"
+  })
+}
+
+test "a missing temperature puts the date back until it's recorded" {
+  with_yard(yard => {
+    _ = post_batch(yard.worker, "2027-02-24")
+    record_temperatures(26, 28, celsius: 20)
+    batch = yard.worker.get("/batches/1")
+    expect batch.text_at("cured_on") == "2027-03-02"
+    expect batch.int_at("days_without_temperature") == 1
+
+    record_temperatures(25, 25, celsius: 20)
+    expect yard.worker.get("/batches/1").text_at("cured_on") == "2027-03-01"
+    expect statuses() == "awaiting_test"
+  })
+}
+
+test "a failure holds back to the last pass, and only voiding it clears its own batch" {
+  with_yard(yard => {
+    record_temperatures(1, 28, celsius: 20)
+    for day in 10..15 { _ = post_batch(yard.worker, "2027-02-{day}") }
+    _ = crush(yard.tester, 2, "8")
+    failure = crush(yard.tester, 5, "6").int_at("id")
+    expect statuses() == "ready ready held held held"
+    expect yard.worker.get("/batches/3").json_at("held_by_batches") == "[5]"
+
+    for pallet_id in [3, 5] { _ = crush(yard.tester, pallet_id, "8") }
+    expect statuses() == "ready ready ready held held"
+
+    _ = manager().post("/tests/{failure}/void", `{"reason":"the press was faulty"}`)
+    expect statuses() == "ready ready ready ready ready"
+  })
+}
+
+test "batches are listed newest first, a page at a time" {
+  with_yard(yard => {
+    expect yard.worker.get("/batches").int_at("items.size") == 0
+    expect yard.worker.get("/batches/1").status() == 404
+    for day in 10..13 { _ = post_batch(yard.worker, "2027-02-{day}") }
+    _ = yard.worker.post("/pallets/2/breakages", `{"blocks":100}`)
+
+    first = yard.worker.get("/batches?in_stock=true&limit=1")
+    second = yard.worker.get("/batches?in_stock=true&after={first.text_at("next")}")
+    expect first.int_at("items.0.id") == 3 and second.int_at("items.0.id") == 1
   })
 }

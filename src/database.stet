@@ -127,5 +127,14 @@ pub Migrations is db.Schema {
           where p.batch_id = batch.id and t.void_reason is null)
         """,
     ),
+    db.step(
+      "index_tested_batches",
+      """
+        create index tested_by_grade on batch (made_grade_id, made_on, id)
+          where weakest_mpa is not null;
+        create index tested_by_cement on batch (cement_delivery_id, made_on, id)
+          where weakest_mpa is not null
+        """,
+    ),
   ]
 }

@@ -8,7 +8,7 @@ import server/http
 import server/verbs { Verbs }
 import ./access { Manager, Worker }
 import ./calendar
-import ./curing { Band, Bands, Table }
+import ./curing { Band, Bands, Table, Temperatures }
 import ./units { Celsius, Paging }
 
 pub fn add_routes(edit router: http.Router<Text>) {
@@ -42,6 +42,11 @@ fn set_table(manager: Manager, edit tx: Tx, table: Table) -> Table {
 }
 
 data Temperature is Json, Row { day: Date, celsius: Celsius }
+
+pub fn temperatures_after(edit tx: Tx, day: Date) -> Temperatures {
+  rows = tx.all<Temperature>("select * from {access.temperatures()} where day > {day}")
+  Map.of(rows, row => (Int(row.day.day_number()), row.celsius))
+}
 
 fn list_temperatures(_: Worker, paging: Paging) -> Page<Temperature> {
   db.page<Temperature>(access.temperatures(), "day desc", paging.page())

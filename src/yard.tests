@@ -87,3 +87,20 @@ pub fn post_batch(
 pub fn crush(client: TestClient, pallet_id: Int, strengths: Str) -> Reply {
   client.post("/tests", "\{\"pallet_id\":{pallet_id},\"strengths_mpa\":[{strengths}]}")
 }
+
+// These are days of February 2027.
+pub fn record_temperatures(first: Int, last: Int, celsius: Int) {
+  for day in first..=last {
+    path = "/temperatures/2027-02-{day.zero_pad(2)}"
+    expect manager().put(path, "\{\"celsius\":{celsius}}").status() == 200
+  }
+}
+
+// Each batch's status, in the order that they were recorded.
+pub fn statuses() -> Text {
+  listed = manager().get("/batches")
+  List
+    .filled_by(listed.int_at("items.size"), i => listed.text_at("items.{i}.status"))
+    .reversed()
+    .join(" ")
+}

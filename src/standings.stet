@@ -1,0 +1,94 @@
+// Reads batches, and what they're judged on. No status is stored, so none can be out of date.
+import error
+import sql { Row }
+import server/db { Tx }
+import ./access
+import ./calendar
+import ./counts { Counts }
+import ./quality { Goods, Origin, Tested }
+import ./release { Standing, Weather }
+import ./units { Strength }
+import ./weather
+
+pub data Batch is Row { origin: Origin, sold_mpa: Strength, blocks: Counts }
+
+// Its blocks that are still in the yard.
+pub fn Batch.stock(self) -> Goods { Goods { batch: @origin, sold_mpa: @sold_mpa } }
+
+pub fn all_batches() -> sql.Rows<Batch> {
+  """
+    select b.*, g.min_mpa as sold_mpa, blocks.*
+    from {access.batches()} b
+      join {access.grades()} g on g.id = b.made_grade_id
+      cross join lateral (
+        select coalesce(sum(made), 0) as made, coalesce(sum(in_stock), 0) as in_stock,
+          coalesce(sum(shipped), 0) as shipped, coalesce(sum(tested), 0) as tested,
+          coalesce(sum(broken), 0) as broken
+        from {access.pallets()} p where p.batch_id = b.id) blocks
+    """
+}
+
+pub fn batches_in_stock() -> sql.Rows<Batch> {
+  all_batches().where("id in (select p.batch_id from {access.pallets()} p where p.in_stock > 0)")
+}
+
+pub fn find_batch(edit tx: Tx, id: Int) -> Batch {
+  tx.find<Batch>(all_batches(), id) else fail error.not_found("there's no batch {id}")
+}
+
+// Returns the standing of each batch's stock, in the same order.
+pub fn of_batches(edit tx: Tx, batches: [Batch]) -> List<Standing> {
+  earliest = batches.map(batch => batch.origin.made_on).min() else return []
+  yard_weather = Weather {
+    table: weather.find_table(edit tx) else panic("a batch is only recorded once there's a table"),
+    temperatures: weather.temperatures_after(edit tx, earliest),
+    today: calendar.today(),
+  }
+
+  nearest = nearest_results(edit tx, batches.map(batch => batch.origin.id))
+  batches.map(batch => release.assess(batch.stock(), nearest.to(batch.origin), yard_weather))
+}
+
+pub fn of_batch(edit tx: Tx, batch: Batch) -> Standing { of_batches(edit tx, [batch])[0] }
+
+pub type Nearest { by_batch: Map<Int, List<Tested>> }
+
+pub fn Nearest.to(self, batch: Origin) -> [Tested] {
+  @by_batch.get(batch.id) else panic("its results were asked for")
+}
+
+data Neighbor is Row { near_id: Int, tested: Tested }
+
+// For each batch, finds the nearest tested one on each side along each link, and the first from it
+// on that shares both. No result that's further away can change its verdict.
+pub fn nearest_results(edit tx: Tx, batch_ids: [Int]) -> Nearest {
+  tested = access.batches().where("weakest_mpa is not null")
+  neighbors = tx.all<Neighbor>("""
+    select x.id as near_id, n.*, g.min_mpa as made_mpa
+    from {access.batches()} x
+      cross join lateral (
+        (select * from {tested} t
+          where t.made_grade_id = x.made_grade_id and (t.made_on, t.id) <= (x.made_on, x.id)
+          order by t.made_on desc, t.id desc limit 1)
+        union (select * from {tested} t
+          where t.made_grade_id = x.made_grade_id and (t.made_on, t.id) >= (x.made_on, x.id)
+          order by t.made_on, t.id limit 1)
+        union (select * from {tested} t
+          where t.cement_delivery_id = x.cement_delivery_id and (t.made_on, t.id) <= (x.made_on, x.id)
+          order by t.made_on desc, t.id desc limit 1)
+        union (select * from {tested} t
+          where t.cement_delivery_id = x.cement_delivery_id and (t.made_on, t.id) >= (x.made_on, x.id)
+          order by t.made_on, t.id limit 1)
+        union (select * from {tested} t
+          where t.cement_delivery_id = x.cement_delivery_id and t.made_grade_id = x.made_grade_id
+            and (t.made_on, t.id) >= (x.made_on, x.id)
+          order by t.made_on, t.id limit 1)) n
+      join {access.grades()} g on g.id = n.made_grade_id
+    where x.id = any({batch_ids}) and n.weakest_mpa is not null
+    order by n.made_on, n.id
+    """)
+
+  var by_batch = Map.of(batch_ids, id => (id, List<Tested>()))
+  for neighbor in neighbors { by_batch[neighbor.near_id].push(neighbor.tested) }
+  Nearest { by_batch }
+}
