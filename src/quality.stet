@@ -125,3 +125,38 @@ pub proof fn a_failure_releases_nothing(goods: Goods, results: [Tested], failure
   claim if is_held(goods, results) { is_held(goods, results + [failure]) }
   claim if is_covered(goods, results + [failure]) { is_covered(goods, results) }
 }
+
+// ## Judging on the nearest results
+
+// `near` is part of `all`, and on the way from the batch to any related result, it has one.
+pub spec fn has_nearest(near: [Tested], all: [Tested], batch: Origin) -> Bool {
+  (every tested in near { all.has(tested) }) and every far in all {
+    (if far.batch.shares(:grade, batch) {
+      any tested in near {
+        tested.batch.shares(:grade, batch) and is_on_the_way(tested, batch, far)
+      }
+    })
+      and (if far.batch.shares(:cement, batch) {
+        any tested in near {
+          tested.batch.shares(:cement, batch) and is_on_the_way(tested, batch, far)
+        }
+      })
+      and (if far.batch.shares_both(batch) and not far.batch.is_before(batch) {
+        any tested in near {
+          tested.batch.shares_both(batch) and is_on_the_way(tested, batch, far)
+        }
+      })
+  }
+}
+
+spec fn is_on_the_way(tested: Tested, batch: Origin, far: Tested) -> Bool {
+  tested == far or tested.batch.is_between(batch, far.batch)
+}
+
+// This is why the server needn't read every result that the yard has ever had.
+pub proof fn nearest_results_are_enough(goods: Goods, near: [Tested], all: [Tested]) {
+  require has_nearest(near, all, goods.batch)
+
+  claim if is_held(goods, all) { is_held(goods, near) }
+  claim if is_covered(goods, near) { is_covered(goods, all) }
+}
