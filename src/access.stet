@@ -140,3 +140,26 @@ pub StrengthTests is row_ids.Table {
 pub fn strength_tests() -> sql.Rows<StrengthTests> { StrengthTests.rows().read_only() }
 pub fn strength_tests_to_write(_: Tester) -> Writable<StrengthTests> { StrengthTests.rows() }
 pub fn strength_tests_to_void(_: Manager) -> Writable<StrengthTests> { StrengthTests.rows() }
+
+pub type Sites {}
+Sites is tables.Shared { name = "site" }
+
+pub Sites is row_ids.Table {
+  Key = Int
+  fn column() -> row_ids.Column { Sites.whole().ids_in("id") }
+}
+
+pub fn sites() -> sql.Rows<Sites> { Sites.rows().read_only() }
+pub fn sites_to_write(_: Worker) -> Writable<Sites> { Sites.rows() }
+
+pub type Shipments {}
+Shipments is tables.Shared { name = "shipment" }
+
+pub fn shipments() -> sql.Rows<Shipments> { Shipments.rows().read_only() }
+pub fn shipments_to_write(_: Worker) -> Writable<Shipments> { Shipments.rows() }
+
+pub type ShipmentLines {}
+ShipmentLines is tables.Shared { name = "shipment_line" }
+
+pub fn shipment_lines() -> sql.Rows<ShipmentLines> { ShipmentLines.rows().read_only() }
+pub fn shipment_lines_to_write(_: Worker) -> Writable<ShipmentLines> { ShipmentLines.rows() }

@@ -136,5 +136,33 @@ pub Migrations is db.Schema {
           where weakest_mpa is not null
         """,
     ),
+    db.step(
+      "create_shipment",
+      """
+        create table site (
+          id bigserial primary key,
+          customer text not null,
+          name text not null,
+          unique (customer, name));
+        create table shipment (
+          id bigserial primary key,
+          site_id bigint not null references site,
+          shipped_at timestamptz not null default now());
+        create index shipment_by_site on shipment (site_id, id);
+        create table shipment_line (
+          id bigserial primary key,
+          shipment_id bigint not null references shipment,
+          pallet_id bigint not null references pallet,
+          grade_id bigint not null references grade,
+          blocks integer not null check (blocks > 0));
+        create index line_by_shipment on shipment_line (shipment_id);
+        create index line_by_pallet on shipment_line (pallet_id)
+        """,
+    ),
+    db_rules.always(
+      "shipped_blocks_add_up",
+      "pallet",
+      "shipped = (select coalesce(sum(blocks), 0) from shipment_line where pallet_id = pallet.id)",
+    ),
   ]
 }

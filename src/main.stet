@@ -18,6 +18,7 @@ import ./database
 import ./grades
 import ./pallets
 import ./samples
+import ./shipments
 import ./weather
 
 fn add_routes(edit router: http.Router<Text>) {
@@ -28,6 +29,7 @@ fn add_routes(edit router: http.Router<Text>) {
   batches.add_routes(edit router)
   pallets.add_routes(edit router)
   samples.add_routes(edit router)
+  shipments.add_routes(edit router)
   router.health("/healthz", () => true)
 }
 

@@ -104,3 +104,19 @@ pub fn statuses() -> Text {
     .reversed()
     .join(" ")
 }
+
+pub fn open_site(name: Str) {
+  body = json.object().put("customer", "Byrne").put("name", name).finish()
+  expect manager().post("/sites", body).status() == 201
+}
+
+pub fn send(
+  client: TestClient,
+  pallet_id: Int,
+  blocks: Int,
+  site: Int = 1,
+  grade: Int = standard,
+) -> Reply {
+  line = json.object().put("pallet_id", pallet_id).put("grade_id", grade).put("blocks", blocks)
+  client.post("/shipments", "\{\"site_id\":{site},\"lines\":[{line.finish()}]}")
+}

@@ -1,0 +1,108 @@
+// Customers' sites, and the shipments to them.
+import error
+import json { Json }
+import sql { Row }
+import server/db { Page, Tx }
+import server/http { Created }
+import server/row
+import server/row_ids { Id }
+import server/verbs { Verbs }
+import ./access { Sites, Worker }
+import ./pallets
+import ./standings
+import ./units { Blocks, Name, Paging }
+
+pub fn add_routes(edit router: http.Router<Text>) {
+  router.read("GET /sites", list_sites)
+  router.change("POST /sites", add_site)
+  router.query("GET /shipments", list_shipments)
+  router.change("POST /shipments", ship)
+}
+
+data Site is Json, Row { id: Id<Sites>, customer: Text, name: Text }
+
+fn list_sites(_: Worker, paging: Paging) -> Page<Site> {
+  db.page<Site>(access.sites(), "id", paging.page())
+}
+
+data NewSite is Json { customer: Name, name: Name }
+
+fn add_site(worker: Worker, edit tx: Tx, new: NewSite) -> Created<Site> {
+  added = tx.execute_one<Site>("""
+    insert into {access.sites_to_write(worker)} (customer, name) values ({new.customer}, {new.name})
+    on conflict (customer, name) do nothing returning *
+    """)
+    else fail error.conflict("that customer already has that site", code: "name_taken")
+
+  Created(added)
+}
+
+// A line names the grade that the customer was promised, so weaker blocks can't go in its place.
+data Line is Json, Row { pallet_id: Int, grade_id: Int, blocks: Blocks }
+data SavedLine is Row { shipment_id: Int, line: Line }
+
+data Header is Row { id: Int, site_id: Int, shipped_at: Moment }
+data Shipment is Json { id: Int, site_id: Int, shipped_at: Moment, lines: List<Line> }
+
+fn Header.with_lines(self, lines: [Line]) -> Shipment {
+  Shipment { id: @id, site_id: @site_id, shipped_at: @shipped_at, lines }
+}
+
+data Filter is http.Query { site_id: Int? = none }
+
+fn list_shipments(_: Worker, edit tx: Tx, filter: Filter, paging: Paging) -> Page<Shipment> {
+  var rows = access.shipments()
+  if filter.site_id is some(id) { rows = rows.where("site_id = {id}") }
+  page = tx.page<Header>(rows, "id desc", paging.page())
+  ids = page.items.map(header => header.id)
+  saved = tx.all<SavedLine>(
+    "select * from {access.shipment_lines()} where shipment_id = any({ids}) order by id"
+  )
+
+  items = page.items.map(header => {
+    header.with_lines(saved.filter(each => each.shipment_id == header.id).map(each => each.line))
+  })
+
+  Page { items, next: page.next }
+}
+
+type Lines = List<Line> where 1 <= it.size <= 100
+data NewShipment is Json { site_id: Int, lines: Lines }
+
+// If any line is refused, the transaction is rolled back, and nothing ships.
+fn ship(worker: Worker, edit tx: Tx, new: NewShipment) -> Created<Shipment> {
+  site = tx.find<Site>(access.sites(), new.site_id)
+    else fail error.not_found("there's no site {new.site_id}")
+
+  var promises = Set<(Int, Int)>()
+  for line in new.lines {
+    pallet = pallets.take_blocks(worker, edit tx, line.pallet_id, :shipped, line.blocks)
+    promises.add((pallet.batch_id, line.grade_id))
+  }
+
+  for (batch_id, grade_id) in promises { check_released(edit tx, batch_id, grade_id) }
+
+  header = row.required(
+    tx.execute_one<Header>(
+      "insert into {access.shipments_to_write(worker)} (site_id) values ({site.id}) returning *"
+    )
+  )
+
+  lines = new.lines.map(line => SavedLine { shipment_id: header.id, line })
+  _ = tx.insert_all(access.shipment_lines_to_write(worker), lines)
+  Created(header.with_lines(new.lines))
+}
+
+fn check_released(edit tx: Tx, batch_id: Int, grade_id: Int) {
+  batch = standings.find_batch(edit tx, batch_id)
+  if batch.origin.made_grade_id != grade_id {
+    fail error.conflict("batch {batch_id} isn't of grade {grade_id}", code: "wrong_grade")
+  }
+
+  match standings.of_batch(edit tx, batch).status {
+    :held => fail error.conflict("a failed test holds batch {batch_id}", code: "held")
+    :curing => fail error.conflict("batch {batch_id} is still curing", code: "curing")
+    :awaiting_test => fail error.conflict("no pass covers batch {batch_id}", code: "awaiting_test")
+    :ready => {}
+  }
+}

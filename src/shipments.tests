@@ -1,0 +1,89 @@
+import keys
+import tasks
+import server/scenarios
+import ./yard {
+  Yard, open_site, crush, heavy, post_batch, record_temperatures, send, test_keys, with_yard,
+}
+
+with scenarios, Keys, keys.KeyChecks = test_keys()
+
+// Pallet 1 is ready, with 99 blocks left. Pallet 2 has cured, but no test covers it.
+fn with_stock(scene: fn(Yard)) {
+  with_yard(yard => {
+    open_site("Quay")
+    record_temperatures(12, 15, celsius: 20)
+    for day in [10, 11] { _ = post_batch(yard.worker, "2027-02-{day}") }
+    _ = crush(yard.tester, 1, "8")
+    scene(yard)
+  })
+}
+
+fn shipped(yard: Yard) -> Int { yard.worker.get("/batches/1").int_at("blocks.shipped") }
+
+test "blocks ship only when they're cured, covered and not held" {
+  with_stock(yard => {
+    expect send(yard.worker, 2, 10).text_at("code") == "awaiting_test"
+
+    _ = post_batch(yard.worker, "2027-02-12")
+    _ = crush(yard.tester, 3, "8")
+    expect send(yard.worker, 3, 10).text_at("code") == "curing"
+    expect send(yard.worker, 2, 10).status() == 201
+
+    _ = crush(yard.tester, 3, "6")
+    expect send(yard.worker, 2, 10).text_at("code") == "held"
+    expect send(yard.worker, 1, 10).status() == 201
+  })
+}
+
+test "a shipment needs a site, the right grade and enough blocks" {
+  with_stock(yard => {
+    expect send(yard.worker, 1, 10, site: 2).status() == 404
+    expect send(yard.worker, 1, 10, grade: heavy).text_at("code") == "wrong_grade"
+    expect send(yard.worker, 1, 100).text_at("code") == "too_few_blocks"
+    expect send(yard.worker, 1, 0).status() == 400
+    expect shipped(yard) == 0
+  })
+}
+
+fn sixty_and(pallet_id: Int, blocks: Int) -> Text {
+  first = Line { pallet_id: 1, grade_id: 1, blocks: 60 }
+  second = Line { pallet_id, grade_id: 1, blocks }
+  json.encode(NewShipment { site_id: 1, lines: [first, second] })
+}
+
+test "a shipment goes whole or not at all" {
+  with_stock(yard => {
+    expect yard.worker.post("/shipments", sixty_and(2, 1)).text_at("code") == "awaiting_test"
+    expect yard.worker.post("/shipments", sixty_and(1, 40)).text_at("code") == "too_few_blocks"
+    expect shipped(yard) == 0
+
+    sent = yard.worker.post("/shipments", sixty_and(1, 39))
+    expect shipped(yard) == 99
+    expect yard.worker.get("/shipments?site_id=1").json_at("items") == "[{sent.body}]"
+    expect yard.worker.get("/shipments?site_id=2").int_at("items.size") == 0
+  })
+}
+
+test "a customer's site is recorded once" {
+  with_yard(yard => {
+    open_site("Quay")
+    expect yard.worker.post("/sites", `{"customer":"Byrne","name":"Quay"}`).status() == 409
+    expect yard.worker.get("/sites").int_at("items.size") == 1
+  })
+}
+
+test "two lorries can't be loaded with the same blocks" {
+  with_stock(yard => {
+    expect tasks.map_index(2, _ => send(yard.worker, 1, 60).status()).sorted() == [201, 409]
+    expect shipped(yard) == 60
+  })
+}
+
+test "a retry doesn't ship twice, even if a reply is lost" {
+  with_stock(yard => {
+    worker = yard.worker.with_header("idempotency-key", "k")
+    _ = simulate(only: [:lost_reply], () => send(worker, 1, 10))
+    expect send(worker, 1, 10).status() == 201
+    expect shipped(yard) == 10
+  })
+}
