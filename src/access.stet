@@ -99,10 +99,15 @@ pub fn cement_deliveries_to_write(_: Worker) -> Writable<CementDeliveries> {
 }
 
 pub type Batches {}
-Batches is tables.Shared { name = "batch" }
+
+Batches is tables.Shared {
+  name = "batch"
+  fixed = ["made_on", "made_grade_id", "cement_delivery_id"]
+}
 
 pub fn batches() -> sql.Rows<Batches> { Batches.rows().read_only() }
 pub fn batches_to_write(_: Worker) -> Writable<Batches> { Batches.rows() }
+pub fn batches_to_grade(_: Manager) -> Writable<Batches> { Batches.rows() }
 
 pub type Pallets {}
 

@@ -7,11 +7,11 @@ import server/db { Page, Tx }
 import server/http { Created }
 import server/row
 import server/verbs { Verbs }
-import ./access { Worker }
+import ./access { Manager, Worker }
 import ./calendar
 import ./cement { Delivery }
 import ./counts { Counts }
-import ./grades { Grade }
+import ./grades
 import ./pallets { Pallet }
 import ./release { Standing, Status }
 import ./standings { Batch }
@@ -22,6 +22,7 @@ pub fn add_routes(edit router: http.Router<Text>) {
   router.query("GET /batches", list_batches)
   router.change("POST /batches", add_batch)
   router.query("GET /batches/:id", show_batch)
+  router.change("PUT /batches/:id/grade", downgrade)
 }
 
 data NewPallet is Json { blocks: Blocks, location: Name }
@@ -33,8 +34,7 @@ data Added is Json { id: Int, pallets: List<Pallet> }
 
 fn add_batch(worker: Worker, edit tx: Tx, new: NewBatch) -> Created<Added> {
   calendar.check_has_begun(new.made_on)
-  grade = tx.find<Grade>(access.grades(), new.grade_id)
-    else fail error.not_found("there's no grade {new.grade_id}")
+  grade = grades.find(edit tx, new.grade_id)
   delivery = tx.find<Delivery>(access.cement_deliveries(), new.cement_delivery_id)
     else fail error.not_found("there's no cement delivery {new.cement_delivery_id}")
 
@@ -47,8 +47,9 @@ fn add_batch(worker: Worker, edit tx: Tx, new: NewBatch) -> Created<Added> {
   }
 
   id = row.required(tx.execute_one<Int>("""
-    insert into {access.batches_to_write(worker)} (made_on, made_grade_id, cement_delivery_id)
-    values ({new.made_on}, {grade.id}, {delivery.id}) returning id
+    insert into {access.batches_to_write(worker)}
+      (made_on, made_grade_id, grade_id, cement_delivery_id)
+    values ({new.made_on}, {grade.id}, {grade.id}, {delivery.id}) returning id
     """))
 
   rows = new.pallets.map(pallet => {
@@ -69,6 +70,7 @@ pub data BatchView {
   id: Int,
   made_on: Date,
   made_grade_id: Int,
+  grade_id: Int,
   cement_delivery_id: Int,
   status: Status,
   cured_percent: Percent,
@@ -87,6 +89,7 @@ fn view(batch: Batch, standing: Standing) -> BatchView {
     id: batch.origin.id,
     made_on: batch.origin.made_on,
     made_grade_id: batch.origin.made_grade_id,
+    grade_id: batch.grade_id,
     cement_delivery_id: batch.origin.cement_delivery_id,
     status: standing.status,
     cured_percent: standing.progress.percent,
@@ -111,4 +114,21 @@ fn list_batches(_: Worker, edit tx: Tx, filter: Filter, paging: Paging) -> Page<
   page = tx.page<Batch>(rows, "id desc", paging.page())
   found = standings.of_batches(edit tx, page.items)
   Page { items: List.filled_by(found.size, i => view(page.items[i], found[i])), next: page.next }
+}
+
+data NewGrade is Json { grade_id: Int }
+
+// This changes what the stock is sold as, and no count. It releases nothing by itself, since the
+// tests still have to reach the new grade. So it's also safe to go back to the grade that was made.
+fn downgrade(manager: Manager, edit tx: Tx, id: Int, new: NewGrade) -> BatchView {
+  made = grades.find(edit tx, standings.find_batch(edit tx, id).origin.made_grade_id)
+  grade = grades.find(edit tx, new.grade_id)
+  if grade.id != made.id and grade.min_mpa >= made.min_mpa {
+    fail error.conflict("that isn't below the grade that was made", code: "not_a_lower_grade")
+  }
+
+  tx.must_change(
+    "update {access.batches_to_grade(manager)} set grade_id = {grade.id} where id = {id}"
+  )
+  show_batch(manager.caller, edit tx, id)
 }

@@ -1,8 +1,8 @@
 import keys
 import server/scenarios { wait }
 import ./yard {
-  add_grades_and_cement, crush, manager, post_batch, record_temperatures, statuses, test_keys,
-  with_server, with_yard,
+  add_grades_and_cement, crush, heavy, light, manager, open_site, send, set_grade, standard,
+  post_batch, record_temperatures, statuses, test_keys, with_server, with_yard,
 }
 
 with scenarios, Keys, keys.KeyChecks = test_keys()
@@ -44,7 +44,7 @@ test "a batch is ready once it's both cured and covered, on the day that was pre
     for made_on in ["2027-02-25", "2027-02-26"] { _ = post_batch(yard.worker, made_on) }
     record_temperatures(26, 28, celsius: 20)
     expect yard.worker.get("/batches/1").body
-      == `{"id":1,"made_on":"2027-02-25","made_grade_id":1,"cement_delivery_id":1,`
+      == `{"id":1,"made_on":"2027-02-25","made_grade_id":1,"grade_id":1,"cement_delivery_id":1,`
         + `"status":"curing","cured_percent":75.00,"days_without_temperature":0,`
         + `"cured_on":"2027-03-02","can_ship_on":null,"covered_by_batch":null,"held_by_batches":[],`
         + `"blocks":{"made":100,"in_stock":100,"shipped":0,"tested":0,"broken":0}}`
@@ -100,5 +100,40 @@ test "batches are listed newest first, a page at a time" {
     first = yard.worker.get("/batches?in_stock=true&limit=1")
     second = yard.worker.get("/batches?in_stock=true&after={first.text_at("next")}")
     expect first.int_at("items.0.id") == 3 and second.int_at("items.0.id") == 1
+  })
+}
+
+test "a downgrade releases blocks at a strength that the tests reached, and changes no count" {
+  with_yard(yard => {
+    open_site("Quay")
+    record_temperatures(12, 15, celsius: 20)
+    for day in [10, 11] { _ = post_batch(yard.worker, "2027-02-{day}") }
+    _ = crush(yard.tester, 2, "5")
+    _ = yard.worker.post("/pallets/2/breakages", `{"blocks":4}`)
+    before = yard.worker.get("/batches/2").json_at("blocks")
+
+    expect set_grade(yard.tester, 2, light).status() == 403
+    expect set_grade(manager(), 2, light).json_at("blocks") == before
+    expect statuses() == "held ready"
+    expect send(yard.worker, 2, 10).text_at("code") == "wrong_grade"
+    expect send(yard.worker, 2, 10, grade: light).status() == 201
+
+    _ = set_grade(manager(), 1, light)
+    _ = set_grade(manager(), 2, standard)
+    expect statuses() == "ready held"
+  })
+}
+
+test "a downgrade can't raise a grade, or release what's too weak or untested" {
+  with_yard(yard => {
+    record_temperatures(12, 15, celsius: 20)
+    _ = post_batch(yard.worker, "2027-02-10")
+    expect set_grade(manager(), 1, heavy).text_at("code") == "not_a_lower_grade"
+    expect set_grade(manager(), 1, 9).status() == 404
+    expect set_grade(manager(), 9, light).status() == 404
+    expect set_grade(manager(), 1, light).text_at("status") == "awaiting_test"
+
+    _ = crush(yard.tester, 1, "3.49")
+    expect statuses() == "held"
   })
 }

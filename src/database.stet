@@ -164,5 +164,13 @@ pub Migrations is db.Schema {
       "pallet",
       "shipped = (select coalesce(sum(blocks), 0) from shipment_line where pallet_id = pallet.id)",
     ),
+    db.step(
+      "add_batch_grade",
+      """
+        alter table batch add column grade_id bigint references grade;
+        update batch set grade_id = made_grade_id;
+        alter table batch alter column grade_id set not null
+        """,
+    ),
   ]
 }

@@ -16,6 +16,10 @@ pub fn add_routes(edit router: http.Router<Text>) {
 
 pub data Grade is Json, Row { id: Id<Grades>, name: Text, min_mpa: Strength }
 
+pub fn find(edit tx: Tx, id: Int) -> Grade {
+  tx.find<Grade>(access.grades(), id) else fail error.not_found("there's no grade {id}")
+}
+
 fn list_grades(_: Worker, paging: Paging) -> Page<Grade> {
   db.page<Grade>(access.grades(), "id", paging.page())
 }

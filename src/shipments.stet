@@ -95,7 +95,7 @@ fn ship(worker: Worker, edit tx: Tx, new: NewShipment) -> Created<Shipment> {
 
 fn check_released(edit tx: Tx, batch_id: Int, grade_id: Int) {
   batch = standings.find_batch(edit tx, batch_id)
-  if batch.origin.made_grade_id != grade_id {
+  if batch.grade_id != grade_id {
     fail error.conflict("batch {batch_id} isn't of grade {grade_id}", code: "wrong_grade")
   }
 

@@ -10,7 +10,8 @@ import ./release { Standing, Weather }
 import ./units { Strength }
 import ./weather
 
-pub data Batch is Row { origin: Origin, sold_mpa: Strength, blocks: Counts }
+// `grade_id` is what its stock is sold as now, and `sold_mpa` is that grade's strength.
+pub data Batch is Row { origin: Origin, grade_id: Int, sold_mpa: Strength, blocks: Counts }
 
 // Its blocks that are still in the yard.
 pub fn Batch.stock(self) -> Goods { Goods { batch: @origin, sold_mpa: @sold_mpa } }
@@ -19,7 +20,7 @@ pub fn all_batches() -> sql.Rows<Batch> {
   """
     select b.*, g.min_mpa as sold_mpa, blocks.*
     from {access.batches()} b
-      join {access.grades()} g on g.id = b.made_grade_id
+      join {access.grades()} g on g.id = b.grade_id
       cross join lateral (
         select coalesce(sum(made), 0) as made, coalesce(sum(in_stock), 0) as in_stock,
           coalesce(sum(shipped), 0) as shipped, coalesce(sum(tested), 0) as tested,

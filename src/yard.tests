@@ -120,3 +120,7 @@ pub fn send(
   line = json.object().put("pallet_id", pallet_id).put("grade_id", grade).put("blocks", blocks)
   client.post("/shipments", "\{\"site_id\":{site},\"lines\":[{line.finish()}]}")
 }
+
+pub fn set_grade(client: TestClient, batch_id: Int, grade: Int) -> Reply {
+  client.put("/batches/{batch_id}/grade", json.object().put("grade_id", grade).finish())
+}
