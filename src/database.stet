@@ -172,5 +172,12 @@ pub Migrations is db.Schema {
         alter table batch alter column grade_id set not null
         """,
     ),
+    db.step(
+      "index_related_batches",
+      """
+        create index batch_by_grade on batch (made_grade_id, made_on, id);
+        create index batch_by_cement on batch (cement_delivery_id, made_on, id)
+        """,
+    ),
   ]
 }

@@ -16,6 +16,7 @@ import ./calendar
 import ./cement
 import ./database
 import ./grades
+import ./holds
 import ./pallets
 import ./samples
 import ./shipments
@@ -30,6 +31,7 @@ fn add_routes(edit router: http.Router<Text>) {
   pallets.add_routes(edit router)
   samples.add_routes(edit router)
   shipments.add_routes(edit router)
+  holds.add_routes(edit router)
   router.health("/healthz", () => true)
 }
 

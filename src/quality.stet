@@ -11,7 +11,7 @@ pub data Tested is Row { batch: Origin, weakest_mpa: Strength, made_mpa: Strengt
 
 // Blocks of one batch, and the strength that they're sold as having. A downgrade lowers that for
 // the blocks in the yard, but not for those that have shipped.
-pub data Goods { batch: Origin, sold_mpa: Strength }
+pub data Goods is Row { batch: Origin, sold_mpa: Strength }
 
 // Batches of one day are taken to have been made in the order that they were recorded.
 fn Origin.is_before(self, other: Origin) -> Bool { (@made_on, @id) < (other.made_on, other.id) }

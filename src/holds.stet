@@ -1,0 +1,149 @@
+// The report of what failed tests have put on hold, in the yard and at customers' sites.
+import json { Json }
+import sql { Row }
+import server/db { Tx }
+import server/http
+import server/verbs { Verbs }
+import ./access { Worker }
+import ./quality { Goods }
+import ./standings { Nearest }
+
+pub fn add_routes(edit router: http.Router<Text>) { router.query("GET /holds", show_holds) }
+
+// Each list has only what's held. `batch_ids` has every batch that's in either of the others.
+data Report is Json {
+  in_yard: Int,
+  at_sites: Int,
+  batch_ids: List<Int>,
+  pallets: List<HeldPallet>,
+  sites: List<HeldAtSite>,
+}
+
+data HeldPallet is Json { id: Int, location: Text, held: Held }
+data HeldAtSite is Json { id: Int, customer: Text, name: Text, blocks: Int, held: List<Held> }
+data Held is Json { batch_id: Int, grade_id: Int, blocks: Int, held_by_batches: List<Int> }
+
+// Blocks of one batch and grade that are in one place.
+data Lot is Row { goods: Goods, grade_id: Int, blocks: Int }
+data InYard is Row { pallet_id: Int, location: Text, lot: Lot }
+data AtSite is Row { site_id: Int, customer: Text, site_name: Text, lot: Lot }
+
+data Filter is http.Query { failed_batch: Int? = none }
+
+fn show_holds(_: Worker, edit tx: Tx, filter: Filter) -> Report {
+  if filter.failed_batch is some(id) { _ = standings.find_batch(edit tx, id) }
+  suspects = suspect_batches(edit tx, filter.failed_batch)
+  nearest = standings.nearest_results(edit tx, suspects)
+
+  pallets = lots_in_yard(edit tx, suspects).filter_map(row => {
+    HeldPallet { id: row.pallet_id, location: row.location, held: try row.lot.held(nearest) }
+  })
+
+  sites = held_by_site(lots_at_sites(edit tx, suspects), nearest)
+  in_yard = pallets.map(pallet => pallet.held)
+  at_sites = sites.flat_map(site => site.held)
+  Report {
+    in_yard: in_yard.sum(held => held.blocks),
+    at_sites: at_sites.sum(held => held.blocks),
+    batch_ids: Set.of((in_yard + at_sites).map(held => held.batch_id)).keys().sorted(),
+    pallets,
+    sites,
+  }
+}
+
+fn Lot.held(self, nearest: Nearest) -> Held? {
+  held_by_batches = quality.judge(@goods, nearest.to(@goods.batch)).held_by
+  if held_by_batches.is_empty() { return none }
+  Held { batch_id: @goods.batch.id, grade_id: @grade_id, blocks: @blocks, held_by_batches }
+}
+
+fn held_by_site(rows: [AtSite], nearest: Nearest) -> List<HeldAtSite> {
+  var sites = Map<Int, HeldAtSite>()
+  for row in rows {
+    held = row.lot.held(nearest) else continue
+    edit site = sites.get_or_insert_by(row.site_id, () => {
+      HeldAtSite {
+        id: row.site_id,
+        customer: row.customer,
+        name: row.site_name,
+        blocks: 0,
+        held: [],
+      }
+    })
+
+    site.blocks += held.blocks
+    site.held.push(held)
+  }
+
+  sites.values()
+}
+
+// Returns the batches that lie between the passes on either side of a failure, along either link.
+// That's all that can be held, since a downgrade only turns failures into passes.
+fn suspect_batches(edit tx: Tx, failed_batch: Int?) -> List<Int> {
+  tx.all<Int>("""
+    with tested as not materialized (
+      select b.*, b.weakest_mpa >= g.min_mpa as passed
+      from {access.batches()} b join {access.grades()} g on g.id = b.made_grade_id
+      where b.weakest_mpa is not null),
+    failed as (
+      select * from tested where not passed and ({failed_batch}::bigint is null or id = {failed_batch}))
+    select x.id from failed f
+      left join lateral (
+        select * from tested t
+        where t.passed and t.made_grade_id = f.made_grade_id and (t.made_on, t.id) < (f.made_on, f.id)
+        order by t.made_on desc, t.id desc limit 1) earlier on true
+      left join lateral (
+        select * from tested t
+        where t.passed and t.made_grade_id = f.made_grade_id and (t.made_on, t.id) > (f.made_on, f.id)
+        order by t.made_on, t.id limit 1) later on true
+      join {access.batches()} x on x.made_grade_id = f.made_grade_id
+        and (x.made_on, x.id) > (coalesce(earlier.made_on, '-infinity'), coalesce(earlier.id, 0))
+        and (x.made_on, x.id) < (coalesce(later.made_on, 'infinity'), coalesce(later.id, 0))
+    union
+    select x.id from failed f
+      left join lateral (
+        select * from tested t
+        where t.passed and t.cement_delivery_id = f.cement_delivery_id
+          and (t.made_on, t.id) < (f.made_on, f.id)
+        order by t.made_on desc, t.id desc limit 1) earlier on true
+      left join lateral (
+        select * from tested t
+        where t.passed and t.cement_delivery_id = f.cement_delivery_id
+          and (t.made_on, t.id) > (f.made_on, f.id)
+        order by t.made_on, t.id limit 1) later on true
+      join {access.batches()} x on x.cement_delivery_id = f.cement_delivery_id
+        and (x.made_on, x.id) > (coalesce(earlier.made_on, '-infinity'), coalesce(earlier.id, 0))
+        and (x.made_on, x.id) < (coalesce(later.made_on, 'infinity'), coalesce(later.id, 0))
+    """)
+}
+
+fn lots_in_yard(edit tx: Tx, batch_ids: [Int]) -> List<InYard> {
+  tx.all<InYard>("""
+    select p.id as pallet_id, p.location, p.in_stock as blocks, b.*, g.min_mpa as sold_mpa
+    from {access.pallets()} p
+      join {access.batches()} b on b.id = p.batch_id
+      join {access.grades()} g on g.id = b.grade_id
+    where b.id = any({batch_ids}) and p.in_stock > 0
+    order by p.id
+    """)
+}
+
+// These have the grade that they were shipped as, whatever has become of their batch since.
+fn lots_at_sites(edit tx: Tx, batch_ids: [Int]) -> List<AtSite> {
+  tx.all<AtSite>("""
+    select sent.*, site.customer, site.name as site_name, g.min_mpa as sold_mpa,
+      b.id, b.made_on, b.made_grade_id, b.cement_delivery_id
+    from (
+      select s.site_id, p.batch_id, l.grade_id, coalesce(sum(l.blocks), 0) as blocks
+      from {access.shipment_lines()} l
+        join {access.pallets()} p on p.id = l.pallet_id
+        join {access.shipments()} s on s.id = l.shipment_id
+      where p.batch_id = any({batch_ids})
+      group by s.site_id, p.batch_id, l.grade_id) sent
+      join {access.sites()} site on site.id = sent.site_id
+      join {access.batches()} b on b.id = sent.batch_id
+      join {access.grades()} g on g.id = sent.grade_id
+    order by sent.site_id, sent.batch_id, sent.grade_id
+    """)
+}

@@ -1,0 +1,86 @@
+import keys
+import tasks
+import server/scenarios
+import ./yard {
+  Yard, crush, heavy, light, manager, open_site, post_batch, record_temperatures, send, set_grade,
+  test_keys, with_yard,
+}
+
+with scenarios, Keys, keys.KeyChecks = test_keys()
+
+// Batches 1 and 3 passed, and 50 blocks of batch 2 went to two sites. Then a second sample of batch
+// 3 was crushed, and only reached 5 MPa.
+fn with_late_failure(scene: fn(Yard)) {
+  with_yard(yard => {
+    for name in ["Quay", "Mill"] { open_site(name) }
+    record_temperatures(11, 14, celsius: 20)
+    for _ in 0..3 { _ = post_batch(yard.worker, "2027-02-10") }
+    for pallet_id in [1, 3] { _ = crush(yard.tester, pallet_id, "8") }
+    for (pallet_id, blocks, site) in [(1, 7, 1), (2, 10, 1), (2, 10, 1), (2, 30, 2)] {
+      expect send(yard.worker, pallet_id, blocks, site).status() == 201
+    }
+
+    expect manager().get("/holds").body == nothing_held
+    _ = crush(yard.tester, 3, "5")
+    scene(yard)
+  })
+}
+
+const nothing_held = `{"in_yard":0,"at_sites":0,"batch_ids":[],"pallets":[],"sites":[]}`
+
+test "the report has the held blocks on each pallet and at each site" {
+  with_late_failure(yard => {
+    _ = yard.worker.post("/pallets/2/moves", `{"to":"quarantine"}`)
+    report = manager().get("/holds")
+    expect report.int_at("in_yard") == 50 + 98 and report.int_at("at_sites") == 50
+    expect report.json_at("batch_ids") == "[2,3]"
+    expect report.json_at("pallets.0")
+      == `{"id":2,"location":"quarantine",`
+        + `"held":{"batch_id":2,"grade_id":1,"blocks":50,"held_by_batches":[3]}}`
+    expect report.json_at("sites.0")
+      == `{"id":1,"customer":"Byrne","name":"Quay","blocks":20,`
+        + `"held":[{"batch_id":2,"grade_id":1,"blocks":20,"held_by_batches":[3]}]}`
+    expect report.int_at("sites.1.blocks") == 30
+  })
+}
+
+test "a downgrade clears the yard, but not the blocks that were sold as stronger" {
+  with_late_failure(yard => {
+    for batch_id in [2, 3] { _ = set_grade(manager(), batch_id, light) }
+    expect send(yard.worker, 2, 5, grade: light).status() == 201
+
+    report = manager().get("/holds")
+    expect report.int_at("in_yard") == 0 and report.int_at("at_sites") == 50
+  })
+}
+
+test "the report can be narrowed to what one failure reaches" {
+  with_late_failure(yard => {
+    for _ in 0..2 {
+      _ = post_batch(yard.worker, "2027-02-11", grade: heavy, cement: 2)
+    }
+
+    _ = post_batch(yard.worker, "2027-02-09", grade: light, cement: 2)
+    _ = crush(yard.tester, 5, "9")
+
+    expect manager().get("/holds").json_at("batch_ids") == "[2,3,4,5,6]"
+    expect manager().get("/holds?failed_batch=3").json_at("batch_ids") == "[2,3]"
+    expect manager().get("/holds?failed_batch=5").json_at("batch_ids") == "[4,5,6]"
+    expect manager().get("/holds?failed_batch=1").body == nothing_held
+    expect manager().get("/holds?failed_batch=9").status() == 404
+  })
+}
+
+test "blocks that ship just as their test fails are either stopped or reported" {
+  with_late_failure(yard => {
+    replies = tasks.map_index(2, i => {
+      if i == 0 { send(yard.worker, 1, 20) } else { crush(yard.tester, 1, "5") }
+    })
+
+    sent = replies[0].status()
+    report = manager().get("/holds")
+    expect sent == 201 or sent == 409
+    expect report.int_at("at_sites") == 57 + if sent == 201 { 20 } else { 0 }
+    expect report.int_at("in_yard") + report.int_at("at_sites") == 300 - 4
+  })
+}
