@@ -20,6 +20,7 @@ import ./holds
 import ./pallets
 import ./samples
 import ./shipments
+import ./stock
 import ./weather
 
 fn add_routes(edit router: http.Router<Text>) {
@@ -32,6 +33,7 @@ fn add_routes(edit router: http.Router<Text>) {
   samples.add_routes(edit router)
   shipments.add_routes(edit router)
   holds.add_routes(edit router)
+  stock.add_routes(edit router)
   router.health("/healthz", () => true)
 }
 

@@ -16,16 +16,20 @@ pub data Batch is Row { origin: Origin, grade_id: Int, sold_mpa: Strength, block
 // Its blocks that are still in the yard.
 pub fn Batch.stock(self) -> Goods { Goods { batch: @origin, sold_mpa: @sold_mpa } }
 
+// The columns of a Counts, for a set of pallets.
+pub const summed_counts: Sql = """
+  coalesce(sum(made), 0) as made, coalesce(sum(in_stock), 0) as in_stock,
+  coalesce(sum(shipped), 0) as shipped, coalesce(sum(tested), 0) as tested,
+  coalesce(sum(broken), 0) as broken
+  """
+
 pub fn all_batches() -> sql.Rows<Batch> {
   """
     select b.*, g.min_mpa as sold_mpa, blocks.*
     from {access.batches()} b
       join {access.grades()} g on g.id = b.grade_id
       cross join lateral (
-        select coalesce(sum(made), 0) as made, coalesce(sum(in_stock), 0) as in_stock,
-          coalesce(sum(shipped), 0) as shipped, coalesce(sum(tested), 0) as tested,
-          coalesce(sum(broken), 0) as broken
-        from {access.pallets()} p where p.batch_id = b.id) blocks
+        select {summed_counts} from {access.pallets()} p where p.batch_id = b.id) blocks
     """
 }
 
