@@ -107,7 +107,7 @@ Batches is tables.Shared {
 
 pub fn batches() -> sql.Rows<Batches> { Batches.rows().read_only() }
 pub fn batches_to_write(_: Worker) -> Writable<Batches> { Batches.rows() }
-pub fn batches_to_grade(_: Manager) -> Writable<Batches> { Batches.rows() }
+pub fn batches_to_correct(_: Manager) -> Writable<Batches> { Batches.rows() }
 
 pub type Pallets {}
 

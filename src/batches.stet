@@ -23,6 +23,7 @@ pub fn add_routes(edit router: http.Router<Text>) {
   router.change("POST /batches", add_batch)
   router.query("GET /batches/:id", show_batch)
   router.change("PUT /batches/:id/grade", downgrade)
+  router.change("DELETE /batches/:id", remove_batch)
 }
 
 data NewPallet is Json { blocks: Blocks, location: Name }
@@ -128,7 +129,22 @@ fn downgrade(manager: Manager, edit tx: Tx, id: Int, new: NewGrade) -> BatchView
   }
 
   tx.must_change(
-    "update {access.batches_to_grade(manager)} set grade_id = {grade.id} where id = {id}"
+    "update {access.batches_to_correct(manager)} set grade_id = {grade.id} where id = {id}"
   )
   show_batch(manager.caller, edit tx, id)
+}
+
+// This is for a batch that was recorded wrongly. Once a block has left its stock, it has to stay.
+fn remove_batch(manager: Manager, edit tx: Tx, id: Int) {
+  blocks = standings.find_batch(edit tx, id).blocks
+  if blocks.in_stock != blocks.made {
+    fail error.conflict("some of its blocks have left the stock", code: "in_use")
+  }
+
+  tx.execute("""
+    delete from {access.pallet_moves_to_write(manager.caller)}
+    where pallet_id in (select p.id from {access.pallets()} p where p.batch_id = {id})
+    """)
+  tx.execute("delete from {access.pallets_to_write(manager.caller)} where batch_id = {id}")
+  tx.must_change("delete from {access.batches_to_correct(manager)} where id = {id}")
 }

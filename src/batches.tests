@@ -137,3 +137,17 @@ test "a downgrade can't raise a grade, or release what's too weak or untested" {
     expect statuses() == "held"
   })
 }
+
+test "the manager can remove a mistaken batch, until any of its blocks have gone" {
+  with_yard(yard => {
+    for _ in 0..2 { _ = post_batch(yard.worker, "2027-02-10") }
+    _ = yard.worker.post("/pallets/1/moves", `{"to":"kiln"}`)
+    _ = crush(yard.tester, 2, "5")
+
+    expect yard.tester.delete("/batches/1").status() == 403
+    expect manager().delete("/batches/2").text_at("code") == "in_use"
+    expect manager().delete("/batches/1").status() == 204
+    expect manager().delete("/batches/1").status() == 404
+    expect manager().get("/stock").int_at("blocks.made") == 100
+  })
+}
