@@ -25,3 +25,10 @@ test "the manager adds grades, each with its own name and some strength" {
     expect manager().get("/grades").int_at("items.size") == 1
   })
 }
+
+test "the manager can look up whose account is whose" {
+  with_server(() => {
+    expect add_person("tess", :tester).get("/accounts").status() == 403
+    expect manager().get("/accounts").json_at("items.1") == `{"id":2,"name":"tess","role":"tester"}`
+  })
+}
