@@ -1,5 +1,8 @@
 // These tests run the real server beside an empty database, on a simulated network and clock.
+import server/access_test { Customer }
+import server/request_search
 import server/scenarios { anonymous }
+import server/test_db
 import ./yard { add_person, manager, test_keys, with_server }
 
 with scenarios, Keys, KeyChecks = test_keys()
@@ -31,4 +34,47 @@ test "the manager can look up whose account is whose" {
     expect add_person("tess", :tester).get("/accounts").status() == 403
     expect manager().get("/accounts").json_at("items.1") == `{"id":2,"name":"tess","role":"tester"}`
   })
+}
+
+fn with_one_yard(scene: fn()) {
+  yard.with_yard(_ => {
+    yard.record_temperatures(11, 14, celsius: 20)
+    scene()
+  })
+}
+
+// Everyone shares the one yard, so each "customer" is just a shift, with some work of its own.
+fn set_up_shift(name: Str) -> Customer {
+  (worker, tester) = (add_person("{name} worker", :worker), add_person("{name} tester", :tester))
+  _ = manager().put("/curing-table", yard.curing_table)
+  yard.open_site(name)
+  pallet_id = yard.post_batch(worker, "2027-02-10", pallets: [9]).int_at("pallets.0.id")
+  _ = yard.crush(tester, pallet_id, "8")
+  _ = yard.send(worker, pallet_id, 2)
+  _ = worker.post("/pallets/{pallet_id}/moves", `{"to":"gate"}`)
+  _ = yard.set_grade(manager(), yard.post_batch(worker, "2027-02-11").int_at("id"), yard.light)
+
+  Customer {
+    people: [manager(), tester, worker],
+    refused: [(worker, "POST /tests"), (worker, "/accounts/*"), (tester, "/accounts/*")],
+    never_changes: [
+      ([worker], "select * from strength_test"),
+      ([worker, tester], "select * from strength_test where void_reason is not null"),
+      ([worker, tester], "select * from batch where grade_id <> made_grade_id"),
+      ([worker, tester], "select * from grade"),
+      ([worker, tester], "select * from curing_band, forecast"),
+      ([worker, tester], "select id, name, role, token_hash::text from account"),
+    ],
+  }
+}
+
+// This finds each route by itself, including any that's added later.
+test "no route lets a role do what it shouldn't" {
+  set_time_limit(5m)
+  access_test.run(with_one_yard, set_up_shift, [:shared("/*")], read_rows: test_db.rows)
+}
+
+test "no request breaks a rule or gets a 500" (seed: request_search.Seed) {
+  set_time_limit(5m)
+  request_search.run(with_one_yard, seed, set_up_shift, requests: 250)
 }

@@ -49,7 +49,7 @@ pub fn add_grades_and_cement() {
 }
 
 // Blocks take ten days from 5 °C, and four from 15 °C.
-const curing_table = """
+pub const curing_table = """
   \{"expected_celsius": 15, "bands": [
     \{"from_celsius": 5, "percent_per_day": 10}, \{"from_celsius": 15, "percent_per_day": 25}]}
   """
