@@ -48,7 +48,9 @@ fn main() {
   }
 
   yard_zone = calendar.zone_from_settings()
-  http_config = http.Config { max_body: 65_536 }
+
+  // This has room for the largest batch, with the longest locations.
+  http_config = http.Config { max_body: 1_000_000 }
 
   // Check the settings first, since a migration can't be undone.
   http_config.validate(host)

@@ -1,0 +1,107 @@
+#!/usr/bin/env python3
+"""Sends the largest requests that the limits allow, and races two copies of the server."""
+import datetime
+import json
+import os
+import secrets
+import subprocess
+import time
+import urllib.error
+import urllib.request
+from concurrent.futures import ThreadPoolExecutor
+
+TOKEN = secrets.token_hex(16)
+PORTS = [int(os.environ["PORT"]), int(os.environ["PORT"]) + 1]
+LONGEST_NAME = "\U0001f9f1" * 100
+
+
+def call(method, path, body=None, port=PORTS[0]):
+    request = urllib.request.Request(
+        f"http://127.0.0.1:{port}{path}",
+        method=method,
+        data=None if body is None else json.dumps(body).encode(),
+        headers={"authorization": f"Bearer {TOKEN}", "content-type": "application/json"},
+    )
+    try:
+        with urllib.request.urlopen(request, timeout=60) as reply:
+            return reply.status, json.loads(reply.read()) if path != "/healthz" else None
+    except urllib.error.HTTPError as refusal:
+        return refusal.code, refusal.read()
+
+
+def ok(method, path, body=None):
+    status, reply = call(method, path, body)
+    assert status in (200, 201), (method, path, status, reply)
+    return reply
+
+
+def wait_until_up(port):
+    for _ in range(600):
+        try:
+            if call("GET", "/healthz", port=port)[0] == 200:
+                return
+        except OSError:
+            pass
+        time.sleep(0.1)
+    raise AssertionError("the server didn't start")
+
+
+def add_batch(made_on, pallets):
+    body = {"made_on": made_on, "grade_id": 1, "cement_delivery_id": 1, "pallets": pallets}
+    return [pallet["id"] for pallet in ok("POST", "/batches", body)["pallets"]]
+
+
+def shipment(pallet_ids, blocks):
+    lines = [{"pallet_id": each, "grade_id": 1, "blocks": blocks} for each in pallet_ids]
+    return {"site_id": 1, "lines": lines}
+
+
+def check():
+    bands = [{"from_celsius": i / 10, "percent_per_day": 100} for i in range(200)]
+    ok("PUT", "/curing-table", {"bands": bands, "expected_celsius": 10})
+    ok("POST", "/grades", {"name": LONGEST_NAME, "min_mpa": 7})
+    ok("POST", "/sites", {"customer": LONGEST_NAME, "name": LONGEST_NAME})
+    ok("POST", "/cement-deliveries", {
+        "supplier": LONGEST_NAME, "docket": LONGEST_NAME,
+        "kilograms": 100_000_000, "delivered_on": "2000-01-01",
+    })
+
+    # These batches are as old as any can be, and only cured two days ago.
+    day = datetime.datetime.now(datetime.timezone.utc).date() - datetime.timedelta(days=2)
+    ok("PUT", f"/temperatures/{day}", {"celsius": 10})
+    full = {"blocks": 100_000, "location": LONGEST_NAME}
+    singles = [add_batch("2000-01-01", [full])[0] for _ in range(100)]
+    largest = add_batch("2000-01-01", [full] * 500)
+    ok("POST", "/tests", {"pallet_id": largest[0], "strengths_mpa": [500] * 100})
+    assert [batch["status"] for batch in ok("GET", "/batches")["items"]] == ["ready"] * 100
+    ok("POST", "/shipments", shipment(singles, 100_000))
+
+    def load_lorry(i):
+        return call("POST", "/shipments", shipment([largest[1]], 30_000), PORTS[i % 2])[0]
+
+    with ThreadPoolExecutor(8) as pool:
+        statuses = sorted(pool.map(load_lorry, range(8)))
+    assert statuses == [201] * 3 + [409] * 5, statuses
+
+    ok("POST", "/tests", {"pallet_id": largest[0], "strengths_mpa": [6]})
+    shipped = 100 * 100_000 + 90_000
+    in_stock = 600 * 100_000 - shipped - 101
+    holds = ok("GET", "/holds")
+    assert (holds["in_yard"], holds["at_sites"]) == (in_stock, shipped)
+    assert ok("GET", "/stock")["blocks"] == {
+        "made": 600 * 100_000, "in_stock": in_stock, "shipped": shipped, "tested": 101, "broken": 0,
+    }
+
+
+servers = [
+    subprocess.Popen([os.environ["PROGRAM"]], env={**os.environ, "PORT": str(port), "ADMIN_TOKEN": TOKEN})
+    for port in PORTS
+]
+try:
+    for port in PORTS:
+        wait_until_up(port)
+    check()
+finally:
+    for server in servers:
+        server.terminate()
+        server.wait()
