@@ -118,6 +118,30 @@ pub proof fn weak_blocks_are_held(goods: Goods, results: [Tested], own: Tested) 
   claim not judge(goods, results).held_by.is_empty()
 }
 
+// This is SPEC.md's sentence, put without any of the code's helpers. If no related batch has passed
+// from this one up to a later failure, it's held.
+pub proof fn a_failure_holds_back_to_the_last_pass(
+  goods: Goods,
+  results: [Tested],
+  failure: Tested,
+) {
+  require results.has(failure), is_related(failure.batch, goods.batch)
+  require (goods.batch.made_on, goods.batch.id) <= (failure.batch.made_on, failure.batch.id)
+  require every tested in results {
+    if is_related(tested.batch, goods.batch)
+        and (goods.batch.made_on, goods.batch.id) <= (tested.batch.made_on, tested.batch.id)
+        and (tested.batch.made_on, tested.batch.id) <= (failure.batch.made_on, failure.batch.id) {
+      tested.weakest_mpa < tested.made_mpa and tested.weakest_mpa < goods.sold_mpa
+    }
+  }
+
+  claim not judge(goods, results).held_by.is_empty()
+}
+
+spec fn is_related(one: Origin, other: Origin) -> Bool {
+  one.made_grade_id == other.made_grade_id or one.cement_delivery_id == other.cement_delivery_id
+}
+
 // Bad news about any batch never lifts a hold, or gives cover.
 pub proof fn a_failure_releases_nothing(goods: Goods, results: [Tested], failure: Tested) {
   require failure.weakest_mpa < failure.made_mpa, failure.weakest_mpa < goods.sold_mpa
