@@ -17,3 +17,21 @@ SPEC.md leaves these open. Each says what the service does until the owner decid
 4. A missing temperature never speeds up curing, or brings a predicted date forward.
 5. Blocks made equal those in stock, shipped, tested and broken, and downgrading never changes that total.
 6. Only a tester or the manager enters results, and only the manager changes what they're judged by.
+
+## Other rules
+- A batch cures by whole days. The day that it's made doesn't count, and nor does today until it's over.
+- A day has one temperature, and earns the share of the warmest band that it reaches. It earns nothing below the coldest band, or with no temperature.
+- Curing is worked out afresh from the current table and temperatures, so a correction can put a ready batch back to `curing`.
+- No batch can be recorded until there's a curing table.
+- A recorded day has to be from 2000 up to today, and a batch can't be older than its cement.
+- A batch has one cement delivery. If the silo changes over, record two batches.
+- Batches of one day count as made in the order that they were recorded.
+- A test passes only if every sample reaches the grade's strength. Its blocks come from a pallet's stock.
+- A batch that has passed its own tests is never held by another's failure.
+- A downgrade applies to all of a batch's stock, and can be undone. Samples of the same mix then only have to reach the lower grade, but a failure of another mix with the same cement still holds it.
+- Shipped blocks are judged at the grade that they were shipped as.
+- The report of holds only has what a failure holds. It doesn't list shipped blocks whose pass was later voided, or whose temperatures were corrected.
+- A shipment's line has to name its batch's current grade, and a shipment goes whole or not at all.
+- A held pallet can be moved, and an empty one can't.
+- A breakage, a cement delivery and a grade can't be changed once recorded. A batch can be removed only while all of its blocks are in stock.
+- One request can have up to 500 pallets of 100,000 blocks, 100 shipment lines, 100 samples or 200 bands.

@@ -1,3 +1,67 @@
 # Blocks Still Curing
 
-An HTTP service on Postgres that releases concrete blocks for sale as they cure and pass strength tests.
+An HTTP service on Postgres for one block yard. It releases concrete blocks for sale as they cure and pass strength tests, predicts when each batch can ship, and shows what a failed test puts on hold, in the yard and at customers' sites. NOTES.md has the choices that the brief left open.
+
+## Running it
+With Postgres 14 or later installed:
+
+    export ADMIN_TOKEN=$(openssl rand -hex 16)   # the first manager's token
+    export TIME_ZONE=Europe/Dublin               # where the yard's days begin, or else UTC
+    stet run                                     # http://127.0.0.1:8080, on a development database
+
+`stet release` builds it into out/. That runs on the database in `DATABASE_URL`, and listens on `HOST` and `PORT`. Set `HOSTS` to the names that it's called by.
+
+On an empty database, here a batch is made, cured, tested and shipped, and then a later sample fails:
+
+    api() { curl -s -X "$1" "127.0.0.1:8080$2" -H "Authorization: Bearer $ADMIN_TOKEN" ${3:+--json "$3"}; echo; }
+
+    api PUT /curing-table '{"expected_celsius": 12, "bands": [{"from_celsius": 5, "percent_per_day": 10}, {"from_celsius": 15, "percent_per_day": 25}]}'
+    api POST /grades '{"name": "7N", "min_mpa": 7.3}'
+    api POST /grades '{"name": "3N", "min_mpa": 3.6}'
+    api POST /cement-deliveries '{"supplier": "Acme", "docket": "A1", "kilograms": 28000, "delivered_on": "2026-06-01"}'
+    api POST /batches '{"made_on": "2026-06-01", "grade_id": 1, "cement_delivery_id": 1, "pallets": [{"blocks": 88, "location": "bay 1"}]}'
+    for day in 2 3 4 5; do api PUT /temperatures/2026-06-0$day '{"celsius": 16.5}'; done
+    api POST /tests '{"pallet_id": 1, "strengths_mpa": [8.1, 7.9]}'
+    api GET /batches/1                           # "status":"ready"
+    api POST /sites '{"customer": "Byrne", "name": "Quay Road"}'
+    api POST /shipments '{"site_id": 1, "lines": [{"pallet_id": 1, "grade_id": 1, "blocks": 50}]}'
+
+    api POST /tests '{"pallet_id": 1, "strengths_mpa": [6.2]}'
+    api GET /holds                               # "in_yard":35,"at_sites":50
+    api PUT /batches/1/grade '{"grade_id": 2}'   # the stock is ready again, as 3N
+    api GET /holds                               # "in_yard":0,"at_sites":50
+
+## Routes
+A tester may do all that a worker may, and a manager all that a tester may. The bodies that aren't given here are in the example.
+
+| Role | Route | |
+|-|-|-|
+| worker | `GET /batches?in_stock=true`, `GET /batches/:id` | The status (`held`, `curing`, `awaiting_test` or `ready`) and the counts. `cured_on` is the day that it was cured, or is predicted to be. `can_ship_on` is that day too, once it's covered and not held |
+| | `GET /holds?failed_batch=ID` | Held blocks, by pallet and by site |
+| | `GET /stock` | The yard's totals, and its stock by grade and status |
+| | `GET /pallets?batch_id=ID&location=NAME&in_stock=true`, `GET /pallets/:id/moves` | |
+| | `GET /tests?batch_id=ID&passed=false`, `GET /shipments?site_id=ID` | |
+| | `GET /grades`, `/curing-table`, `/temperatures`, `/cement-deliveries`, `/sites` | |
+| | `POST /batches`, `/cement-deliveries`, `/sites`, `/shipments` | |
+| | `PUT` or `DELETE /temperatures/:day` | |
+| | `POST /pallets/:id/moves`, `POST /pallets/:id/breakages` | `{"to": "bay 2"}`, `{"blocks": 3}` |
+| tester | `POST /tests` | One strength for each block crushed |
+| manager | `PUT /curing-table`, `POST /grades` | |
+| | `PUT /batches/:id/grade` | Downgrades its stock |
+| | `POST /tests/:id/void`, `DELETE /batches/:id` | Corrects a mistake. A void takes `{"reason": "mistyped"}` |
+| | `GET` or `POST /accounts` | `{"name": "Ann", "role": "worker"}` |
+| | `POST /accounts/:id/token` | Returns a new token, and ends the last one |
+
+Every filter is optional. A list has up to 100 `items`, and its `next` goes in `?after=` to get more. A refusal has an `error`, and often a `code`. A write that's repeated with the same `Idempotency-Key` header is only done once.
+
+## What's proved, and what's tested
+These are proved of the functions that decide, for any table, temperatures and results that they're given:
+- Blocks are `ready` exactly when they have cured enough, a passing test covers them, and no failure holds them.
+- `cured_on` is the first day on which the table's shares reach 100%. Leaving out temperatures never makes a batch more cured, or that day earlier.
+- A failure holds each related batch back to the last passing one. A batch whose own sample is weaker than it's sold as is always held, and a newly tested batch that's too weak never lifts a hold or gives cover.
+- Judging a batch on just its nearest results can't miss a hold, or give cover that the whole history wouldn't.
+- Shipping, testing or breaking blocks moves just that many out of stock, and leaves the number made alone.
+
+The database checks at every commit that each pallet's blocks made equal those in stock, shipped, tested and broken, that its shipped and tested counts match the shipments and tests, and that each batch is judged by its weakest result.
+
+The rest is only tested: the SQL that finds the temperatures and the nearest results, that a shipment is refused unless it's `ready`, that a downgrade changes no count, the reports, and who may do what. The tests compare the server with a plain model on generated histories, try each route in each role, race requests, lose replies, and run the largest requests through two copies of the built program.

@@ -142,7 +142,7 @@ spec fn is_related(one: Origin, other: Origin) -> Bool {
   one.made_grade_id == other.made_grade_id or one.cement_delivery_id == other.cement_delivery_id
 }
 
-// Bad news about any batch never lifts a hold, or gives cover.
+// A newly tested batch that is too weak never lifts a hold, or gives cover.
 pub proof fn a_failure_releases_nothing(goods: Goods, results: [Tested], failure: Tested) {
   require failure.weakest_mpa < failure.made_mpa, failure.weakest_mpa < goods.sold_mpa
 
