@@ -96,7 +96,6 @@ pub fn progress(
     }
 
     if total >= fully_cured {
-      proof curing_never_goes_back(table, temperatures, made_on, day + 1, today)
       return Progress { percent: 100, cured_on: day + 1, missing_days }
     }
   }
@@ -160,7 +159,6 @@ pub proof fn missing_temperatures_never_speed_curing(
     progress(table, all, made_on, today).cured_on is some(sooner) and sooner <= day
   }
 
-  gaps_earn_less(table, fewer, all, made_on, today)
   if progress(table, fewer, made_on, today).cured_on is some(day) {
     gaps_earn_less(table, fewer, all, made_on, min(day, today))
     if progress(table, all, made_on, today).cured_on is some(other) and day < other {
