@@ -179,5 +179,30 @@ pub Migrations is db.Schema {
         create index batch_by_cement on batch (cement_delivery_id, made_on, id)
         """,
     ),
+
+    // `blocks_add_up` alone would let blocks come from nowhere, if `made` rose or `broken` fell.
+    db.step(
+      "limit_pallet_counts",
+      """
+        alter table pallet add constraint counts_are_in_range check (made > 0 and broken >= 0)
+          not valid
+        """,
+    ).ignorable(),
+    db.step("validate_pallet_counts", "alter table pallet validate constraint counts_are_in_range")
+      .ignorable(),
+    db_rules.on_update(
+      "pallet_keeps_its_blocks",
+      "pallet",
+      "new.batch_id = old.batch_id and new.made = old.made and new.broken >= old.broken",
+    ).ignorable(),
+    db_rules.on_delete(
+      "only_unused_batch_is_removed",
+      "pallet",
+      "old.in_stock = old.made and not exists (select 1 from batch where id = old.batch_id)",
+    ).ignorable(),
+    db_rules.on_update("shipment_is_final", "shipment", "false").ignorable(),
+    db_rules.on_update("line_is_final", "shipment_line", "false").ignorable(),
+    db_rules.on_delete("line_is_kept", "shipment_line", "false").ignorable(),
+    db_rules.on_delete("result_is_kept", "strength_test", "false").ignorable(),
   ]
 }

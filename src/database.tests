@@ -6,12 +6,25 @@ import ./yard { crush, open_site, post_batch, record_temperatures, send, test_ke
 
 with scenarios, Keys, keys.KeyChecks = test_keys()
 
-fn is_refused(statement: Sql) -> Bool {
+// Runs the statements in one transaction, and returns why the database refused it.
+fn refusal(statements: [Sql]) -> Text? {
   with db.Pool = db.new_pool(), db.Db = test_db.of_scene() {
-    db.transaction(tx => tx.execute(db.unchecked(statement))) catch _ { return true }
+    db.transaction(tx => {
+      for statement in statements { tx.execute(db.unchecked(statement)) }
+    }) catch e {
+      return "{e.detail()}"
+    }
   }
 
-  false
+  none
+}
+
+fn is_refused(statement: Sql) -> Bool { refusal([statement]) is not none }
+
+// Naming the rule shows that it's in force, and that the statements don't just have a mistake.
+fn expect_broken(rule: Str, statements: [Sql]) {
+  why = refusal(statements) else "it was accepted"
+  expect why.contains(rule)
 }
 
 test "the database itself refuses to lose a block or a result" {
@@ -31,5 +44,72 @@ test "the database itself refuses to lose a block or a result" {
     expect is_refused("update strength_test set void_reason = 'none'")
     expect is_refused("update batch set weakest_mpa = 9")
     expect is_refused("update grade set min_mpa = 1")
+  })
+}
+
+// Pallet 1 has had 10 blocks shipped, 1 tested and 3 broken. Pallets 2 and 3 are batch 2's, and 2
+// has had 3 broken. Batch 3 has pallets 4 and 5, which are full.
+fn with_used_pallets(scene: fn()) {
+  with_yard(yard => {
+    for name in ["Quay", "Mill"] { open_site(name) }
+    record_temperatures(11, 14, celsius: 20)
+    _ = post_batch(yard.worker, "2027-02-10")
+    for _ in 0..2 { _ = post_batch(yard.worker, "2027-02-10", pallets: [50, 50]) }
+    _ = crush(yard.tester, 1, "8")
+    expect send(yard.worker, 1, 10).status() == 201
+    for id in [1, 2] {
+      _ = yard.worker.post("/pallets/{id}/breakages", `{"blocks":3}`)
+    }
+
+    scene()
+  })
+}
+
+test "the database refuses blocks that come from nowhere or vanish, though the sum would hold" {
+  with_used_pallets(() => {
+    expect_broken("counts_are_in_range", [
+      "insert into pallet (batch_id, location, made, in_stock, broken) values (3, 'a', 1, 9, -8)",
+    ])
+    expect_broken("counts_are_in_range", [
+      "insert into pallet (batch_id, location, made, in_stock) values (3, 'a', 0, 0)",
+    ])
+
+    expect_broken("pallet_keeps_its_blocks", [
+      "update pallet set made = made + 1, in_stock = in_stock + 1",
+    ])
+    expect_broken("pallet_keeps_its_blocks", [
+      "update pallet set made = made - 1, in_stock = in_stock - 1",
+    ])
+    expect_broken("pallet_keeps_its_blocks", [
+      "update pallet set broken = broken - 1, in_stock = in_stock + 1 where id = 1",
+    ])
+    expect_broken("pallet_keeps_its_blocks", ["update pallet set batch_id = 1 where id = 4"])
+
+    expect_broken("only_unused_batch_is_removed", ["delete from pallet where id = 4"])
+    expect_broken("only_unused_batch_is_removed", [
+      "delete from pallet where batch_id = 2",
+      "delete from batch where id = 2",
+    ])
+    expect refusal(["delete from pallet where batch_id = 3", "delete from batch where id = 3"])
+      is none
+  })
+}
+
+test "the database refuses to bring back blocks that were shipped or crushed" {
+  with_used_pallets(() => {
+    expect_broken("line_is_kept", [
+      "delete from shipment_line",
+      "update pallet set in_stock = in_stock + shipped, shipped = 0",
+    ])
+    expect_broken("line_is_final", [
+      "update shipment_line set blocks = 9",
+      "update pallet set in_stock = in_stock + 1, shipped = 9 where id = 1",
+    ])
+    expect_broken("shipment_is_final", ["update shipment set site_id = 2"])
+    expect_broken("result_is_kept", [
+      "delete from strength_test",
+      "update pallet set in_stock = in_stock + tested, tested = 0",
+      "update batch set weakest_mpa = null",
+    ])
   })
 }
