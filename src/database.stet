@@ -204,5 +204,42 @@ pub Migrations is db.Schema {
     db_rules.on_update("line_is_final", "shipment_line", "false").ignorable(),
     db_rules.on_delete("line_is_kept", "shipment_line", "false").ignorable(),
     db_rules.on_delete("result_is_kept", "strength_test", "false").ignorable(),
+
+    // A hold could be lifted by rewriting a result, or what its batch is related to.
+    db_rules.on_update(
+      "result_is_only_voided",
+      "strength_test",
+      """
+        new.pallet_id = old.pallet_id and new.strengths_mpa = old.strengths_mpa
+          and old.void_reason is null
+        """,
+    ).ignorable(),
+    db_rules.on_update(
+      "batch_keeps_its_origin",
+      "batch",
+      """
+        new.made_on = old.made_on and new.made_grade_id = old.made_grade_id
+          and new.cement_delivery_id = old.cement_delivery_id
+        """,
+    ).ignorable(),
+
+    // The report of holds would miss blocks that were sold as stronger than they were made.
+    db_rules.always(
+      "batch_is_never_upgraded",
+      "batch",
+      """
+        (select min_mpa from grade where id = batch.grade_id)
+          <= (select min_mpa from grade where id = batch.made_grade_id)
+        """,
+    ).ignorable(),
+    db_rules.on_insert(
+      "line_has_its_batch_grade",
+      "shipment_line",
+      """
+        new.grade_id = (
+          select b.grade_id from pallet p join batch b on b.id = p.batch_id
+          where p.id = new.pallet_id)
+        """,
+    ).ignorable(),
   ]
 }

@@ -2,7 +2,9 @@ import keys
 import sql
 import server/scenarios
 import server/test_db
-import ./yard { crush, open_site, post_batch, record_temperatures, send, test_keys, with_yard }
+import ./yard {
+  crush, manager, open_site, post_batch, record_temperatures, send, test_keys, with_yard,
+}
 
 with scenarios, Keys, keys.KeyChecks = test_keys()
 
@@ -110,6 +112,42 @@ test "the database refuses to bring back blocks that were shipped or crushed" {
       "delete from strength_test",
       "update pallet set in_stock = in_stock + tested, tested = 0",
       "update batch set weakest_mpa = null",
+    ])
+  })
+}
+
+test "the database refuses to rewrite a result, or what a batch was made from" {
+  with_used_pallets(() => {
+    expect_broken("result_is_only_voided", [
+      "update strength_test set strengths_mpa = array[9], weakest_mpa = 9",
+      "update batch set weakest_mpa = 9 where id = 1",
+    ])
+    expect_broken("result_is_only_voided", [
+      "update strength_test set pallet_id = 4",
+      "update pallet set tested = 0, in_stock = in_stock + 1 where id = 1",
+      "update pallet set tested = 1, in_stock = in_stock - 1 where id = 4",
+      "update batch set weakest_mpa = case when id = 3 then 8 end",
+    ])
+
+    expect manager().post("/tests/1/void", `{"reason":"mistyped"}`).status() == 200
+    expect_broken("result_is_only_voided", [
+      "update strength_test set void_reason = null",
+      "update batch set weakest_mpa = 8 where id = 1",
+    ])
+
+    expect_broken("batch_keeps_its_origin", ["update batch set made_on = made_on - 1"])
+    expect_broken("batch_keeps_its_origin", ["update batch set made_grade_id = 3"])
+    expect_broken("batch_keeps_its_origin", ["update batch set cement_delivery_id = 2"])
+  })
+}
+
+test "the database refuses to sell blocks as stronger than their batch" {
+  with_used_pallets(() => {
+    expect_broken("batch_is_never_upgraded", ["update batch set grade_id = 3 where id = 1"])
+    expect refusal(["update batch set grade_id = 2 where id = 1"]) is none
+    expect_broken("line_has_its_batch_grade", [
+      "insert into shipment_line (shipment_id, pallet_id, grade_id, blocks) values (1, 1, 1, 5)",
+      "update pallet set in_stock = in_stock - 5, shipped = shipped + 5 where id = 1",
     ])
   })
 }
