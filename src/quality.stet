@@ -2,6 +2,7 @@
 // Most batches aren't sampled, so they depend on the related batches that were.
 import sql { Row }
 import time { Date }
+import ./quality_rules { is_covered, is_held }
 import ./units { Strength }
 
 pub data Origin is Row { id: Int, made_on: Date, made_grade_id: Int, cement_delivery_id: Int }
@@ -73,114 +74,4 @@ pub fn judge(goods: Goods, results: [Tested]) -> Verdict {
 
   cover = results.first_where(tested => tested.covers(goods, results))
   Verdict { held_by: failures.map(failure => failure.batch.id), covered_by: cover?.batch.id }
-}
-
-// ## The rules
-
-// A related batch has failed, and none that's related in the same way has passed in between.
-pub spec fn is_held(goods: Goods, results: [Tested]) -> Bool {
-  any failure in results {
-    not failure.passes_for(goods)
-      and (reaches(failure, :grade, goods, results) or reaches(failure, :cement, goods, results))
-  }
-}
-
-spec fn reaches(failure: Tested, link: Link, goods: Goods, results: [Tested]) -> Bool {
-  failure.batch.shares(link, goods.batch) and every other in results {
-    if other.batch.shares(link, goods.batch)
-        and other.batch.is_between(goods.batch, failure.batch) {
-      not other.passes_for(goods)
-    }
-  }
-}
-
-// From this batch on, the first of its mix and cement to be sampled was as strong as it's sold.
-pub spec fn is_covered(goods: Goods, results: [Tested]) -> Bool {
-  any pass in results {
-    is_sample_for(pass, goods) and pass.weakest_mpa >= goods.sold_mpa and every other in results {
-      if is_sample_for(other, goods) { not other.batch.is_before(pass.batch) }
-    }
-  }
-}
-
-spec fn is_sample_for(tested: Tested, goods: Goods) -> Bool {
-  tested.batch.made_grade_id == goods.batch.made_grade_id
-    and tested.batch.cement_delivery_id == goods.batch.cement_delivery_id
-    and (tested.batch.made_on, tested.batch.id) >= (goods.batch.made_on, goods.batch.id)
-}
-
-// ## What must never happen
-
-// No number of passes around it can clear a batch whose own sample was weaker than it's sold.
-pub proof fn weak_blocks_are_held(goods: Goods, results: [Tested], own: Tested) {
-  require results.has(own), own.batch == goods.batch, own.weakest_mpa < goods.sold_mpa
-
-  claim not judge(goods, results).held_by.is_empty()
-}
-
-// This is SPEC.md's sentence, put without any of the code's helpers. If no related batch has passed
-// from this one up to a later failure, it's held.
-pub proof fn a_failure_holds_back_to_the_last_pass(
-  goods: Goods,
-  results: [Tested],
-  failure: Tested,
-) {
-  require results.has(failure), is_related(failure.batch, goods.batch)
-  require (goods.batch.made_on, goods.batch.id) <= (failure.batch.made_on, failure.batch.id)
-  require every tested in results {
-    if is_related(tested.batch, goods.batch)
-        and (goods.batch.made_on, goods.batch.id) <= (tested.batch.made_on, tested.batch.id)
-        and (tested.batch.made_on, tested.batch.id) <= (failure.batch.made_on, failure.batch.id) {
-      tested.weakest_mpa < tested.made_mpa and tested.weakest_mpa < goods.sold_mpa
-    }
-  }
-
-  claim not judge(goods, results).held_by.is_empty()
-}
-
-spec fn is_related(one: Origin, other: Origin) -> Bool {
-  one.made_grade_id == other.made_grade_id or one.cement_delivery_id == other.cement_delivery_id
-}
-
-// A newly tested batch that is too weak never lifts a hold, or gives cover.
-pub proof fn a_failure_releases_nothing(goods: Goods, results: [Tested], failure: Tested) {
-  require failure.weakest_mpa < failure.made_mpa, failure.weakest_mpa < goods.sold_mpa
-
-  claim if is_held(goods, results) { is_held(goods, results + [failure]) }
-  claim if is_covered(goods, results + [failure]) { is_covered(goods, results) }
-}
-
-// ## Judging on the nearest results
-
-// `near` is part of `all`, and on the way from the batch to any related result, it has one.
-pub spec fn has_nearest(near: [Tested], all: [Tested], batch: Origin) -> Bool {
-  (every tested in near { all.has(tested) }) and every far in all {
-    (if far.batch.shares(:grade, batch) {
-      any tested in near {
-        tested.batch.shares(:grade, batch) and is_on_the_way(tested, batch, far)
-      }
-    })
-      and (if far.batch.shares(:cement, batch) {
-        any tested in near {
-          tested.batch.shares(:cement, batch) and is_on_the_way(tested, batch, far)
-        }
-      })
-      and (if far.batch.shares_both(batch) and not far.batch.is_before(batch) {
-        any tested in near {
-          tested.batch.shares_both(batch) and is_on_the_way(tested, batch, far)
-        }
-      })
-  }
-}
-
-spec fn is_on_the_way(tested: Tested, batch: Origin, far: Tested) -> Bool {
-  tested == far or tested.batch.is_between(batch, far.batch)
-}
-
-// This is why the server needn't read every result that the yard has ever had.
-pub proof fn nearest_results_are_enough(goods: Goods, near: [Tested], all: [Tested]) {
-  require has_nearest(near, all, goods.batch)
-
-  claim if is_held(goods, all) { is_held(goods, near) }
-  claim if is_covered(goods, near) { is_covered(goods, all) }
 }

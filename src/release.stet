@@ -3,6 +3,7 @@ import json { Json }
 import time { Date }
 import ./curing { Progress, Table, Temperatures }
 import ./quality { Goods, Tested, Verdict }
+import ./quality_rules
 
 // Where several apply, a batch has the first.
 pub type Status = held | curing | awaiting_test | ready
@@ -14,7 +15,7 @@ pub data Standing { status: Status, progress: Progress, verdict: Verdict }
 
 pub fn assess(goods: Goods, results: [Tested], weather: Weather) -> Standing {
   claim (result.status == :ready) == may_ship(goods, results, weather)
-  claim (result.status == :held) == quality.is_held(goods, results)
+  claim (result.status == :held) == quality_rules.is_held(goods, results)
 
   made_on = goods.batch.made_on.day_number()
   progress =
@@ -44,6 +45,6 @@ pub fn Standing.can_ship_on(self) -> Int? {
 pub spec fn may_ship(goods: Goods, results: [Tested], weather: Weather) -> Bool {
   made_on = goods.batch.made_on.day_number()
   curing.earned(weather.table, weather.temperatures, made_on, weather.today.day_number()) >= 10_000
-    and quality.is_covered(goods, results)
-    and not quality.is_held(goods, results)
+    and quality_rules.is_covered(goods, results)
+    and not quality_rules.is_held(goods, results)
 }

@@ -1,0 +1,140 @@
+// The rules of holds and cover, which `quality.judge` is proved to follow. They're in a module of
+// their own so that they can't use its helpers, where one slip would change both sides.
+import time { Date }
+import ./quality { Goods, Link, Origin, Tested, judge }
+
+// ## The rules
+
+// A related batch has failed, and none that's related in the same way has passed in between.
+pub spec fn is_held(goods: Goods, results: [Tested]) -> Bool {
+  any failure in results {
+    is_too_weak(failure, goods)
+      and (reaches(failure, :grade, goods, results) or reaches(failure, :cement, goods, results))
+  }
+}
+
+spec fn reaches(failure: Tested, link: Link, goods: Goods, results: [Tested]) -> Bool {
+  is_linked(link, failure.batch, goods.batch) and every other in results {
+    if is_linked(link, other.batch, goods.batch)
+        and comes_first(other.batch, goods.batch, failure.batch) {
+      is_too_weak(other, goods)
+    }
+  }
+}
+
+// From this batch on, the first of its mix and cement to be sampled was as strong as it's sold.
+pub spec fn is_covered(goods: Goods, results: [Tested]) -> Bool {
+  any pass in results {
+    is_sample_for(pass, goods.batch)
+      and pass.weakest_mpa >= goods.sold_mpa
+      and every other in results {
+        if is_sample_for(other, goods.batch) { place(pass.batch) <= place(other.batch) }
+      }
+  }
+}
+
+// ## Their terms
+
+// Where a batch comes in the yard's history.
+spec fn place(batch: Origin) -> (Date, Int) { (batch.made_on, batch.id) }
+
+// Going from `start` toward `end`, either forward or back, `batch` is met before `end` is.
+spec fn comes_first(batch: Origin, start: Origin, end: Origin) -> Bool {
+  (place(start) <= place(batch) and place(batch) < place(end))
+    or (place(start) >= place(batch) and place(batch) > place(end))
+}
+
+spec fn is_linked(link: Link, one: Origin, other: Origin) -> Bool {
+  (link == :grade and one.made_grade_id == other.made_grade_id)
+    or (link == :cement and one.cement_delivery_id == other.cement_delivery_id)
+}
+
+spec fn is_too_weak(tested: Tested, goods: Goods) -> Bool {
+  if tested.batch.made_grade_id == goods.batch.made_grade_id {
+    tested.weakest_mpa < goods.sold_mpa
+  } else {
+    tested.weakest_mpa < tested.made_mpa
+  }
+}
+
+spec fn is_sample_for(tested: Tested, batch: Origin) -> Bool {
+  tested.batch.made_grade_id == batch.made_grade_id
+    and tested.batch.cement_delivery_id == batch.cement_delivery_id
+    and place(tested.batch) >= place(batch)
+}
+
+// ## What must never happen
+
+// No number of passes around it can clear a batch whose own sample was weaker than it's sold.
+pub proof fn weak_blocks_are_held(goods: Goods, results: [Tested], own: Tested) {
+  require results.has(own), own.batch == goods.batch, own.weakest_mpa < goods.sold_mpa
+
+  claim not judge(goods, results).held_by.is_empty()
+}
+
+// This is SPEC.md's sentence, put without the terms above. If no related batch has passed from this
+// one up to a later failure, it's held.
+pub proof fn a_failure_holds_back_to_the_last_pass(
+  goods: Goods,
+  results: [Tested],
+  failure: Tested,
+) {
+  require results.has(failure), is_related(failure.batch, goods.batch)
+  require (goods.batch.made_on, goods.batch.id) <= (failure.batch.made_on, failure.batch.id)
+  require every tested in results {
+    if is_related(tested.batch, goods.batch)
+        and (goods.batch.made_on, goods.batch.id) <= (tested.batch.made_on, tested.batch.id)
+        and (tested.batch.made_on, tested.batch.id) <= (failure.batch.made_on, failure.batch.id) {
+      tested.weakest_mpa < tested.made_mpa and tested.weakest_mpa < goods.sold_mpa
+    }
+  }
+
+  claim not judge(goods, results).held_by.is_empty()
+}
+
+spec fn is_related(one: Origin, other: Origin) -> Bool {
+  one.made_grade_id == other.made_grade_id or one.cement_delivery_id == other.cement_delivery_id
+}
+
+// A newly tested batch that is too weak never lifts a hold, or gives cover.
+pub proof fn a_failure_releases_nothing(goods: Goods, results: [Tested], failure: Tested) {
+  require failure.weakest_mpa < failure.made_mpa, failure.weakest_mpa < goods.sold_mpa
+
+  claim if is_held(goods, results) { is_held(goods, results + [failure]) }
+  claim if is_covered(goods, results + [failure]) { is_covered(goods, results) }
+}
+
+// ## Judging on the nearest results
+
+// `near` is part of `all`, and on the way from the batch to any related result, it has one.
+pub spec fn has_nearest(near: [Tested], all: [Tested], batch: Origin) -> Bool {
+  (every tested in near { all.has(tested) }) and every far in all {
+    has_one_toward(near, :grade, batch, far)
+      and has_one_toward(near, :cement, batch, far)
+      and (if is_sample_for(far, batch) {
+        any tested in near {
+          is_sample_for(tested, batch) and is_on_the_way(tested, batch, far)
+        }
+      })
+  }
+}
+
+spec fn has_one_toward(near: [Tested], link: Link, batch: Origin, far: Tested) -> Bool {
+  if is_linked(link, far.batch, batch) {
+    any tested in near {
+      is_linked(link, tested.batch, batch) and is_on_the_way(tested, batch, far)
+    }
+  }
+}
+
+spec fn is_on_the_way(tested: Tested, batch: Origin, far: Tested) -> Bool {
+  tested == far or comes_first(tested.batch, batch, far.batch)
+}
+
+// This is why the server needn't read every result that the yard has ever had.
+pub proof fn nearest_results_are_enough(goods: Goods, near: [Tested], all: [Tested]) {
+  require has_nearest(near, all, goods.batch)
+
+  claim if is_held(goods, all) { is_held(goods, near) }
+  claim if is_covered(goods, near) { is_covered(goods, all) }
+}
