@@ -28,6 +28,7 @@ SPEC.md leaves these open. Each says what the service does until the owner decid
 - Batches of one day count as made in the order that they were recorded.
 - A test passes only if every sample reaches the grade's strength. Its blocks come from a pallet's stock.
 - A batch that has passed its own tests is never held by another's failure.
+- `held_by_batches` names only the nearest tested batch on each side, by grade and by cement, where that one failed. Clearing it can show another failure behind it.
 - A downgrade applies to all of a batch's stock, and can be undone. Samples of the same mix then only have to reach the lower grade, but a failure of another mix with the same cement still holds it.
 - Shipped blocks are judged at the grade that they were shipped as.
 - The report of holds only has what a failure holds. It doesn't list shipped blocks whose pass was later voided, or whose temperatures were corrected.

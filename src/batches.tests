@@ -90,6 +90,27 @@ test "a failure holds back to the last pass, and only voiding it clears its own 
   })
 }
 
+test "a batch isn't said to be held by a failure that lies beyond a pass" {
+  with_yard(yard => {
+    for (grade, cement) in [
+      (standard, 1),
+      (standard, 2),
+      (standard, 2),
+      (heavy, 1),
+      (standard, 1),
+    ] {
+      _ = post_batch(yard.worker, "2027-02-10", grade, cement)
+    }
+
+    // Between batches 1 and 5, batch 3 passes for their grade, and batch 4 for their cement.
+    for (pallet_id, strength) in [(2, "5"), (3, "8"), (4, "11"), (5, "5")] {
+      _ = crush(yard.tester, pallet_id, strength)
+    }
+
+    expect yard.worker.get("/batches/1").json_at("held_by_batches") == "[2]"
+  })
+}
+
 test "batches are listed newest first, a page at a time" {
   with_yard(yard => {
     expect yard.worker.get("/batches").int_at("items.size") == 0

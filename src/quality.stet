@@ -2,7 +2,7 @@
 // Most batches aren't sampled, so they depend on the related batches that were.
 import sql { Row }
 import time { Date }
-import ./quality_rules { is_covered, is_held }
+import ./quality_rules { is_covered, is_covered_by, is_held, is_held_by }
 import ./units { Strength }
 
 pub data Origin is Row { id: Int, made_on: Date, made_grade_id: Int, cement_delivery_id: Int }
@@ -43,11 +43,10 @@ fn Tested.passes_for(self, goods: Goods) -> Bool {
   @weakest_mpa >= needed
 }
 
+// Only the nearest result counts. `results` needn't have the passes that come before a further one.
 fn Tested.holds_by(self, link: Link, goods: Goods, results: [Tested]) -> Bool {
   @batch.shares(link, goods.batch) and not @passes_for(goods) and not results.any(other => {
-    other.batch.shares(link, goods.batch)
-      and other.passes_for(goods)
-      and other.batch.is_between(goods.batch, @batch)
+    other.batch.shares(link, goods.batch) and other.batch.is_between(goods.batch, @batch)
   })
 }
 
@@ -67,7 +66,10 @@ pub data Verdict { held_by: List<Int>, covered_by: Int? }
 pub fn judge(goods: Goods, results: [Tested]) -> Verdict {
   claim result.held_by.is_empty() == not is_held(goods, results)
   claim (result.covered_by is not none) == is_covered(goods, results)
+  claim every id: Int { result.held_by.has(id) == is_held_by(id, goods, results) }
+  claim if result.covered_by is some(id) { is_covered_by(id, goods, results) }
 
+  proof quality_rules.a_hold_has_a_nearest_failure(goods, results)
   failures = results.filter(tested => {
     tested.holds_by(:grade, goods, results) or tested.holds_by(:cement, goods, results)
   })

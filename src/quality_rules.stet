@@ -22,15 +22,40 @@ spec fn reaches(failure: Tested, link: Link, goods: Goods, results: [Tested]) ->
   }
 }
 
-// From this batch on, the first of its mix and cement to be sampled was as strong as it's sold.
-pub spec fn is_covered(goods: Goods, results: [Tested]) -> Bool {
-  any pass in results {
-    is_sample_for(pass, goods.batch)
-      and pass.weakest_mpa >= goods.sold_mpa
-      and every other in results {
-        if is_sample_for(other, goods.batch) { place(pass.batch) <= place(other.batch) }
-      }
+// A hold is put down to the nearest tested batch on either side, along either link, if it failed.
+pub spec fn is_held_by(id: Int, goods: Goods, results: [Tested]) -> Bool {
+  any failure in results {
+    failure.batch.id == id and is_nearest_failure(failure, goods, results)
   }
+}
+
+spec fn is_nearest_failure(tested: Tested, goods: Goods, results: [Tested]) -> Bool {
+  is_too_weak(tested, goods)
+    and (is_nearest(tested, :grade, goods.batch, results)
+      or is_nearest(tested, :cement, goods.batch, results))
+}
+
+spec fn is_nearest(tested: Tested, link: Link, batch: Origin, results: [Tested]) -> Bool {
+  is_linked(link, tested.batch, batch) and every other in results {
+    if is_linked(link, other.batch, batch) { not comes_first(other.batch, batch, tested.batch) }
+  }
+}
+
+pub spec fn is_covered(goods: Goods, results: [Tested]) -> Bool {
+  any pass in results { gives_cover(pass, goods, results) }
+}
+
+pub spec fn is_covered_by(id: Int, goods: Goods, results: [Tested]) -> Bool {
+  any pass in results { pass.batch.id == id and gives_cover(pass, goods, results) }
+}
+
+// From this batch on, the first of its mix and cement to be sampled was as strong as it's sold.
+spec fn gives_cover(pass: Tested, goods: Goods, results: [Tested]) -> Bool {
+  is_sample_for(pass, goods.batch)
+    and pass.weakest_mpa >= goods.sold_mpa
+    and every other in results {
+      if is_sample_for(other, goods.batch) { place(pass.batch) <= place(other.batch) }
+    }
 }
 
 // ## Their terms
@@ -105,6 +130,37 @@ pub proof fn a_failure_releases_nothing(goods: Goods, results: [Tested], failure
 }
 
 // ## Judging on the nearest results
+
+// If any failure reaches the batch, the nearest result on the way to it is a failure too.
+pub proof fn a_hold_has_a_nearest_failure(goods: Goods, results: [Tested]) {
+  claim is_held(goods, results)
+    == any failure in results { is_nearest_failure(failure, goods, results) }
+
+  prove every far in results {
+    if is_too_weak(far, goods) and reaches(far, :grade, goods, results) {
+      nearest = nearest_toward(far, :grade, goods.batch, results)
+      results.has(nearest) and is_nearest_failure(nearest, goods, results)
+    }
+  }
+
+  prove every far in results {
+    if is_too_weak(far, goods) and reaches(far, :cement, goods, results) {
+      nearest = nearest_toward(far, :cement, goods.batch, results)
+      results.has(nearest) and is_nearest_failure(nearest, goods, results)
+    }
+  }
+}
+
+spec fn nearest_toward(far: Tested, link: Link, batch: Origin, results: [Tested]) -> Tested {
+  require is_linked(link, far.batch, batch)
+  claim is_nearest(result, link, batch, results)
+  claim result == far or (results.has(result) and comes_first(result.batch, batch, far.batch))
+
+  last = results.last() else return far
+  best = nearest_toward(far, link, batch, results[..results.size - 1])
+  is_nearer = is_linked(link, last.batch, batch) and comes_first(last.batch, batch, best.batch)
+  if is_nearer { last } else { best }
+}
 
 // `near` is part of `all`, and on the way from the batch to any related result, it has one.
 pub spec fn has_nearest(near: [Tested], all: [Tested], batch: Origin) -> Bool {
