@@ -187,10 +187,18 @@ spec fn is_on_the_way(tested: Tested, batch: Origin, far: Tested) -> Bool {
   tested == far or comes_first(tested.batch, batch, far.batch)
 }
 
-// This is why the server needn't read every result that the yard has ever had.
+// This is why the server needn't read every result that the yard has ever had. The nearest give the
+// same holds and the same cover, and name the same batches.
 pub proof fn nearest_results_are_enough(goods: Goods, near: [Tested], all: [Tested]) {
   require has_nearest(near, all, goods.batch)
 
-  claim if is_held(goods, all) { is_held(goods, near) }
-  claim if is_covered(goods, near) { is_covered(goods, all) }
+  claim is_held(goods, near) == is_held(goods, all)
+  claim is_covered(goods, near) == is_covered(goods, all)
+  claim every id: Int { is_held_by(id, goods, near) == is_held_by(id, goods, all) }
+  claim every id: Int {
+    is_covered_by(id, goods, near) == is_covered_by(id, goods, all)
+  }
+
+  a_hold_has_a_nearest_failure(goods, near)
+  a_hold_has_a_nearest_failure(goods, all)
 }
