@@ -124,6 +124,25 @@ pub proof fn curing_never_goes_back(
   }
 }
 
+// If every day from today on does have the expected temperature, the prediction is what happens.
+pub proof fn predictions_come_true(
+  table: Table,
+  known: Temperatures,
+  actual: Temperatures,
+  made_on: Int,
+  today: Int,
+  day: Int,
+) {
+  require every past in made_on + 1..today { actual.get(past) == known.get(past) }
+  require every coming in today..day { actual.get(coming) == table.expected_celsius }
+  claim earned(table, actual, made_on, day) == expected(table, known, made_on, today, day)
+  decreases max(day - made_on, 0)
+
+  if day - 1 > made_on {
+    predictions_come_true(table, known, actual, made_on, today, day - 1)
+  }
+}
+
 // `fewer` is `all` with any of its days left out.
 pub spec fn has_gaps(fewer: Temperatures, all: Temperatures) -> Bool {
   every day: Int { fewer.get(day) is none or fewer.get(day) == all.get(day) }

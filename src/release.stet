@@ -16,6 +16,23 @@ pub data Standing { status: Status, progress: Progress, verdict: Verdict }
 pub fn assess(goods: Goods, results: [Tested], weather: Weather) -> Standing {
   claim (result.status == :ready) == may_ship(goods, results, weather)
   claim (result.status == :held) == quality_rules.is_held(goods, results)
+  claim (result.status == :curing)
+    == (not quality_rules.is_held(goods, results) and not has_cured(goods, weather))
+  claim result.verdict == quality.judge(goods, results)
+
+  // Blocks that are covered and not held can ship on the day that they cure. Others have no date.
+  claim if quality_rules.is_covered(goods, results) and not quality_rules.is_held(goods, results) {
+    result.can_ship_on() == result.progress.cured_on
+  } else {
+    result.can_ship_on() is none
+  }
+
+  claim result.progress == curing.progress(
+    weather.table,
+    weather.temperatures,
+    goods.batch.made_on.day_number(),
+    weather.today.day_number(),
+  )
 
   made_on = goods.batch.made_on.day_number()
   progress =
@@ -42,9 +59,59 @@ pub fn Standing.can_ship_on(self) -> Int? {
   }
 }
 
+// ## The rule
+
 pub spec fn may_ship(goods: Goods, results: [Tested], weather: Weather) -> Bool {
-  made_on = goods.batch.made_on.day_number()
-  curing.earned(weather.table, weather.temperatures, made_on, weather.today.day_number()) >= 10_000
+  has_cured(goods, weather)
     and quality_rules.is_covered(goods, results)
     and not quality_rules.is_held(goods, results)
+}
+
+spec fn has_cured(goods: Goods, weather: Weather) -> Bool {
+  made_on = goods.batch.made_on.day_number()
+  curing.earned(weather.table, weather.temperatures, made_on, weather.today.day_number()) >= 10_000
+}
+
+// ## What must never happen
+
+// Nobody is told that blocks can ship by today and then refused them, or told to wait for nothing.
+pub proof fn the_date_has_come_only_when_ready(goods: Goods, results: [Tested], weather: Weather) {
+  spec standing = assess(goods, results, weather)
+  claim (standing.status == :ready)
+    == (standing.can_ship_on() is some(day) and day <= weather.today.day_number())
+
+  (made_on, today) = (goods.batch.made_on.day_number(), weather.today.day_number())
+  if standing.progress.cured_on is some(day) {
+    curing.curing_never_goes_back(
+      weather.table,
+      weather.temperatures,
+      made_on,
+      min(day, today),
+      today,
+    )
+  }
+}
+
+pub proof fn missing_temperatures_release_nothing(
+  goods: Goods,
+  results: [Tested],
+  weather: Weather,
+  fewer: Temperatures,
+) {
+  require curing.has_gaps(fewer, weather.temperatures)
+
+  spec with_all = assess(goods, results, weather)
+  spec with_gaps = assess(goods, results, Weather { ..weather, temperatures: fewer })
+  claim if with_gaps.status == :ready { with_all.status == :ready }
+  claim if with_gaps.can_ship_on() is some(day) {
+    with_all.can_ship_on() is some(sooner) and sooner <= day
+  }
+
+  curing.missing_temperatures_never_speed_curing(
+    weather.table,
+    fewer,
+    weather.temperatures,
+    goods.batch.made_on.day_number(),
+    weather.today.day_number(),
+  )
 }
