@@ -23,6 +23,14 @@ import ./shipments
 import ./stock
 import ./weather
 
+// No route saves a shipment unless it has found, in the same transaction, that every line's batch
+// has cured, is covered by a pass, and isn't held.
+claim before shipments.save_shipment(_, _, _, lines) inside db.change {
+  every line in lines { shipments.was_cleared(line) }
+}
+
+claim never uses access.shipment_lines_to_write except [shipments.save_shipment]
+
 fn add_routes(edit router: http.Router<Text>) {
   accounts.add_routes(edit router)
   grades.add_routes(edit router)

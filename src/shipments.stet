@@ -75,25 +75,38 @@ fn ship(worker: Worker, edit tx: Tx, new: NewShipment) -> Created<Shipment> {
     else fail error.not_found("there's no site {new.site_id}")
 
   var promises = Set<(Int, Int)>()
-  for line in new.lines {
+  for at, line in new.lines {
+    invariant every done in new.lines[..at] { was_promised(done, promises) }
+
     pallet = pallets.take_blocks(worker, edit tx, line.pallet_id, :shipped, line.blocks)
     promises.add((pallet.batch_id, line.grade_id))
   }
 
-  for (batch_id, grade_id) in promises { check_released(edit tx, batch_id, grade_id) }
+  for (batch_id, grade_id) in promises {
+    invariant every promise in promises { _rest.has(promise) or was_released(promise.0, promise.1) }
 
+    check_released(edit tx, batch_id, grade_id)
+  }
+
+  Created(save_shipment(worker, edit tx, site, new.lines))
+}
+
+// main.stet has the rule that any caller of this has to keep.
+fn save_shipment(worker: Worker, edit tx: Tx, site: Site, lines: [Line]) -> Shipment {
   header = row.required(
     tx.execute_one<Header>(
       "insert into {access.shipments_to_write(worker)} (site_id) values ({site.id}) returning *"
     )
   )
 
-  lines = new.lines.map(line => SavedLine { shipment_id: header.id, line })
-  _ = tx.insert_all(access.shipment_lines_to_write(worker), lines)
-  Created(header.with_lines(new.lines))
+  rows = lines.map(line => SavedLine { shipment_id: header.id, line })
+  _ = tx.insert_all(access.shipment_lines_to_write(worker), rows)
+  header.with_lines(lines)
 }
 
 fn check_released(edit tx: Tx, batch_id: Int, grade_id: Int) {
+  claim if succeeds { was_released(batch_id, grade_id) }
+
   batch = standings.find_batch(edit tx, batch_id)
   if batch.grade_id != grade_id {
     fail error.conflict("batch {batch_id} isn't of grade {grade_id}", code: "wrong_grade")
@@ -104,5 +117,33 @@ fn check_released(edit tx: Tx, batch_id: Int, grade_id: Int) {
     :curing => fail error.conflict("batch {batch_id} is still curing", code: "curing")
     :awaiting_test => fail error.conflict("no pass covers batch {batch_id}", code: "awaiting_test")
     :ready => {}
+  }
+}
+
+// ## What has to come before a line is saved
+
+// Its blocks were taken from its pallet, and that pallet's batch was released at the line's grade.
+pub spec fn was_cleared(line: Line) -> Bool {
+  any pallets.take_blocks(_, _, id, fate, blocks) returned pallet {
+    id == line.pallet_id
+      and fate == :shipped
+      and blocks == line.blocks
+      and was_released(pallet.batch_id, line.grade_id)
+  }
+}
+
+spec fn was_released(batch_id: Int, grade_id: Int) -> Bool {
+  any standings.find_batch(_, id) returned batch {
+    id == batch_id and batch.grade_id == grade_id and standings.was_seen_fit_to_ship(batch)
+  }
+}
+
+// The same as `was_cleared`, but its batch and grade are still waiting to be checked.
+spec fn was_promised(line: Line, promises: Set<(Int, Int)>) -> Bool {
+  any pallets.take_blocks(_, _, id, fate, blocks) returned pallet {
+    id == line.pallet_id
+      and fate == :shipped
+      and blocks == line.blocks
+      and promises.has((pallet.batch_id, line.grade_id))
   }
 }

@@ -43,6 +43,12 @@ pub fn find_batch(edit tx: Tx, id: Int) -> Batch {
 
 // Returns the standing of each batch's stock, in the same order.
 pub fn of_batches(edit tx: Tx, batches: [Batch]) -> List<Standing> {
+  claim if succeeds {
+    result.size == batches.size and every i in 0..batches.size {
+      if result[i].status == :ready { was_seen_fit_to_ship(batches[i]) }
+    }
+  }
+
   earliest = batches.map(batch => batch.origin.made_on).min() else return []
   yard_weather = Weather {
     table: weather.find_table(edit tx) else panic("a batch is only recorded once there's a table"),
@@ -54,7 +60,27 @@ pub fn of_batches(edit tx: Tx, batches: [Batch]) -> List<Standing> {
   batches.map(batch => release.assess(batch.stock(), nearest.to(batch.origin), yard_weather))
 }
 
-pub fn of_batch(edit tx: Tx, batch: Batch) -> Standing { of_batches(edit tx, [batch])[0] }
+pub fn of_batch(edit tx: Tx, batch: Batch) -> Standing {
+  claim if succeeds and result.status == :ready { was_seen_fit_to_ship(batch) }
+
+  of_batches(edit tx, [batch])[0]
+}
+
+// The table, the temperatures since it was made, the date and its nearest results have been read,
+// and they show that its stock has cured, is covered, and isn't held.
+pub spec fn was_seen_fit_to_ship(batch: Batch) -> Bool {
+  goods = Goods { batch: batch.origin, sold_mpa: batch.sold_mpa }
+  any weather.find_table(_) returned some(table) {
+    any weather.temperatures_after(_, since) returned temperatures {
+      since <= batch.origin.made_on and any calendar.today returned today {
+        any nearest_results(_, _) returned nearest {
+          nearest.by_batch.get(batch.origin.id) is some(results)
+            and release.may_ship(goods, results, Weather { table, temperatures, today })
+        }
+      }
+    }
+  }
+}
 
 pub type Nearest { by_batch: Map<Int, List<Tested>> }
 
