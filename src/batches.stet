@@ -122,6 +122,8 @@ data NewGrade is Json { grade_id: Int }
 // This changes what the stock is sold as, and no count. It releases nothing by itself, since the
 // tests still have to reach the new grade. So it's also safe to go back to the grade that was made.
 fn downgrade(manager: Manager, edit tx: Tx, id: Int, new: NewGrade) -> BatchView {
+  claim never uses access.pallets_to_write
+
   made = grades.find(edit tx, standings.find_batch(edit tx, id).origin.made_grade_id)
   grade = grades.find(edit tx, new.grade_id)
   if grade.id != made.id and grade.min_mpa >= made.min_mpa {

@@ -31,6 +31,14 @@ claim before shipments.save_shipment(_, _, _, lines) inside db.change {
 
 claim never uses access.shipment_lines_to_write except [shipments.save_shipment]
 
+// Pallets hold every count. The database can't tell a new pallet that wasn't really made.
+claim never uses access.pallets_to_write except [
+  batches.add_batch,
+  batches.remove_batch,
+  pallets.take_blocks,
+  pallets.move_pallet,
+]
+
 fn add_routes(edit router: http.Router<Text>) {
   accounts.add_routes(edit router)
   grades.add_routes(edit router)
