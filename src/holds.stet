@@ -79,7 +79,8 @@ fn held_by_site(rows: [AtSite], nearest: Nearest) -> List<HeldAtSite> {
 }
 
 // Returns the batches that lie between the passes on either side of a failure, along either link.
-// That's all that can be held, since a downgrade only turns failures into passes.
+// That's all that can be held, by `a_downgrade_adds_no_hold`. It's `quality_rules.holds` again in
+// SQL, and holds.tests compares the two.
 fn suspect_batches(edit tx: Tx, failed_batch: Int?) -> List<Int> {
   tx.all<Int>("""
     with tested as not materialized (

@@ -1,6 +1,10 @@
 import keys
 import tasks
+import server/db
 import server/scenarios
+import server/test_db
+import ./history { History }
+import ./quality_rules
 import ./yard {
   Yard, crush, heavy, light, manager, open_site, post_batch, record_temperatures, send, set_grade,
   test_keys, with_yard,
@@ -83,4 +87,32 @@ test "blocks that ship just as their test fails are either stopped or reported" 
     expect report.int_at("at_sites") == 57 + if sent == 201 { 20 } else { 0 }
     expect report.int_at("in_yard") + report.int_at("at_sites") == 300 - 4
   })
+}
+
+test "the query for suspects picks just the batches that the proved rule holds" (seed: u64) {
+  set_time_limit(5m)
+  var sent = History {}, of_all = List<Int>(), of_each = List<(Int, List<Int>)>()
+  with_yard(_ => {
+    sent = history.record(seed)
+    with db.Pool = db.new_pool(), db.Db = test_db.of_scene() {
+      of_all = db.snapshot(tx => suspect_batches(edit tx, none))
+      for goods in sent.batches {
+        id = goods.batch.id
+        of_each.push((id, db.snapshot(tx => suspect_batches(edit tx, id))))
+      }
+    }
+  })
+
+  expect not of_each.is_empty()
+  claim every goods in sent.batches {
+    of_all.has(goods.batch.id) == quality_rules.is_held(goods, sent.results)
+  }
+
+  claim every (id, suspects) in of_each {
+    every goods in sent.batches {
+      suspects.has(goods.batch.id) == any failure in sent.results {
+        failure.batch.id == id and quality_rules.holds(failure, goods, sent.results)
+      }
+    }
+  }
 }

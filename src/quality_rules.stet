@@ -2,15 +2,18 @@
 // their own so that they can't use its helpers, where one slip would change both sides.
 import time { Date }
 import ./quality { Goods, Link, Origin, Tested, judge }
+import ./units { Strength }
 
 // ## The rules
 
-// A related batch has failed, and none that's related in the same way has passed in between.
 pub spec fn is_held(goods: Goods, results: [Tested]) -> Bool {
-  any failure in results {
-    is_too_weak(failure, goods)
-      and (reaches(failure, :grade, goods, results) or reaches(failure, :cement, goods, results))
-  }
+  any failure in results { holds(failure, goods, results) }
+}
+
+// A related batch has failed, and none that's related in the same way has passed in between.
+pub spec fn holds(failure: Tested, goods: Goods, results: [Tested]) -> Bool {
+  is_too_weak(failure, goods)
+    and (reaches(failure, :grade, goods, results) or reaches(failure, :cement, goods, results))
 }
 
 spec fn reaches(failure: Tested, link: Link, goods: Goods, results: [Tested]) -> Bool {
@@ -201,4 +204,21 @@ pub proof fn nearest_results_are_enough(goods: Goods, near: [Tested], all: [Test
 
   a_hold_has_a_nearest_failure(goods, near)
   a_hold_has_a_nearest_failure(goods, all)
+}
+
+// ## Finding what's held
+
+// This is why the report of holds only has to judge the batches that a failure would hold at the
+// grade that they were made to, whose strength is `made_mpa`.
+pub proof fn a_downgrade_adds_no_hold(
+  goods: Goods,
+  made_mpa: Strength,
+  failure: Tested,
+  results: [Tested],
+) {
+  require goods.sold_mpa <= made_mpa
+
+  claim if holds(failure, goods, results) {
+    holds(failure, Goods { ..goods, sold_mpa: made_mpa }, results)
+  }
 }
