@@ -3,8 +3,8 @@
 import json { Json }
 import keys
 import time { Date }
-import server/scenarios { move_clock }
-import ./yard { crush, manager, open_site, post_batch, send, set_grade, test_keys, with_yard }
+import server/scenarios { Reply, move_clock }
+import ./yard { crush, manager, open_site, post_batch, set_grade, test_keys, with_yard }
 
 with scenarios, Keys, keys.KeyChecks = test_keys()
 
@@ -47,27 +47,51 @@ fn date(day: Int) -> Date {
 type Cement = Int where 1 <= it <= 2
 type MadeOn = Int where 22 <= it <= 24
 type Day = Int where 23 <= it <= 30
-type Pick = Int where 0 <= it < 8
+type BatchId = Int where 1 <= it <= 8
+type PalletId = Int where 1 <= it <= 16  // Batch n has pallets 2n - 1 and 2n.
+type TestId = Int where 1 <= it <= 8
+type Site = Int where 1 <= it <= 2
+type Few = Int where 1 <= it <= 4
+
+// The second is small enough to run out.
+const pallet_sizes = [100, 4]
 
 data Made { day: MadeOn, grade: Grade, cement: Cement, sample: Sample? }
 
+// With no grade, it asks for the batch's own.
+data Line { pallet_id: Int, blocks: Int, grade: Grade? = none }
+data Order { pallet_id: PalletId, blocks: Few, grade: Grade? }
+
+fn Order.line(self) -> Line {
+  Line { pallet_id: @pallet_id, blocks: @blocks, grade: @grade }
+}
+
 type Action =
-  | test_one(Pick, Sample)
-  | void(Pick)
-  | ship(Pick)
-  | break_some(Pick)
-  | regrade(Pick, Grade)
+  | make(Made)
+  | remove(BatchId)
+  | test_one(PalletId, Sample)
+  | void(TestId)
+  | ship(Site, Order, Order?)
+  | ship_all_ready(Site, with_one_more: PalletId?)
+  | break_some(PalletId, Few)
+  | regrade(BatchId, Grade)
   | temperature(Day, Sky?)
   | set_table(Rates)
   | next_day
 
 type Actions = List<Action> where it.size <= 12
 
-data Lot { id: Int, made: Made, grade: Grade, in_stock: Int = 100, shipped: List<Grade> = [] }
+data Lot { id: Int, made: Made, grade: Grade }
+data Blocks is Json { made: Int, in_stock: Int, shipped: Int = 0, tested: Int = 0, broken: Int = 0 }
+data Pallet is Json { id: Int, batch_id: Int, blocks: Blocks }
+data Sent { site: Int, batch_id: Int, grade: Grade, blocks: Int }
 data Result { batch_id: Int, mpa: F64, is_void: Bool = false }
 
 data Model {
   lots: List<Lot> = [],
+  last_batch_id: Int = 0,
+  pallets: List<Pallet> = [],
+  sent: List<Sent> = [],
   results: List<Result> = [],
   skies: Map<Int, Sky> = Map(),
   rates: Rates = :usual,
@@ -75,6 +99,24 @@ data Model {
 }
 
 // ## What the model says of a batch
+
+fn Model.find_lot(self, id: Int) -> Lot? { copy @lots.first_where(lot => lot.id == id) }
+
+fn Model.lot_on(self, pallet_id: Int) -> Lot? { @find_lot((pallet_id + 1) / 2) }
+
+fn Model.blocks_of(self, lot: Lot) -> Blocks {
+  total(@pallets.filter(pallet => pallet.batch_id == lot.id))
+}
+
+fn total(pallets: [Pallet]) -> Blocks {
+  Blocks {
+    made: pallets.sum(pallet => pallet.blocks.made),
+    in_stock: pallets.sum(pallet => pallet.blocks.in_stock),
+    shipped: pallets.sum(pallet => pallet.blocks.shipped),
+    tested: pallets.sum(pallet => pallet.blocks.tested),
+    broken: pallets.sum(pallet => pallet.blocks.broken),
+  }
+}
 
 // The related batches from `lot` outward, in one direction, starting with itself.
 fn Model.walk(self, lot: Lot, is_forward: Bool, is_related: fn(Made) -> Bool) -> List<Lot> {
@@ -150,39 +192,135 @@ fn Model.status(self, lot: Lot) -> Str {
 
 // ## Acting on both
 
-// Each batch has one pallet, with the same id.
+// This is "done" if the reply has the status `success`, and otherwise "missing" or a conflict's
+// code.
+fn outcome(reply: Reply, success: Int) -> Text {
+  if reply.status() == success { return "done" }
+  if reply.status() == 404 { return "missing" }
+  expect reply.status() == 409
+  reply.text_at("code")
+}
+
+// Takes blocks out of stock, counts them by `count`, and returns the outcome.
+fn Model.take_blocks(edit self, pallet_id: Int, blocks: Int, count: fn(edit Blocks)) -> Text {
+  edit pallet = @pallets.first_where(pallet => pallet.id == pallet_id) else return "missing"
+  if blocks > pallet.blocks.in_stock { return "too_few_blocks" }
+  pallet.blocks.in_stock -= blocks
+  count(edit pallet.blocks)
+  "done"
+}
+
+fn Model.make(edit self, made: Made) {
+  @last_batch_id += 1
+  id = @last_batch_id
+  added = post_batch(manager(), "{date(made.day)}", made.grade.id, made.cement, pallet_sizes)
+  expect added.int_at("id") == id
+  @lots.push(Lot { id, made, grade: made.grade })
+  for i, size in pallet_sizes {
+    blocks = Blocks { made: size, in_stock: size }
+    @pallets.push(Pallet { id: 2 * id - 1 + i, batch_id: id, blocks })
+  }
+
+  if made.sample is some(sample) { @test_one(2 * id - id % 2, sample) }
+}
+
+fn Model.test_one(edit self, pallet_id: Int, sample: Sample) {
+  expected = @take_blocks(pallet_id, 1, blocks => blocks.tested += 1)
+  expect outcome(crush(manager(), pallet_id, "{sample.mpa}"), 201) == expected
+  if expected == "done" {
+    @results.push(Result { batch_id: (pallet_id + 1) / 2, mpa: sample.mpa })
+  }
+}
+
+data LineBody is Json { pallet_id: Int, grade_id: Int, blocks: Int }
+
+fn Model.ship(edit self, site: Int, lines: [Line]) {
+  bodies = lines.map(line => {
+    grade = line.grade else @lot_on(line.pallet_id)?.grade else Grade.standard
+    LineBody { pallet_id: line.pallet_id, grade_id: grade.id, blocks: line.blocks }
+  })
+
+  body = json.object().put("site_id", site).put("lines", bodies).finish()
+  var after = copy self
+  expected = after.load(site, lines)
+  expect outcome(manager().post("/shipments", body), 201) == expected
+  if expected == "done" { self = after }
+}
+
+// Returns the outcome of a shipment, and may leave a refused one half done.
+fn Model.load(edit self, site: Int, lines: [Line]) -> Text {
+  for line in lines {
+    taken = @take_blocks(line.pallet_id, line.blocks, blocks => blocks.shipped += line.blocks)
+    if taken != "done" { return taken }
+  }
+
+  for line in lines {
+    lot = @lot_on(line.pallet_id) else panic("its blocks were taken")
+    if (line.grade else lot.grade) != lot.grade { return "wrong_grade" }
+    if @status(lot) != "ready" { return @status(lot) }
+    @sent.push(Sent { site, batch_id: lot.id, grade: lot.grade, blocks: line.blocks })
+  }
+
+  "done"
+}
+
 fn Model.act(edit self, action: Action) {
   match action {
-    :test_one(at, sample) => {
-      expect crush(manager(), at + 1, "{sample.mpa}").status() == 201
-      @results.push(Result { batch_id: at + 1, mpa: sample.mpa })
-      @lots[at].in_stock -= 1
-    }
-    :void(at) => if at < @results.size {
-      status = manager().post("/tests/{at + 1}/void", `{"reason":"mistyped"}`).status()
-      expect status == if @results[at].is_void { 409 } else { 200 }
-      @results[at].is_void = true
-    }
-    :ship(at) => {
-      (status, grade) = (copy @status(@lots[at]), @lots[at].grade)
-      reply = send(manager(), at + 1, 1, grade: grade.id)
-      if status != "ready" {
-        expect reply.text_at("code") == status
+    :make(made) => @make(made)
+    :remove(id) => {
+      removed = outcome(manager().delete("/batches/{id}"), 204)
+      lot = @find_lot(id) else {
+        expect removed == "missing"
         return
       }
 
-      expect reply.status() == 201
-      @lots[at].in_stock -= 1
-      @lots[at].shipped.push(grade)
+      is_unused = @blocks_of(lot).in_stock == @blocks_of(lot).made
+      expect removed == if is_unused { "done" } else { "in_use" }
+      if is_unused {
+        @lots.retain(other => other.id != id)
+        @pallets.retain(pallet => pallet.batch_id != id)
+      }
     }
-    :break_some(at) => {
-      expect manager().post("/pallets/{at + 1}/breakages", `{"blocks":2}`).status() == 200
-      @lots[at].in_stock -= 2
+    :test_one(pallet_id, sample) => @test_one(pallet_id, sample)
+    :void(id) => {
+      voided = outcome(manager().post("/tests/{id}/void", `{"reason":"mistyped"}`), 200)
+      edit result = @results.get(id - 1) else {
+        expect voided == "missing"
+        return
+      }
+
+      expect voided == if result.is_void { "void" } else { "done" }
+      result.is_void = true
     }
-    :regrade(at, grade) => {
-      is_allowed = grade.mpa <= @lots[at].made.grade.mpa
-      expect set_grade(manager(), at + 1, grade.id).status() == if is_allowed { 200 } else { 409 }
-      if is_allowed { @lots[at].grade = grade }
+    :ship(site, first, second) => {
+      var lines: List<Line> = [first.line()]
+      if second is some(order) { lines.push(order.line()) }
+      @ship(site, lines)
+    }
+    :ship_all_ready(site, one_more) => {
+      ready = @lots.filter(lot => @status(lot) == "ready").map(lot => lot.id)
+      var lines = @pallets
+        .filter(pallet => ready.has(pallet.batch_id) and pallet.blocks.in_stock > 0)
+        .map(pallet => Line { pallet_id: pallet.id, blocks: 1 })
+
+      if one_more is some(pallet_id) { lines.insert(lines.size / 2, Line { pallet_id, blocks: 1 }) }
+      if not lines.is_empty() { @ship(site, lines) }
+    }
+    :break_some(pallet_id, count) => {
+      reply = manager().post("/pallets/{pallet_id}/breakages", "\{\"blocks\":{count}}")
+      expected = @take_blocks(pallet_id, count, blocks => blocks.broken += count)
+      expect outcome(reply, 200) == expected
+    }
+    :regrade(id, grade) => {
+      regraded = outcome(set_grade(manager(), id, grade.id), 200)
+      edit lot = @lots.first_where(lot => lot.id == id) else {
+        expect regraded == "missing"
+        return
+      }
+
+      is_allowed = grade.mpa <= lot.made.grade.mpa
+      expect regraded == if is_allowed { "done" } else { "not_a_lower_grade" }
+      if is_allowed { lot.grade = grade }
     }
     :temperature(day, some(sky)) => {
       reply = manager().put("/temperatures/{date(day)}", "\{\"celsius\":{sky.celsius}}")
@@ -222,6 +360,7 @@ data ShownBatch is Json {
   can_ship_on: Date?,
   covered_by_batch: Int?,
   held_by_batches: List<Int>,
+  blocks: Blocks,
 }
 
 fn Model.show(self, lot: Lot) -> ShownBatch {
@@ -242,38 +381,39 @@ fn Model.show(self, lot: Lot) -> ShownBatch {
     can_ship_on: if is_cleared { cured_on.map(day => date(day)) } else { none },
     covered_by_batch: @covered_by(lot),
     held_by_batches: @held_by(lot, lot.grade),
+    blocks: @blocks_of(lot),
   }
 }
 
 fn Model.compare(self) {
   listed = json.decode<List<ShownBatch>>(manager().get("/batches").json_at("items"))
   expect listed.reversed() == @lots.map(lot => @show(lot))
+  expect json.decode<List<Pallet>>(manager().get("/pallets").json_at("items")) == @pallets
 
   holds = manager().get("/holds")
-  in_yard = @lots.filter(lot => @is_held(lot, lot.grade)).sum(lot => lot.in_stock)
-  expect holds.int_at("in_yard") == in_yard
-  expect holds.int_at("at_sites") == @lots.sum(lot => lot.shipped.count(as => @is_held(lot, as)))
+  in_yard = @lots.filter(lot => @is_held(lot, lot.grade)).sum(lot => @blocks_of(lot).in_stock)
+  at_sites = @sent.filter(sent => {
+    @is_held(@find_lot(sent.batch_id) else panic("it has shipped"), sent.grade)
+  })
 
-  stock = manager().get("/stock")
-  expect stock.int_at("blocks.made") == 100 * @lots.size
-  expect stock.int_at("blocks.in_stock") == @lots.sum(lot => lot.in_stock)
-  expect stock.int_at("blocks.shipped") == @lots.sum(lot => lot.shipped.size)
-  expect stock.int_at("blocks.tested") == @results.size
+  expect holds.int_at("in_yard") == in_yard
+  expect holds.int_at("at_sites") == at_sites.sum(sent => sent.blocks)
+  expect json.decode<Blocks>(manager().get("/stock").json_at("blocks")) == total(@pallets)
 }
 
 fn run_both(history: [Made; 8], actions: [Action]) {
   with_yard(_ => {
-    open_site("Quay")
+    for name in ["Quay", "Mill"] { open_site(name) }
     var model = Model {}
     for day in 23..=28 { model.act(:temperature(day, :warm)) }
     for at, made in history {
-      _ = post_batch(manager(), "2027-02-{made.day}", made.grade.id, made.cement)
-      model.lots.push(Lot { id: at + 1, made, grade: made.grade })
-      if made.sample is some(sample) {
-        model.act(:test_one(at, sample))
+      model.make(made)
 
-        // Ship whatever can go, so that later failures find blocks at the site.
-        for earlier in 0..=at { model.act(:ship(earlier)) }
+      // Ship whatever can go, so that later failures find blocks at the sites.
+      if made.sample is not none {
+        for id in 1..=at + 1 {
+          model.ship(1 + at % 2, [Line { pallet_id: 2 * id - 1, blocks: 1 }])
+        }
       }
     }
 
