@@ -160,6 +160,16 @@ fn Model.held_by(self, lot: Lot, sold_as: Grade) -> List<Int> {
 
 fn Model.is_held(self, lot: Lot, sold_as: Grade) -> Bool { not @held_by(lot, sold_as).is_empty() }
 
+fn Model.has_failed(self, lot: Lot) -> Bool { not @has_passed(lot, lot, lot.made.grade) }
+
+// Whether `failed` is met before any pass, on some way out from `lot`. Downgrades don't count.
+fn Model.is_in_reach(self, lot: Lot, failed: Lot) -> Bool {
+  @ways_out(lot).any(line => {
+    tested = line.filter(other => not @strengths(other).is_empty())
+    tested[..tested.find_where(other => not @has_failed(other)) else tested.size].has(failed)
+  })
+}
+
 fn Model.covered_by(self, lot: Lot) -> Int? {
   run = @walk(lot, true, other => other.grade == lot.made.grade and other.cement == lot.made.cement)
   tested = try @first_tested(run)
@@ -385,25 +395,100 @@ fn Model.show(self, lot: Lot) -> ShownBatch {
   }
 }
 
+data Held is Json { batch_id: Int, grade_id: Int, blocks: Int, held_by_batches: List<Int> }
+data HeldPallet is Json { id: Int, held: Held }
+data HeldAtSite is Json { id: Int, name: Text, blocks: Int, held: List<Held> }
+
+data Holds is Json {
+  in_yard: Int,
+  at_sites: Int,
+  batch_ids: List<Int>,
+  pallets: List<HeldPallet>,
+  sites: List<HeldAtSite>,
+}
+
+const site_names: List<Text> = ["Quay", "Mill"]
+
+fn Model.held(self, lot: Lot, sold_as: Grade, blocks: Int) -> Held? {
+  if blocks == 0 or not @is_held(lot, sold_as) { return none }
+  Held { batch_id: lot.id, grade_id: sold_as.id, blocks, held_by_batches: @held_by(lot, sold_as) }
+}
+
+fn Model.held_at(self, site: Int, lots: [Lot]) -> List<Held> {
+  lots.flat_map(lot => {
+    sent = @sent.filter(each => each.site == site and each.batch_id == lot.id)
+    Grade.all.filter_map(grade => {
+      @held(lot, grade, sent.filter(each => each.grade == grade).sum(each => each.blocks))
+    })
+  })
+}
+
+// The report of holds, if it's only about these batches.
+fn Model.holds(self, lots: [Lot]) -> Holds {
+  pallets = @pallets.filter_map(pallet => {
+    lot = try lots.first_where(lot => lot.id == pallet.batch_id)
+    HeldPallet { id: pallet.id, held: try @held(lot, lot.grade, pallet.blocks.in_stock) }
+  })
+
+  var sites = List<HeldAtSite>()
+  for at, name in site_names {
+    held = @held_at(at + 1, lots)
+    blocks = held.sum(each => each.blocks)
+    if blocks > 0 { sites.push(HeldAtSite { id: at + 1, name, blocks, held }) }
+  }
+
+  all_held = pallets.map(pallet => pallet.held) + sites.flat_map(site => site.held)
+  Holds {
+    in_yard: pallets.sum(pallet => pallet.held.blocks),
+    at_sites: sites.sum(site => site.blocks),
+    batch_ids: lots.map(lot => lot.id).filter(id => all_held.any(held => held.batch_id == id)),
+    pallets,
+    sites,
+  }
+}
+
+data GradeStock is Json { grade_id: Int, ready: Int, curing: Int, awaiting_test: Int, held: Int }
+data Stock is Json { blocks: Blocks, in_stock: List<GradeStock> }
+
+fn Model.stock_of(self, grade: Grade, status: Str) -> Int {
+  lots = @lots.filter(lot => lot.grade == grade and @status(lot) == status)
+  lots.sum(lot => @blocks_of(lot).in_stock)
+}
+
+fn Model.stock(self) -> Stock {
+  grades = Grade.all.filter(grade => {
+    @lots.any(lot => lot.grade == grade and @blocks_of(lot).in_stock > 0)
+  })
+
+  in_stock = grades.map(grade => {
+    GradeStock {
+      grade_id: grade.id,
+      ready: @stock_of(grade, "ready"),
+      curing: @stock_of(grade, "curing"),
+      awaiting_test: @stock_of(grade, "awaiting_test"),
+      held: @stock_of(grade, "held"),
+    }
+  })
+
+  Stock { blocks: total(@pallets), in_stock }
+}
+
 fn Model.compare(self) {
   listed = json.decode<List<ShownBatch>>(manager().get("/batches").json_at("items"))
   expect listed.reversed() == @lots.map(lot => @show(lot))
   expect json.decode<List<Pallet>>(manager().get("/pallets").json_at("items")) == @pallets
+  expect json.decode<Stock>(manager().get("/stock").body) == @stock()
 
-  holds = manager().get("/holds")
-  in_yard = @lots.filter(lot => @is_held(lot, lot.grade)).sum(lot => @blocks_of(lot).in_stock)
-  at_sites = @sent.filter(sent => {
-    @is_held(@find_lot(sent.batch_id) else panic("it has shipped"), sent.grade)
-  })
-
-  expect holds.int_at("in_yard") == in_yard
-  expect holds.int_at("at_sites") == at_sites.sum(sent => sent.blocks)
-  expect json.decode<Blocks>(manager().get("/stock").json_at("blocks")) == total(@pallets)
+  expect json.decode<Holds>(manager().get("/holds").body) == @holds(@lots)
+  for failed in @lots.filter(lot => @has_failed(lot)) {
+    expect json.decode<Holds>(manager().get("/holds?failed_batch={failed.id}").body)
+      == @holds(@lots.filter(lot => @is_in_reach(lot, failed)))
+  }
 }
 
 fn run_both(history: [Made; 8], actions: [Action]) {
   with_yard(_ => {
-    for name in ["Quay", "Mill"] { open_site(name) }
+    for name in site_names { open_site(name) }
     var model = Model {}
     for day in 23..=28 { model.act(:temperature(day, :warm)) }
     for at, made in history {
@@ -428,4 +513,43 @@ fn run_both(history: [Made; 8], actions: [Action]) {
 test "the server agrees with a plain model" (history: [Made; 8], actions: Actions) {
   set_time_limit(5m)
   run_both(history, actions)
+}
+
+// Generated runs are short, and seldom get this far.
+test "they agree as shipped blocks are failed, downgraded and cleared" {
+  plain = Made { day: 22, grade: :standard, cement: 1, sample: none }
+  history = [
+    Made { ..plain, day: 23 },
+    Made { ..plain, sample: :fair },
+    Made { ..plain, day: 23, grade: :heavy },
+    Made { ..plain, day: 24, sample: :strong },
+    Made { ..plain, day: 23, cement: 2 },
+    Made { ..plain, day: 24, grade: :heavy, sample: :strong },
+    Made { ..plain, day: 24, cement: 2, sample: :fair },
+    Made { ..plain, day: 24, grade: :light, cement: 2 },
+  ]
+
+  set_time_limit(2m)
+  run_both(history, [
+    :ship_all_ready(1, with_one_more: 15),
+    :ship_all_ready(1, with_one_more: 1),
+    :test_one(7, :weak),
+    :regrade(1, :light),
+    :regrade(4, :light),
+    :ship_all_ready(2, with_one_more: none),
+    :test_one(11, :fair),
+    :break_some(6, 3),
+    :void(5),
+    :regrade(1, :standard),
+    :remove(8),
+    :remove(1),
+    :set_table(:too_hot),
+    :ship_all_ready(2, with_one_more: 13),
+    :temperature(29, :cool),
+    :next_day,
+    :ship_all_ready(2, with_one_more: none),
+    :temperature(25, none),
+    :set_table(:wintry),
+    :make(Made { ..plain, sample: :crumbled }),
+  ])
 }
