@@ -1,4 +1,5 @@
 import keys
+import tasks
 import server/scenarios { wait }
 import ./yard {
   add_grades_and_cement, crush, heavy, light, manager, open_site, send, set_grade, standard,
@@ -170,5 +171,39 @@ test "the manager can remove a mistaken batch, until any of its blocks have gone
     expect manager().delete("/batches/1").status() == 204
     expect manager().delete("/batches/1").status() == 404
     expect manager().get("/stock").int_at("blocks.made") == 100
+  })
+}
+
+test "a batch that's removed just as its sample fails can't take the result with it" {
+  with_yard(yard => {
+    for _ in 0..2 { _ = post_batch(yard.worker, "2027-02-10") }
+    replies = simulate(only: [], () => {
+      tasks.map_index(2, i => {
+        if i == 0 { manager().delete("/batches/2") } else { crush(yard.tester, 2, "5") }
+      })
+    })
+
+    is_removed = replies[0].status() == 204
+    expect replies.map(reply => reply.status()) == if is_removed { [204, 404] } else { [409, 201] }
+    expect statuses() == if is_removed { "curing" } else { "held held" }
+  })
+}
+
+test "blocks that ship just as they're downgraded don't go as the old grade afterward" {
+  with_yard(yard => {
+    open_site("Quay")
+    record_temperatures(11, 14, celsius: 20)
+    _ = post_batch(yard.worker, "2027-02-10")
+    _ = crush(yard.tester, 1, "8")
+    replies = simulate(only: [], () => {
+      tasks.map_index(2, i => {
+        if i == 0 { send(yard.worker, 1, 10) } else { set_grade(manager(), 1, light) }
+      })
+    })
+
+    shipped = if replies[0].status() == 201 { 10 } else { 0 }
+    if shipped == 0 { expect replies[0].text_at("code") == "wrong_grade" }
+    expect replies[1].int_at("blocks.shipped") == shipped
+    expect manager().get("/stock").int_at("blocks.in_stock") == 99 - shipped
   })
 }
