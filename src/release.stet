@@ -79,17 +79,6 @@ pub proof fn the_date_has_come_only_when_ready(goods: Goods, results: [Tested], 
   spec standing = assess(goods, results, weather)
   claim (standing.status == :ready)
     == (standing.can_ship_on() is some(day) and day <= weather.today.day_number())
-
-  (made_on, today) = (goods.batch.made_on.day_number(), weather.today.day_number())
-  if standing.progress.cured_on is some(day) {
-    curing.curing_never_goes_back(
-      weather.table,
-      weather.temperatures,
-      made_on,
-      min(day, today),
-      today,
-    )
-  }
 }
 
 pub proof fn missing_temperatures_release_nothing(
