@@ -69,7 +69,7 @@ This is proved of every route: a shipment is saved only if, in the same transact
 The database checks these at run time, whichever route or program writes:
 - Each pallet's blocks made equal those in stock, shipped, tested and broken. No count is negative, and the shipped and tested counts match the shipments and tests.
 - A pallet's batch and its number made never change, and no block comes back into stock. A pallet is deleted only with its batch, and only if it's full. Another program could still add a pallet to a batch, and that would count as blocks made.
-- A shipment can't be changed, a result can only be voided, and a batch keeps the day, grade and cement that it was made with.
+- A shipment's site and its saved lines can't be changed, a result can only be voided, and a batch keeps the day, grade and cement that it was made with.
 - Each batch is judged by its weakest result, is never sold as stronger than it was made, and ships as its current grade.
 
 The proofs stop at SQL, since they can't see what a statement reads or writes. So these are only tested:
