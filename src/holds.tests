@@ -75,6 +75,20 @@ test "the report can be narrowed to what one failure reaches" {
   })
 }
 
+test "a failure's report leaves out downgraded blocks that only another failure holds" {
+  with_yard(yard => {
+    for _ in 0..3 { _ = post_batch(yard.worker, "2027-02-10") }
+    for (pallet_id, strength) in [(1, "5"), (3, "2")] {
+      _ = crush(yard.tester, pallet_id, strength)
+    }
+
+    // Batch 1's sample is strong enough for what batch 2 is now sold as, and batch 3's isn't.
+    _ = set_grade(manager(), 2, light)
+    expect manager().get("/holds?failed_batch=3").json_at("batch_ids") == "[1,2,3]"
+    expect manager().get("/holds?failed_batch=1").json_at("batch_ids") == "[1,3]"
+  })
+}
+
 test "blocks that ship just as their test fails are either stopped or reported" {
   with_late_failure(yard => {
     replies = tasks.map_index(2, i => {
