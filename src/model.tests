@@ -162,11 +162,12 @@ fn Model.is_held(self, lot: Lot, sold_as: Grade) -> Bool { not @held_by(lot, sol
 
 fn Model.has_failed(self, lot: Lot) -> Bool { not @has_passed(lot, lot, lot.made.grade) }
 
-// Whether `failed` is met before any pass, on some way out from `lot`. Downgrades don't count.
-fn Model.is_in_reach(self, lot: Lot, failed: Lot) -> Bool {
+// Whether `failed` is met before any pass, on some way out from `lot`.
+fn Model.is_in_reach(self, lot: Lot, sold_as: Grade, failed: Lot) -> Bool {
   @ways_out(lot).any(line => {
     tested = line.filter(other => not @strengths(other).is_empty())
-    tested[..tested.find_where(other => not @has_failed(other)) else tested.size].has(failed)
+    first_pass = tested.find_where(other => @has_passed(other, lot, sold_as)) else tested.size
+    tested[..first_pass].has(failed)
   })
 }
 
@@ -409,30 +410,31 @@ data Holds is Json {
 
 const site_names: List<Text> = ["Quay", "Mill"]
 
-fn Model.held(self, lot: Lot, sold_as: Grade, blocks: Int) -> Held? {
+fn Model.held(self, lot: Lot, sold_as: Grade, blocks: Int, failed: Lot?) -> Held? {
   if blocks == 0 or not @is_held(lot, sold_as) { return none }
+  if failed is some(one) and not @is_in_reach(lot, sold_as, one) { return none }
   Held { batch_id: lot.id, grade_id: sold_as.id, blocks, held_by_batches: @held_by(lot, sold_as) }
 }
 
-fn Model.held_at(self, site: Int, lots: [Lot]) -> List<Held> {
-  lots.flat_map(lot => {
+fn Model.held_at(self, site: Int, failed: Lot?) -> List<Held> {
+  @lots.flat_map(lot => {
     sent = @sent.filter(each => each.site == site and each.batch_id == lot.id)
     Grade.all.filter_map(grade => {
-      @held(lot, grade, sent.filter(each => each.grade == grade).sum(each => each.blocks))
+      @held(lot, grade, sent.filter(each => each.grade == grade).sum(each => each.blocks), failed)
     })
   })
 }
 
-// The report of holds, if it's only about these batches.
-fn Model.holds(self, lots: [Lot]) -> Holds {
+// The report of holds, which may be narrowed to one failure.
+fn Model.holds(self, failed: Lot?) -> Holds {
   pallets = @pallets.filter_map(pallet => {
-    lot = try lots.first_where(lot => lot.id == pallet.batch_id)
-    HeldPallet { id: pallet.id, held: try @held(lot, lot.grade, pallet.blocks.in_stock) }
+    lot = try @find_lot(pallet.batch_id)
+    HeldPallet { id: pallet.id, held: try @held(lot, lot.grade, pallet.blocks.in_stock, failed) }
   })
 
   var sites = List<HeldAtSite>()
   for at, name in site_names {
-    held = @held_at(at + 1, lots)
+    held = @held_at(at + 1, failed)
     blocks = held.sum(each => each.blocks)
     if blocks > 0 { sites.push(HeldAtSite { id: at + 1, name, blocks, held }) }
   }
@@ -441,7 +443,7 @@ fn Model.holds(self, lots: [Lot]) -> Holds {
   Holds {
     in_yard: pallets.sum(pallet => pallet.held.blocks),
     at_sites: sites.sum(site => site.blocks),
-    batch_ids: lots.map(lot => lot.id).filter(id => all_held.any(held => held.batch_id == id)),
+    batch_ids: @lots.map(lot => lot.id).filter(id => all_held.any(held => held.batch_id == id)),
     pallets,
     sites,
   }
@@ -479,10 +481,10 @@ fn Model.compare(self) {
   expect json.decode<List<Pallet>>(manager().get("/pallets").json_at("items")) == @pallets
   expect json.decode<Stock>(manager().get("/stock").body) == @stock()
 
-  expect json.decode<Holds>(manager().get("/holds").body) == @holds(@lots)
+  expect json.decode<Holds>(manager().get("/holds").body) == @holds(none)
   for failed in @lots.filter(lot => @has_failed(lot)) {
     expect json.decode<Holds>(manager().get("/holds?failed_batch={failed.id}").body)
-      == @holds(@lots.filter(lot => @is_in_reach(lot, failed)))
+      == @holds(failed)
   }
 }
 
