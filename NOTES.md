@@ -32,7 +32,7 @@ SPEC.md leaves these open. Each says what the service does until the owner decid
 - A downgrade applies to all of a batch's stock, and can be undone. Samples of the same mix then only have to reach the lower grade, but a failure of another mix with the same cement still holds it.
 - Shipped blocks are judged at the grade that they were shipped as.
 - The report of holds only has what a failure holds. It doesn't list shipped blocks whose pass was later voided, or whose temperatures were corrected.
-- With `failed_batch`, that report has the batches that the failure reaches at the grades that they were made to. After a downgrade, it can list blocks that only another failure still holds.
+- With `failed_batch`, that report has the blocks that this failure holds at the grade that they're sold as, even if a nearer failure holds them too.
 - A shipment's line has to name its batch's current grade, and a shipment goes whole or not at all.
 - A held pallet can be moved, and an empty one can't.
 - A breakage, a cement delivery and a grade can't be changed once recorded. A batch can be removed only while all of its blocks are in stock.

@@ -35,11 +35,19 @@ fn show_holds(_: Worker, edit tx: Tx, filter: Filter) -> Report {
   suspects = suspect_batches(edit tx, filter.failed_batch)
   nearest = standings.nearest_results(edit tx, suspects)
 
-  pallets = lots_in_yard(edit tx, suspects).filter_map(row => {
+  var yard_rows = lots_in_yard(edit tx, suspects), site_rows = lots_at_sites(edit tx, suspects)
+  if filter.failed_batch is some(id) {
+    all_goods = yard_rows.map(row => row.lot.goods) + site_rows.map(row => row.lot.goods)
+    held = held_by_failure(id, Set.of(all_goods), nearest)
+    yard_rows.retain(row => held.has(row.lot.goods))
+    site_rows.retain(row => held.has(row.lot.goods))
+  }
+
+  pallets = yard_rows.filter_map(row => {
     HeldPallet { id: row.pallet_id, location: row.location, held: try row.lot.held(nearest) }
   })
 
-  sites = held_by_site(lots_at_sites(edit tx, suspects), nearest)
+  sites = held_by_site(site_rows, nearest)
   in_yard = pallets.map(pallet => pallet.held)
   at_sites = sites.flat_map(site => site.held)
   Report {
@@ -49,6 +57,14 @@ fn show_holds(_: Worker, edit tx: Tx, filter: Filter) -> Report {
     pallets,
     sites,
   }
+}
+
+// A downgrade can take a failure's suspects out of its reach. Their nearest results are enough to
+// tell, since they include each tested suspect, and the passes that the suspects lie between.
+fn held_by_failure(failed_batch: Int, suspects: Set<Goods>, nearest: Nearest) -> Set<Goods> {
+  results = nearest.all()
+  failure = results.first_where(tested => tested.batch.id == failed_batch) else return Set()
+  Set.of(suspects.keys().filter(goods => failure.holds(goods, results)))
 }
 
 fn Lot.held(self, nearest: Nearest) -> Held? {

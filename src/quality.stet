@@ -59,6 +59,21 @@ fn Tested.covers(self, goods: Goods, results: [Tested]) -> Bool {
     })
 }
 
+// Unlike a verdict, this also counts a failure that lies behind a nearer one.
+pub fn Tested.holds(self, goods: Goods, results: [Tested]) -> Bool {
+  claim result == quality_rules.holds(self, goods, results)
+
+  not @passes_for(goods) and (@reaches(:grade, goods, results) or @reaches(:cement, goods, results))
+}
+
+fn Tested.reaches(self, link: Link, goods: Goods, results: [Tested]) -> Bool {
+  @batch.shares(link, goods.batch) and not results.any(other => {
+    other.passes_for(goods)
+      and other.batch.shares(link, goods.batch)
+      and other.batch.is_between(goods.batch, @batch)
+  })
+}
+
 // These are ids of tested batches.
 pub data Verdict { held_by: List<Int>, covered_by: Int? }
 
