@@ -1,6 +1,6 @@
 import keys
 import server/scenarios
-import ./yard { add_person, manager, test_keys, with_server }
+import ./yard { add_person, manager, test_keys, with_server, with_token }
 
 with scenarios, Keys, keys.KeyChecks = test_keys()
 
@@ -8,5 +8,25 @@ test "no manager can get a second token for the admin" {
   with_server(() => {
     expect add_person("bob", :manager).post("/accounts/1/token", "").status() == 409
     expect manager().post("/accounts/1/token", "").text_at("code") == "admin_token"
+  })
+}
+
+type AccountId = Int where 1 <= it <= 3
+type Replacements = List<AccountId> where it.size <= 5
+
+test "only the last token that an account was given works" (replaced: Replacements) {
+  with_server(() => {
+    var last = [manager(), add_person("bob", :manager), add_person("ann", :worker)]
+    for id in replaced {
+      reply = manager().post("/accounts/{id}/token", "")
+      if reply.status() == 201 {
+        expect last[id - 1].get("/grades").status() == 401
+        last[id - 1] = with_token("account {id}", reply.text_at("token"))
+      } else {
+        expect id == 1 and reply.status() == 409
+      }
+
+      for client in last { expect client.get("/grades").status() == 200 }
+    }
   })
 }
