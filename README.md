@@ -50,7 +50,7 @@ A tester may do all that a worker may, and a manager all that a tester may. The 
 | | `PUT /batches/:id/grade` | Downgrades its stock |
 | | `POST /tests/:id/void`, `DELETE /batches/:id` | Corrects a mistake. A void takes `{"reason": "mistyped"}` |
 | | `GET` or `POST /accounts` | `{"name": "Ann", "role": "worker"}` |
-| | `POST /accounts/:id/token` | Returns a new token, and ends the last one |
+| | `POST /accounts/:id/token` | Returns a new token, and ends the last one. The admin's is changed only by setting `ADMIN_TOKEN` |
 
 Every filter is optional. A list has up to 100 `items`, and its `next` goes in `?after=` to get more. A refusal has an `error`, and often a `code`. A write that's repeated with the same `Idempotency-Key` header is only done once.
 

@@ -23,7 +23,7 @@ pub type Tester = verbs.HasRole<Text, 1>
 pub type Manager = verbs.HasRole<Text, 2>
 
 // The first migration adds this account, which is a manager.
-const admin_id: Str = "1"
+pub const admin_id = 1
 
 data TokenOwner is Row { id: Int, role: Role }
 
@@ -34,11 +34,12 @@ pub fn sign_in(request: http.SignInRequest, admin_token: keys.Key) -> auth.SignI
   }
 
   if proof is not none {
-    return auth.by_proof_lookup(proof, _ => :found(copy admin_id, Int(Role.manager)))
+    return auth.by_proof_lookup(proof, _ => :found("{admin_id}", Int(Role.manager)))
   }
 
   auth.by_hash(request.bearer(), hash => {
     owner = Accounts.whole().find_by_token<TokenOwner>("token_hash", hash) else return :unknown
+    if owner.id == admin_id { return :unknown }  // An older build may have stored one.
     :found("{owner.id}", Int(owner.role))
   })
 }

@@ -1,4 +1,5 @@
 // The manager adds accounts, and hands out their tokens.
+import error
 import json { Json }
 import sql { Row }
 import server/auth
@@ -35,6 +36,10 @@ fn add_account(manager: Manager, edit tx: Tx, new: NewAccount) -> Created<Added>
 
 // The account's last token stops working. `must_change` fails with 404 if no row matches.
 fn replace_token(manager: Manager, edit tx: Tx, id: Int) -> http.Response {
+  if id == access.admin_id {
+    fail error.conflict("the admin's token is the setting ADMIN_TOKEN", code: "admin_token")
+  }
+
   token = auth.new_token()
   tx.must_change(
     "update {access.accounts_to_write(manager)} set token_hash = {token.hash} where id = {id}"

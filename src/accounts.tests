@@ -1,5 +1,7 @@
 import keys
+import server/db
 import server/scenarios
+import server/test_db
 import ./yard { add_person, manager, test_keys, with_server, with_token }
 
 with scenarios, Keys, keys.KeyChecks = test_keys()
@@ -8,6 +10,20 @@ test "no manager can get a second token for the admin" {
   with_server(() => {
     expect add_person("bob", :manager).post("/accounts/1/token", "").status() == 409
     expect manager().post("/accounts/1/token", "").text_at("code") == "admin_token"
+  })
+}
+
+test "a token that an older build stored for the admin doesn't work" {
+  with_server(() => {
+    expect manager().post("/accounts", `{"name":"bob","role":"manager"}`).status() == 201
+    with db.Pool = db.new_pool(), db.Db = test_db.of_scene() {
+      db.transaction(tx => {
+        tx.execute(db.unchecked("update account set token_hash = sha256(name::bytea)"))
+      })
+    }
+
+    expect with_token("bob", "bob").get("/grades").status() == 200
+    expect with_token("old admin", "admin").get("/grades").status() == 401
   })
 }
 
