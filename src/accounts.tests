@@ -1,4 +1,5 @@
 import keys
+import tasks
 import server/db
 import server/scenarios
 import server/test_db
@@ -44,5 +45,21 @@ test "only the last token that an account was given works" (replaced: Replacemen
 
       for client in last { expect client.get("/grades").status() == 200 }
     }
+  })
+}
+
+// If Bob goes first, his new token is the one that's ended. If he goes second, he's signed out.
+test "a leaver can't keep a token by replacing it just as the manager does" {
+  with_server(() => {
+    clients = [add_person("bob", :manager), manager()]
+    replies = simulate(only: [], () => {
+      tasks.map_index(2, i => clients[i].post("/accounts/2/token", ""))
+    })
+
+    if replies[0].status() != 401 {
+      expect with_token("leaver", replies[0].text_at("token")).get("/grades").status() == 401
+    }
+
+    expect with_token("heir", replies[1].text_at("token")).get("/grades").status() == 200
   })
 }
