@@ -8,3 +8,6 @@ limits src/main.stet
   // One file says who may write each table.
   only src/access may use server/tables
   nobody may use db.unchecked
+
+  // The library's callers don't look the token up again in the request's transaction.
+  nobody may use http.SignedIn.admit, verbs.HasRole.admit, http.Staff.admit, http.MaybeStaff.admit
