@@ -17,6 +17,7 @@ SPEC.md leaves these open. Each says what the service does until the owner decid
 4. A missing temperature never speeds up curing, or brings a predicted date forward.
 5. Blocks made equal those in stock, shipped, tested and broken, and downgrading never changes that total.
 6. Only a tester or the manager enters results, and only the manager changes what they're judged by.
+7. An account has one token at a time, and one that has been replaced can start nothing more.
 
 ## Other rules
 - A batch cures by whole days. The day that it's made doesn't count, and nor does today until it's over.

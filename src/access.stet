@@ -1,10 +1,12 @@
 // Who is calling, and which tables they may write. Everyone who's signed in works at the one yard,
 // and may read its records. To write a table, a handler has to show a caller whose role allows it.
 
+import error
 import json { Json }
 import keys
 import sql { Row }
 import server/auth
+import server/db { Tx }
 import server/http { SignedIn }
 import server/row_ids
 import server/tables
@@ -18,30 +20,77 @@ pub type Role = worker | tester | manager
 pub Role is Json
 pub Role is Row
 
-pub type Worker = SignedIn<Text>
-pub type Tester = verbs.HasRole<Text, 1>
-pub type Manager = verbs.HasRole<Text, 2>
-
 // The first migration adds this account, which is a manager.
 pub const admin_id = 1
 
+// The admin's token is a setting. Every other is stored, as its hash.
+pub type Bearer = admin | stored(account_id: Int, token_hash: [u8; 32])
+
+fn Bearer.account_id(self) -> Int {
+  match self {
+    :admin => admin_id
+    :stored(id, _) => id
+  }
+}
+
 data TokenOwner is Row { id: Int, role: Role }
 
-// The admin's token is a setting. Every other is stored, as its hash.
-pub fn sign_in(request: http.SignInRequest, admin_token: keys.Key) -> auth.SignIn<Text> {
+pub fn sign_in(request: http.SignInRequest, admin_token: keys.Key) -> auth.SignIn<Bearer> {
   proof = auth.verify_key("ADMIN_TOKEN", request.bearer(), admin_token) catch e {
     return auth.key_unavailable(e)
   }
 
   if proof is not none {
-    return auth.by_proof_lookup(proof, _ => :found("{admin_id}", Int(Role.manager)))
+    return auth.by_proof_lookup_with_id(
+      proof,
+      _ => :found(Bearer.admin, Int(Role.manager)),
+      bearer => "{bearer.account_id()}",
+    )
   }
 
-  auth.by_hash(request.bearer(), hash => {
-    owner = Accounts.whole().find_by_token<TokenOwner>("token_hash", hash) else return :unknown
-    if owner.id == admin_id { return :unknown }  // An older build may have stored one.
-    :found("{owner.id}", Int(owner.role))
-  })
+  auth.by_hash_with_id(request.bearer(), find_bearer, bearer => "{bearer.account_id()}")
+}
+
+fn find_bearer(take hash: [u8; 32]) -> auth.LookupResult<Bearer> {
+  owner = Accounts.whole().find_by_token<TokenOwner>("token_hash", hash) else return :unknown
+  if owner.id == admin_id { return :unknown }  // An older build may have stored one.
+  :found(Bearer.stored(owner.id, hash), Int(owner.role))
+}
+
+// Each of these is someone whose token still works, as the request's own transaction sees it.
+pub check Worker { pub account_id: Int }
+pub check Tester { pub worker: Worker }
+pub check Manager { pub worker: Worker }
+
+pub Worker is verbs.Caller<Bearer> {
+  checks = ["token"]
+  fn admit(take by: SignedIn<Bearer>, _given: (), edit tx: Tx) -> Worker { confirm(edit tx, by.id) }
+}
+
+pub Tester is verbs.Caller<Bearer> {
+  checks = ["token"]
+  role = Int(Role.tester)
+  fn admit(take by: SignedIn<Bearer>, _given: (), edit tx: Tx) -> Tester {
+    Tester { worker: confirm(edit tx, by.id) }
+  }
+}
+
+pub Manager is verbs.Caller<Bearer> {
+  checks = ["token"]
+  role = Int(Role.manager)
+  fn admit(take by: SignedIn<Bearer>, _given: (), edit tx: Tx) -> Manager {
+    Manager { worker: confirm(edit tx, by.id) }
+  }
+}
+
+// `sign_in` runs before the transaction, so the token may have been replaced since.
+fn confirm(edit tx: Tx, bearer: Bearer) -> Worker {
+  if bearer is :stored(id, hash) {
+    _ = tx.one<Int>("select id from {Accounts.rows()} where id = {id} and token_hash = {hash}")
+      else fail error.new(401, "that token has been replaced", code: "token_replaced")
+  }
+
+  Worker { account_id: bearer.account_id() }
 }
 
 // ## Tables

@@ -10,7 +10,7 @@ import server/verbs { Verbs }
 import ./access { Manager, Role }
 import ./units { Name, Paging }
 
-pub fn add_routes(edit router: http.Router<Text>) {
+pub fn add_routes(edit router: http.Router<access.Bearer>) {
   router.read("GET /accounts", list_accounts)
   router.change("POST /accounts", add_account)
 

@@ -18,7 +18,7 @@ import ./standings { Batch }
 import ./units { Blocks, Name, Paging, Percent }
 import ./weather
 
-pub fn add_routes(edit router: http.Router<Text>) {
+pub fn add_routes(edit router: http.Router<access.Bearer>) {
   router.query("GET /batches", list_batches)
   router.change("POST /batches", add_batch)
   router.query("GET /batches/:id", show_batch)
@@ -133,7 +133,7 @@ fn downgrade(manager: Manager, edit tx: Tx, id: Int, new: NewGrade) -> BatchView
   tx.must_change(
     "update {access.batches_to_correct(manager)} set grade_id = {grade.id} where id = {id}"
   )
-  show_batch(manager.caller, edit tx, id)
+  show_batch(manager.worker, edit tx, id)
 }
 
 // This is for a batch that was recorded wrongly. Once a block has left its stock, it has to stay.
@@ -144,9 +144,9 @@ fn remove_batch(manager: Manager, edit tx: Tx, id: Int) {
   }
 
   tx.execute("""
-    delete from {access.pallet_moves_to_write(manager.caller)}
+    delete from {access.pallet_moves_to_write(manager.worker)}
     where pallet_id in (select p.id from {access.pallets()} p where p.batch_id = {id})
     """)
-  tx.execute("delete from {access.pallets_to_write(manager.caller)} where batch_id = {id}")
+  tx.execute("delete from {access.pallets_to_write(manager.worker)} where batch_id = {id}")
   tx.must_change("delete from {access.batches_to_correct(manager)} where id = {id}")
 }

@@ -11,7 +11,7 @@ import ./access { CementDeliveries, Worker }
 import ./calendar
 import ./units { Name, Paging }
 
-pub fn add_routes(edit router: http.Router<Text>) {
+pub fn add_routes(edit router: http.Router<access.Bearer>) {
   router.read("GET /cement-deliveries", list_deliveries)
   router.change("POST /cement-deliveries", add_delivery)
 }

@@ -9,7 +9,7 @@ import server/verbs { Verbs }
 import ./access { Grades, Manager, Worker }
 import ./units { Name, Paging, Strength }
 
-pub fn add_routes(edit router: http.Router<Text>) {
+pub fn add_routes(edit router: http.Router<access.Bearer>) {
   router.read("GET /grades", list_grades)
   router.change("POST /grades", add_grade)
 }

@@ -8,7 +8,9 @@ import ./access { Worker }
 import ./quality { Goods }
 import ./standings { Nearest }
 
-pub fn add_routes(edit router: http.Router<Text>) { router.query("GET /holds", show_holds) }
+pub fn add_routes(edit router: http.Router<access.Bearer>) {
+  router.query("GET /holds", show_holds)
+}
 
 // Each list has only what's held. `batch_ids` has every batch that's in either of the others.
 data Report is Json {

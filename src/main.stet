@@ -39,7 +39,7 @@ claim never uses access.pallets_to_write except [
   pallets.move_pallet,
 ]
 
-fn add_routes(edit router: http.Router<Text>) {
+fn add_routes(edit router: http.Router<access.Bearer>) {
   accounts.add_routes(edit router)
   grades.add_routes(edit router)
   weather.add_routes(edit router)

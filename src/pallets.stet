@@ -10,7 +10,7 @@ import ./access { Pallets, Worker }
 import ./counts { Counts, Fate }
 import ./units { Blocks, Name, Paging }
 
-pub fn add_routes(edit router: http.Router<Text>) {
+pub fn add_routes(edit router: http.Router<access.Bearer>) {
   router.read("GET /pallets", list_pallets)
   router.change("POST /pallets/:id/breakages", add_breakage)
   router.change("POST /pallets/:id/moves", move_pallet)

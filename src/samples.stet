@@ -11,7 +11,7 @@ import ./access { Manager, StrengthTests, Tester, Worker }
 import ./pallets
 import ./units { Name, Paging, Strength }
 
-pub fn add_routes(edit router: http.Router<Text>) {
+pub fn add_routes(edit router: http.Router<access.Bearer>) {
   router.read("GET /tests", list_tests)
   router.change("POST /tests", add_test)
   router.change("POST /tests/:id/void", void_test)
@@ -56,16 +56,16 @@ data NewTest is Json { pallet_id: Int, strengths_mpa: Strengths }
 
 fn add_test(tester: Tester, edit tx: Tx, new: NewTest) -> Created<StrengthTest> {
   pallet =
-    pallets.take_blocks(tester.caller, edit tx, new.pallet_id, :tested, new.strengths_mpa.size)
+    pallets.take_blocks(tester.worker, edit tx, new.pallet_id, :tested, new.strengths_mpa.size)
   weakest_mpa = new.strengths_mpa.min() else panic("a test has a sample")
   id = row.required(tx.execute_one<Int>("""
     insert into {access.strength_tests_to_write(tester)}
       (pallet_id, strengths_mpa, weakest_mpa, tested_by)
-    values ({pallet.id}, {new.strengths_mpa}::numeric[], {weakest_mpa}, {tester.caller.id}::text::bigint)
+    values ({pallet.id}, {new.strengths_mpa}::numeric[], {weakest_mpa}, {tester.worker.account_id})
     returning id
     """))
 
-  update_weakest(tester.caller, edit tx, pallet.batch_id)
+  update_weakest(tester.worker, edit tx, pallet.batch_id)
   Created(find(edit tx, id))
 }
 
@@ -80,7 +80,7 @@ fn void_test(manager: Manager, edit tx: Tx, id: Int, void: Void) -> StrengthTest
     "update {access.strength_tests_to_void(manager)} set void_reason = {void.reason} where id = {id}"
   )
 
-  update_weakest(manager.caller, edit tx, before.batch_id)
+  update_weakest(manager.worker, edit tx, before.batch_id)
   find(edit tx, id)
 }
 

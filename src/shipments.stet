@@ -12,7 +12,7 @@ import ./pallets
 import ./standings
 import ./units { Blocks, Name, Paging }
 
-pub fn add_routes(edit router: http.Router<Text>) {
+pub fn add_routes(edit router: http.Router<access.Bearer>) {
   router.read("GET /sites", list_sites)
   router.change("POST /sites", add_site)
   router.query("GET /shipments", list_shipments)

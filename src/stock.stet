@@ -8,7 +8,9 @@ import ./access { Worker }
 import ./counts { Counts }
 import ./standings { Batch }
 
-pub fn add_routes(edit router: http.Router<Text>) { router.query("GET /stock", show_stock) }
+pub fn add_routes(edit router: http.Router<access.Bearer>) {
+  router.query("GET /stock", show_stock)
+}
 
 data Report is Json { blocks: Counts, in_stock: List<GradeStock> }
 

@@ -11,7 +11,7 @@ import ./calendar
 import ./curing { Band, Bands, Table, Temperatures }
 import ./units { Celsius, Paging }
 
-pub fn add_routes(edit router: http.Router<Text>) {
+pub fn add_routes(edit router: http.Router<access.Bearer>) {
   router.query("GET /curing-table", show_table)
   router.change("PUT /curing-table", set_table)
   router.read("GET /temperatures", list_temperatures)
