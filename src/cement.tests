@@ -18,3 +18,13 @@ test "a supplier's docket is recorded once, and not before it comes" {
     expect ann.get("/cement-deliveries").text_at("items.0.supplier") == "Bolt"
   })
 }
+
+// With two records of it, a failure would only hold the batches that named the same one.
+test "a docket isn't recorded again just because it's typed in other capitals" {
+  with_server(() => {
+    ann = add_person("ann", :worker)
+    delivery = `{"supplier":"Acme","docket":"A1","kilograms":28000,"delivered_on":"2027-02-01"}`
+    expect ann.post("/cement-deliveries", delivery).status() == 201
+    expect ann.post("/cement-deliveries", delivery.replace("A1", "a1")).status() == 409
+  })
+}
