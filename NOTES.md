@@ -25,6 +25,7 @@ SPEC.md leaves these open. Each says what the service does until the owner decid
 - Curing is worked out afresh from the current table and temperatures, so a correction can put a ready batch back to `curing`.
 - No batch can be recorded until there's a curing table.
 - A recorded day has to be from 2000 up to today, and a batch can't be older than its cement.
+- A supplier's docket, a grade's name and a customer's site are each recorded once, whatever capitals they're typed in. Any other difference in spelling makes a separate record.
 - A batch has one cement delivery. If the silo changes over, record two batches.
 - Batches of one day count as made in the order that they were recorded.
 - A test passes only if every sample reaches the grade's strength. Its blocks come from a pallet's stock.

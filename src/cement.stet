@@ -5,11 +5,12 @@ import sql { Row }
 import time { Date }
 import server/db { Page, Tx }
 import server/http { Created }
+import server/row
 import server/row_ids { Id }
 import server/verbs { Verbs }
 import ./access { CementDeliveries, Worker }
 import ./calendar
-import ./units { Name, Paging }
+import ./units { Name, Paging, is_same_name }
 
 pub fn add_routes(edit router: http.Router<access.Bearer>) {
   router.read("GET /cement-deliveries", list_deliveries)
@@ -34,13 +35,18 @@ data NewDelivery is Json { supplier: Name, docket: Name, kilograms: Kilograms, d
 // If one delivery were recorded twice, a failure would only reach some of its batches.
 fn add_delivery(worker: Worker, edit tx: Tx, new: NewDelivery) -> Created<Delivery> {
   calendar.check_has_begun(new.delivered_on)
-  added = tx.execute_one<Delivery>("""
+  is_taken = tx.all<Delivery>("select * from {access.cement_deliveries()}").any(other => {
+    is_same_name(other.docket, new.docket) and is_same_name(other.supplier, new.supplier)
+  })
+
+  if is_taken {
+    fail error.conflict("that docket is already recorded", code: "docket_taken")
+  }
+
+  Created(row.required(tx.execute_one<Delivery>("""
     insert into {access.cement_deliveries_to_write(worker)}
       (supplier, docket, kilograms, delivered_on)
     values ({new.supplier}, {new.docket}, {new.kilograms}, {new.delivered_on})
-    on conflict (supplier, docket) do nothing returning *
-    """)
-    else fail error.conflict("that docket is already recorded", code: "docket_taken")
-
-  Created(added)
+    returning *
+    """)))
 }

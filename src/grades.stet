@@ -4,10 +4,11 @@ import json { Json }
 import sql { Row }
 import server/db { Page, Tx }
 import server/http { Created }
+import server/row
 import server/row_ids { Id }
 import server/verbs { Verbs }
 import ./access { Grades, Manager, Worker }
-import ./units { Name, Paging, Strength }
+import ./units { Name, Paging, Strength, is_same_name }
 
 pub fn add_routes(edit router: http.Router<access.Bearer>) {
   router.read("GET /grades", list_grades)
@@ -28,11 +29,12 @@ type MinStrength = Strength where it > 0
 data NewGrade is Json { name: Name, min_mpa: MinStrength }
 
 fn add_grade(manager: Manager, edit tx: Tx, new: NewGrade) -> Created<Grade> {
-  added = tx.execute_one<Grade>("""
-    insert into {access.grades_to_write(manager)} (name, min_mpa) values ({new.name}, {new.min_mpa})
-    on conflict (name) do nothing returning *
-    """)
-    else fail error.conflict("a grade already has that name", code: "name_taken")
+  if tx.all<Text>("select name from {access.grades()}").any(name => is_same_name(name, new.name)) {
+    fail error.conflict("a grade already has that name", code: "name_taken")
+  }
 
-  Created(added)
+  Created(row.required(tx.execute_one<Grade>("""
+    insert into {access.grades_to_write(manager)} (name, min_mpa) values ({new.name}, {new.min_mpa})
+    returning *
+    """)))
 }

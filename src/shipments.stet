@@ -10,7 +10,7 @@ import server/verbs { Verbs }
 import ./access { Sites, Worker }
 import ./pallets
 import ./standings
-import ./units { Blocks, Name, Paging }
+import ./units { Blocks, Name, Paging, is_same_name }
 
 pub fn add_routes(edit router: http.Router<access.Bearer>) {
   router.read("GET /sites", list_sites)
@@ -28,13 +28,18 @@ fn list_sites(_: Worker, paging: Paging) -> Page<Site> {
 data NewSite is Json { customer: Name, name: Name }
 
 fn add_site(worker: Worker, edit tx: Tx, new: NewSite) -> Created<Site> {
-  added = tx.execute_one<Site>("""
-    insert into {access.sites_to_write(worker)} (customer, name) values ({new.customer}, {new.name})
-    on conflict (customer, name) do nothing returning *
-    """)
-    else fail error.conflict("that customer already has that site", code: "name_taken")
+  is_taken = tx.all<Site>("select * from {access.sites()}").any(other => {
+    is_same_name(other.name, new.name) and is_same_name(other.customer, new.customer)
+  })
 
-  Created(added)
+  if is_taken {
+    fail error.conflict("that customer already has that site", code: "name_taken")
+  }
+
+  Created(row.required(tx.execute_one<Site>("""
+    insert into {access.sites_to_write(worker)} (customer, name) values ({new.customer}, {new.name})
+    returning *
+    """)))
 }
 
 // A line names the grade that the customer was promised, so weaker blocks can't go in its place.

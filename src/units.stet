@@ -9,6 +9,11 @@ pub type Name = Text
   where 1 <= it.char_count() <= 100 and unicode.trim(it) == it,
     "must be 1 to 100 characters, with no space at either end"
 
+// People type one name in different capitals, and devices encode its accents differently.
+pub fn is_same_name(one: Str, other: Str) -> Bool {
+  unicode.name_key(one) == unicode.name_key(other)
+}
+
 // Crushing strength, in megapascals. A sample that crumbles has none.
 pub type Strength = Decimal(2) where 0 <= it <= 500
 
