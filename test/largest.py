@@ -93,6 +93,27 @@ def check():
     }
 
 
+def check_longest_curing():
+    """Every day since 2000 was too cold, so each batch has all of them to look up in the table."""
+    first = datetime.date(2000, 1, 1)
+    today = datetime.datetime.now(datetime.timezone.utc).date()
+    days = [first + datetime.timedelta(days=i) for i in range((today - first).days)]
+    with ThreadPoolExecutor(4) as pool:
+        list(pool.map(lambda day: ok("PUT", f"/temperatures/{day}", {"celsius": -1}), days))
+
+    ok("POST", "/grades", {"name": "slow", "min_mpa": 7})
+    delivery = {"supplier": "Acme", "docket": "A1", "kilograms": 1, "delivered_on": str(first)}
+    batch = {
+        "made_on": str(first), "grade_id": 2, "pallets": [{"blocks": 1, "location": "bay 1"}],
+        "cement_delivery_id": ok("POST", "/cement-deliveries", delivery)["id"],
+    }
+    for _ in range(500):
+        ok("POST", "/batches", batch)
+
+    assert ok("GET", "/stock")["in_stock"][1]["curing"] == 500
+    assert [batch["status"] for batch in ok("GET", "/batches")["items"]] == ["curing"] * 100
+
+
 servers = [
     subprocess.Popen([os.environ["PROGRAM"]], env={**os.environ, "PORT": str(port), "ADMIN_TOKEN": TOKEN})
     for port in PORTS
@@ -101,6 +122,7 @@ try:
     for port in PORTS:
         wait_until_up(port)
     check()
+    check_longest_curing()
 finally:
     for server in servers:
         server.terminate()
