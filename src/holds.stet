@@ -66,7 +66,13 @@ fn show_holds(_: Worker, edit tx: Tx, filter: Filter) -> Report {
 fn held_by_failure(failed_batch: Int, suspects: Set<Goods>, nearest: Nearest) -> Set<Goods> {
   results = nearest.all()
   failure = results.first_where(tested => tested.batch.id == failed_batch) else return Set()
-  Set.of(suspects.keys().filter(goods => failure.holds(goods, results)))
+  var held = Set<Goods>()
+  for goods in suspects {
+    standings.take_a_break()
+    if failure.holds(goods, results) { held.add(goods) }
+  }
+
+  held
 }
 
 fn Lot.held(self, nearest: Nearest) -> Held? {

@@ -1,6 +1,7 @@
 // Reads batches, and what they're judged on. No status is stored, so none can be out of date.
 import error
 import sql { Row }
+import tasks
 import server/db { Tx }
 import ./access
 import ./calendar
@@ -43,6 +44,19 @@ pub fn find_batch(edit tx: Tx, id: Int) -> Batch {
 
 // Returns the standing of each batch's stock, in the same order.
 pub fn of_batches(edit tx: Tx, batches: [Batch]) -> List<Standing> {
+  assess_each(edit tx, batches, take_a_break)
+}
+
+// A request is stopped if it computes for 250 ms without one. Only a query may take one.
+pub fn take_a_break() {
+  if not tasks.yield_now() { fail error.stopped("the request has ended") }
+}
+
+fn assess_each(
+  edit tx: Tx,
+  batches: [Batch],
+  before_each: fn() fails error.Error,
+) -> List<Standing> {
   claim if succeeds {
     result.size == batches.size and every i in 0..batches.size {
       if result[i].status == :ready { was_seen_fit_to_ship(batches[i]) }
@@ -57,13 +71,23 @@ pub fn of_batches(edit tx: Tx, batches: [Batch]) -> List<Standing> {
   }
 
   nearest = nearest_results(edit tx, batches.map(batch => batch.origin.id))
-  batches.map(batch => release.assess(batch.stock(), nearest.to(batch.origin), yard_weather))
+  var found = List<Standing>()
+  for at, batch in batches {
+    invariant found.size == at and every i in 0..at {
+      if found[i].status == :ready { was_seen_fit_to_ship(batches[i]) }
+    }
+
+    before_each()
+    found.push(release.assess(batch.stock(), nearest.to(batch.origin), yard_weather))
+  }
+
+  found
 }
 
 pub fn of_batch(edit tx: Tx, batch: Batch) -> Standing {
   claim if succeeds and result.status == :ready { was_seen_fit_to_ship(batch) }
 
-  of_batches(edit tx, [batch])[0]
+  assess_each(edit tx, [batch], () => {})[0]
 }
 
 // The table, the temperatures since it was made, the date and its nearest results have been read,
