@@ -113,11 +113,18 @@ pub proof fn a_failure_holds_back_to_the_last_pass(
     if is_related(tested.batch, goods.batch)
         and (goods.batch.made_on, goods.batch.id) <= (tested.batch.made_on, tested.batch.id)
         and (tested.batch.made_on, tested.batch.id) <= (failure.batch.made_on, failure.batch.id) {
-      tested.weakest_mpa < tested.made_mpa and tested.weakest_mpa < goods.sold_mpa
+      has_failed(tested, goods)
     }
   }
 
   claim not judge(goods, results).held_by.is_empty()
+}
+
+// It missed its own grade. If it's the same mix as the goods, it also missed what they're sold as.
+spec fn has_failed(tested: Tested, goods: Goods) -> Bool {
+  tested.weakest_mpa < tested.made_mpa
+    and (tested.batch.made_grade_id != goods.batch.made_grade_id
+      or tested.weakest_mpa < goods.sold_mpa)
 }
 
 spec fn is_related(one: Origin, other: Origin) -> Bool {
@@ -126,7 +133,7 @@ spec fn is_related(one: Origin, other: Origin) -> Bool {
 
 // A newly tested batch that is too weak never lifts a hold, or gives cover.
 pub proof fn a_failure_releases_nothing(goods: Goods, results: [Tested], failure: Tested) {
-  require failure.weakest_mpa < failure.made_mpa, failure.weakest_mpa < goods.sold_mpa
+  require has_failed(failure, goods)
 
   claim if is_held(goods, results) { is_held(goods, results + [failure]) }
   claim if is_covered(goods, results + [failure]) { is_covered(goods, results) }
