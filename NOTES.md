@@ -9,6 +9,9 @@ SPEC.md leaves these open. Each says what the service does until the owner decid
 - **Does a retest clear a failure?** No. A batch is as strong as the weakest sample ever crushed from it, at whatever age. The manager can downgrade the batch, or void a test that was mistyped or taken too early.
 - **What weather does a prediction assume?** A temperature that the manager sets with the curing table. Guessing from recent days would let a missing cold reading bring a date forward.
 - **Can blocks come back from a site?** No. SPEC.md's total has no returns, so a shipment is final.
+- **Should the manager be shown shipped blocks that turn out not to have been fit to ship?** Not unless a failure holds them, which is all that SPEC.md asks for. If their only pass is later voided, or their temperatures are corrected, the batch goes back to `awaiting_test` or `curing`, and no report lists its sites. The alternative is a second list in the report of holds.
+- **May any worker record a batch for a past day?** Yes, back to its cement's delivery. It's `ready` at once if those days were warm enough and a later batch's pass covers it, even one from before it was recorded. The alternative is to leave batches of more than a few days ago to the manager.
+- **Will any other program write to the database?** It's assumed that none will. One could add a pallet to a batch that's `ready`, and those blocks would ship. The alternative is to keep each batch's number made on its own row, and have the database hold its pallets to that.
 
 ## Rules that must always hold
 1. No block ships before its batch has cured enough and is covered by a passing test.
@@ -31,10 +34,9 @@ SPEC.md leaves these open. Each says what the service does until the owner decid
 - A test passes only if every sample reaches the grade's strength. Its blocks come from a pallet's stock.
 - A batch that has passed its own tests is never held by another's failure.
 - `held_by_batches` names only the nearest tested batch on each side, by grade and by cement, where that one failed. Clearing it can show another failure behind it.
-- A downgrade applies to all of a batch's stock, and can be undone. Samples of the same mix then only have to reach the lower grade, but a failure of another mix with the same cement still holds it.
+- A downgrade applies to all of a batch's stock, and can be undone. Samples of the same mix then only have to reach the lower grade, and one that does counts as a pass for it. A failure of another mix with the same cement is still a failure.
 - Shipped blocks are judged at the grade that they were shipped as.
-- The report of holds only has what a failure holds. It doesn't list shipped blocks whose pass was later voided, or whose temperatures were corrected.
-- With `failed_batch`, that report has the blocks that this failure holds at the grade that they're sold as, even if a nearer failure holds them too.
+- With `failed_batch`, the report of holds has the blocks that this failure holds at the grade that they're sold as, even if a nearer failure holds them too.
 - A shipment's line has to name its batch's current grade, and a shipment goes whole or not at all.
 - A held pallet can be moved, and an empty one can't.
 - A breakage, a cement delivery and a grade can't be changed once recorded. A batch can be removed only while all of its blocks are in stock.

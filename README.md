@@ -52,7 +52,7 @@ A tester may do all that a worker may, and a manager all that a tester may. The 
 | | `GET` or `POST /accounts` | `{"name": "Ann", "role": "worker"}` |
 | | `POST /accounts/:id/token` | Returns a new token, and ends the last one. The admin's is changed only by setting `ADMIN_TOKEN` |
 
-Every filter is optional. A list has up to 100 `items`, and its `next` goes in `?after=` to get more. A refusal has an `error`, and often a `code`. A write that's repeated with the same `Idempotency-Key` header is only done once.
+Every filter is optional. A list has up to 100 `items`, and its `next` goes in `?after=` to get more. A refusal has an `error`, and often a `code`. A write that's repeated with the same `Idempotency-Key` header is only done once. A write that keeps colliding with others gets 503, saves nothing, and can be sent again.
 
 ## What's proved, and what's tested
 These are proved of the functions that decide, for any table, temperatures and results that they're given:
@@ -60,21 +60,21 @@ These are proved of the functions that decide, for any table, temperatures and r
 - `cured_on` is the first day on which the table's shares reach 100%, and a prediction comes true if the expected temperature does. `can_ship_on` is that day if the blocks are covered and not held, and otherwise there's none. It's today or earlier exactly when they're `ready`.
 - Leaving out temperatures never makes a batch more cured or `ready`, or either of those days earlier.
 - A failure holds each related batch back to the last passing one. A batch whose own sample is weaker than it's sold as is always held, a newly tested batch that's too weak never lifts a hold or gives cover, and a downgrade never adds a hold.
-- `held_by_batches` names just the nearest failures that hold a batch, and `covered_by_batch` the pass that covers it.
+- `held_by_batches` names just the nearest failures that hold a batch, and `covered_by_batch` the pass that covers it. Whether one given failure holds some blocks follows the same rule of holds.
 - A batch's nearest results give the same holds and cover as the whole history, and name the same batches.
 - Shipping, testing or breaking blocks moves just that many out of stock, and leaves the number made alone.
 
-This is proved of every route: a shipment is saved only if, in the same transaction, each line's blocks were taken from its pallet, and what was read of that pallet's batch showed it to be of the line's grade, cured, covered and not held. The compiler also checks that nothing else writes a shipment's lines, and that a downgrade writes no pallet, where all the counts are kept.
+This is proved of every route: a shipment is saved only if, in the same transaction, each line's blocks were taken from its pallet, and what was read of that pallet's batch showed it to be of the line's grade, cured, covered and not held. That proof would let two identical lines share one taking, which the database refuses. The compiler also checks that nothing else writes a shipment's lines, that a downgrade writes no pallet, where all the counts are kept, and that no route takes one of the library's signed-in callers, whose token wouldn't be checked again in its transaction.
 
 The database checks these at run time, whichever route or program writes:
 - Each pallet's blocks made equal those in stock, shipped, tested and broken. No count is negative, and the shipped and tested counts match the shipments and tests.
 - A pallet's batch and its number made never change, and no block comes back into stock. A pallet is deleted only with its batch, and only if it's full. Another program could still add a pallet to a batch, and that would count as blocks made.
-- A shipment's site and its saved lines can't be changed, a result can only be voided, and a batch keeps the day, grade and cement that it was made with.
+- A shipment's site and its saved lines can't be changed, a result keeps its pallet and strengths and stays void once it's voided, and a batch keeps the day, grade and cement that it was made with. Another program could still add a line to a shipment, or change who tested a sample and when.
 - Each batch is judged by its weakest result, is never sold as stronger than it was made, and ships as its current grade.
 
 The proofs stop at SQL, since they can't see what a statement reads or writes. So these are only tested:
 - That the queries find the right batch, table, temperatures and nearest results, and that a shipment's rows have its lines. The query for the nearest results is tested against the very condition that their proof assumes.
-- That the report of holds has every held block. Its query for the batches that a failure reaches is compared with the proved rule.
-- That a valid shipment is accepted, that replies show what was decided, what day it is in the yard, the report of stock, and who may do what.
+- That the report of holds has every held block, and with `failed_batch` just that failure's. Its query for the batches that a failure reaches is compared with the proved rule.
+- That a valid shipment is accepted, that replies show what was decided, what day it is in the yard, the report of stock, who may do what, that a replaced token stops working, and that a name is only recorded once.
 
-The tests also compare the server with a plain model on generated histories, which have several pallets, lines and sites, changes of table and day, and removed batches. They compare the batches' statuses, dates and counts, and the reports of holds and stock. Others try each route in each role, send the database writes that it must refuse, race requests, lose replies, and run the largest requests through two copies of the built program.
+The tests also compare the server with a plain model on generated histories, which have several pallets, lines and sites, changes of table and day, and removed batches. They compare the batches' statuses, dates and counts, and the reports of holds and stock. Others try each route in each role, send the database writes that it must refuse, race requests, lose replies, and run the largest requests and the longest curing through two copies of the built program.
