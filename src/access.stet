@@ -58,9 +58,9 @@ fn find_bearer(take hash: [u8; 32]) -> auth.LookupResult<Bearer> {
 }
 
 // Each of these is someone whose token still works, as the request's own transaction sees it.
-pub check Worker { pub account_id: Int }
-pub check Tester { pub worker: Worker }
-pub check Manager { pub worker: Worker }
+pub check Worker { pub readonly account_id: Int }
+pub check Tester { pub readonly worker: Worker }
+pub check Manager { pub readonly worker: Worker }
 
 pub Worker is verbs.Caller<Bearer> {
   checks = ["token"]
