@@ -10,12 +10,12 @@ with scenarios, Keys, keys.KeyChecks = test_keys()
 
 test "a batch starts with all of its blocks in stock" {
   with_yard(yard => {
-    added = post_batch(yard.worker, "2027-02-20", pallets: [100, 60])
+    added = post_batch(manager(), "2027-02-20", pallets: [100, 60])
     expect added.json_at("pallets.1")
       == `{"id":2,"batch_id":1,"location":"bay 1","blocks":`
         + `{"made":60,"in_stock":60,"shipped":0,"tested":0,"broken":0}}`
 
-    _ = post_batch(yard.worker, "2027-02-21")
+    _ = post_batch(manager(), "2027-02-21")
     expect yard.worker.get("/pallets?location=bay%201").int_at("items.size") == 3
     expect yard.worker.get("/pallets?batch_id=1").json_at("items") == added.json_at("pallets")
   })
@@ -23,13 +23,13 @@ test "a batch starts with all of its blocks in stock" {
 
 test "a batch needs blocks, a grade, and cement that had already come" {
   with_yard(yard => {
-    expect post_batch(yard.worker, "2027-02-20", pallets: []).status() == 400
-    expect post_batch(yard.worker, "2027-02-20", pallets: [0]).status() == 400
-    expect post_batch(yard.worker, "2027-02-20", grade: 9).status() == 404
-    expect post_batch(yard.worker, "2027-02-20", cement: 9).status() == 404
+    expect post_batch(manager(), "2027-02-20", pallets: []).status() == 400
+    expect post_batch(manager(), "2027-02-20", pallets: [0]).status() == 400
+    expect post_batch(manager(), "2027-02-20", grade: 9).status() == 404
+    expect post_batch(manager(), "2027-02-20", cement: 9).status() == 404
     expect post_batch(yard.worker, "2027-03-02").text_at("code") == "bad_day"
-    expect post_batch(yard.worker, "2027-01-31").text_at("code") == "cement_came_later"
-    expect post_batch(yard.worker, "2027-02-01").status() == 201
+    expect post_batch(manager(), "2027-01-31").text_at("code") == "cement_came_later"
+    expect post_batch(manager(), "2027-02-01").status() == 201
   })
 }
 
@@ -42,7 +42,7 @@ test "a batch needs a curing table" {
 
 test "a batch is ready once it's both cured and covered, on the day that was predicted" {
   with_yard(yard => {
-    for made_on in ["2027-02-25", "2027-02-26"] { _ = post_batch(yard.worker, made_on) }
+    for made_on in ["2027-02-25", "2027-02-26"] { _ = post_batch(manager(), made_on) }
     record_temperatures(26, 28, celsius: 20)
     expect yard.worker.get("/batches/1").body
       == `{"id":1,"made_on":"2027-02-25","made_grade_id":1,"grade_id":1,"cement_delivery_id":1,`
@@ -62,7 +62,7 @@ test "a batch is ready once it's both cured and covered, on the day that was pre
 
 test "a missing temperature puts the date back until it's recorded" {
   with_yard(yard => {
-    _ = post_batch(yard.worker, "2027-02-24")
+    _ = post_batch(manager(), "2027-02-24")
     record_temperatures(26, 28, celsius: 20)
     batch = yard.worker.get("/batches/1")
     expect batch.text_at("cured_on") == "2027-03-02"
@@ -77,7 +77,7 @@ test "a missing temperature puts the date back until it's recorded" {
 test "a failure holds back to the last pass, and only voiding it clears its own batch" {
   with_yard(yard => {
     record_temperatures(1, 28, celsius: 20)
-    for day in 10..15 { _ = post_batch(yard.worker, "2027-02-{day}") }
+    for day in 10..15 { _ = post_batch(manager(), "2027-02-{day}") }
     _ = crush(yard.tester, 2, "8")
     failure = crush(yard.tester, 5, "6").int_at("id")
     expect statuses() == "ready ready held held held"
@@ -100,7 +100,7 @@ test "a batch isn't said to be held by a failure that lies beyond a pass" {
       (heavy, 1),
       (standard, 1),
     ] {
-      _ = post_batch(yard.worker, "2027-02-10", grade, cement)
+      _ = post_batch(manager(), "2027-02-10", grade, cement)
     }
 
     // Between batches 1 and 5, batch 3 passes for their grade, and batch 4 for their cement.
@@ -116,7 +116,7 @@ test "batches are listed newest first, a page at a time" {
   with_yard(yard => {
     expect yard.worker.get("/batches").int_at("items.size") == 0
     expect yard.worker.get("/batches/1").status() == 404
-    for day in 10..13 { _ = post_batch(yard.worker, "2027-02-{day}") }
+    for day in 10..13 { _ = post_batch(manager(), "2027-02-{day}") }
     _ = yard.worker.post("/pallets/2/breakages", `{"blocks":100}`)
 
     first = yard.worker.get("/batches?in_stock=true&limit=1")
@@ -129,7 +129,7 @@ test "a downgrade releases blocks at a strength that the tests reached, and chan
   with_yard(yard => {
     open_site("Quay")
     record_temperatures(12, 15, celsius: 20)
-    for day in [10, 11] { _ = post_batch(yard.worker, "2027-02-{day}") }
+    for day in [10, 11] { _ = post_batch(manager(), "2027-02-{day}") }
     _ = crush(yard.tester, 2, "5")
     _ = yard.worker.post("/pallets/2/breakages", `{"blocks":4}`)
     before = yard.worker.get("/batches/2").json_at("blocks")
@@ -149,7 +149,7 @@ test "a downgrade releases blocks at a strength that the tests reached, and chan
 test "a downgrade can't raise a grade, or release what's too weak or untested" {
   with_yard(yard => {
     record_temperatures(12, 15, celsius: 20)
-    _ = post_batch(yard.worker, "2027-02-10")
+    _ = post_batch(manager(), "2027-02-10")
     expect set_grade(manager(), 1, heavy).text_at("code") == "not_a_lower_grade"
     expect set_grade(manager(), 1, 9).status() == 404
     expect set_grade(manager(), 9, light).status() == 404
@@ -162,7 +162,7 @@ test "a downgrade can't raise a grade, or release what's too weak or untested" {
 
 test "the manager can remove a mistaken batch, until any of its blocks have gone" {
   with_yard(yard => {
-    for _ in 0..2 { _ = post_batch(yard.worker, "2027-02-10") }
+    for _ in 0..2 { _ = post_batch(manager(), "2027-02-10") }
     _ = yard.worker.post("/pallets/1/moves", `{"to":"kiln"}`)
     _ = crush(yard.tester, 2, "5")
 
@@ -176,7 +176,7 @@ test "the manager can remove a mistaken batch, until any of its blocks have gone
 
 test "a batch that's removed just as its sample fails can't take the result with it" {
   with_yard(yard => {
-    for _ in 0..2 { _ = post_batch(yard.worker, "2027-02-10") }
+    for _ in 0..2 { _ = post_batch(manager(), "2027-02-10") }
     replies = simulate(only: [], () => {
       tasks.map_index(2, i => {
         if i == 0 { manager().delete("/batches/2") } else { crush(yard.tester, 2, "5") }
@@ -193,7 +193,7 @@ test "blocks that ship just as they're downgraded don't go as the old grade afte
   with_yard(yard => {
     open_site("Quay")
     record_temperatures(11, 14, celsius: 20)
-    _ = post_batch(yard.worker, "2027-02-10")
+    _ = post_batch(manager(), "2027-02-10")
     _ = crush(yard.tester, 1, "8")
     replies = simulate(only: [], () => {
       tasks.map_index(2, i => {

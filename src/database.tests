@@ -33,7 +33,7 @@ test "the database itself refuses to lose a block or a result" {
   with_yard(yard => {
     open_site("Quay")
     record_temperatures(11, 14, celsius: 20)
-    _ = post_batch(yard.worker, "2027-02-10")
+    _ = post_batch(manager(), "2027-02-10")
     _ = crush(yard.tester, 1, "8")
     expect send(yard.worker, 1, 10).status() == 201
 
@@ -55,8 +55,8 @@ fn with_used_pallets(scene: fn()) {
   with_yard(yard => {
     for name in ["Quay", "Mill"] { open_site(name) }
     record_temperatures(11, 14, celsius: 20)
-    _ = post_batch(yard.worker, "2027-02-10")
-    for _ in 0..2 { _ = post_batch(yard.worker, "2027-02-10", pallets: [50, 50]) }
+    _ = post_batch(manager(), "2027-02-10")
+    for _ in 0..2 { _ = post_batch(manager(), "2027-02-10", pallets: [50, 50]) }
     _ = crush(yard.tester, 1, "8")
     expect send(yard.worker, 1, 10).status() == 201
     for id in [1, 2] {

@@ -18,7 +18,7 @@ fn with_late_failure(scene: fn(Yard)) {
   with_yard(yard => {
     for name in ["Quay", "Mill"] { open_site(name) }
     record_temperatures(11, 14, celsius: 20)
-    for _ in 0..3 { _ = post_batch(yard.worker, "2027-02-10") }
+    for _ in 0..3 { _ = post_batch(manager(), "2027-02-10") }
     for pallet_id in [1, 3] { _ = crush(yard.tester, pallet_id, "8") }
     for (pallet_id, blocks, site) in [(1, 7, 1), (2, 10, 1), (2, 10, 1), (2, 30, 2)] {
       expect send(yard.worker, pallet_id, blocks, site).status() == 201
@@ -61,10 +61,10 @@ test "a downgrade clears the yard, but not the blocks that were sold as stronger
 test "the report can be narrowed to what one failure reaches" {
   with_late_failure(yard => {
     for _ in 0..2 {
-      _ = post_batch(yard.worker, "2027-02-11", grade: heavy, cement: 2)
+      _ = post_batch(manager(), "2027-02-11", grade: heavy, cement: 2)
     }
 
-    _ = post_batch(yard.worker, "2027-02-09", grade: light, cement: 2)
+    _ = post_batch(manager(), "2027-02-09", grade: light, cement: 2)
     _ = crush(yard.tester, 5, "9")
 
     expect manager().get("/holds").json_at("batch_ids") == "[2,3,4,5,6]"
@@ -77,7 +77,7 @@ test "the report can be narrowed to what one failure reaches" {
 
 test "a failure's report leaves out downgraded blocks that only another failure holds" {
   with_yard(yard => {
-    for _ in 0..3 { _ = post_batch(yard.worker, "2027-02-10") }
+    for _ in 0..3 { _ = post_batch(manager(), "2027-02-10") }
     for (pallet_id, strength) in [(1, "5"), (3, "2")] {
       _ = crush(yard.tester, pallet_id, strength)
     }

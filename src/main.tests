@@ -48,11 +48,11 @@ fn set_up_shift(name: Str) -> Customer {
   (worker, tester) = (add_person("{name} worker", :worker), add_person("{name} tester", :tester))
   _ = manager().put("/curing-table", yard.curing_table)
   yard.open_site(name)
-  pallet_id = yard.post_batch(worker, "2027-02-10", pallets: [9]).int_at("pallets.0.id")
+  pallet_id = yard.post_batch(manager(), "2027-02-10", pallets: [9]).int_at("pallets.0.id")
   _ = yard.crush(tester, pallet_id, "8")
   _ = yard.send(worker, pallet_id, 2)
   _ = worker.post("/pallets/{pallet_id}/moves", `{"to":"gate"}`)
-  _ = yard.set_grade(manager(), yard.post_batch(worker, "2027-02-11").int_at("id"), yard.light)
+  _ = yard.set_grade(manager(), yard.post_batch(worker, "2027-02-26").int_at("id"), yard.light)
 
   Customer {
     people: [manager(), tester, worker],

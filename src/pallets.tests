@@ -1,13 +1,13 @@
 import keys
 import tasks
 import server/scenarios
-import ./yard { post_batch, test_keys, with_yard }
+import ./yard { manager, post_batch, test_keys, with_yard }
 
 with scenarios, Keys, keys.KeyChecks = test_keys()
 
 test "a pallet's moves are kept, newest first" {
   with_yard(yard => {
-    _ = post_batch(yard.worker, "2027-02-20")
+    _ = post_batch(manager(), "2027-02-20")
     expect yard.worker.post("/pallets/1/moves", `{"to":"kiln"}`).text_at("location") == "kiln"
     expect yard.worker.post("/pallets/1/moves", `{"to":"gate"}`).int_at("blocks.in_stock") == 100
     expect yard.worker.post("/pallets/2/moves", `{"to":"gate"}`).status() == 404
@@ -22,7 +22,7 @@ test "a pallet's moves are kept, newest first" {
 
 test "broken blocks leave the stock, until the pallet is empty" {
   with_yard(yard => {
-    _ = post_batch(yard.worker, "2027-02-20")
+    _ = post_batch(manager(), "2027-02-20")
     expect yard.worker.post("/pallets/1/breakages", `{"blocks":3}`).json_at("blocks")
       == `{"made":100,"in_stock":97,"shipped":0,"tested":0,"broken":3}`
     expect yard.worker.post("/pallets/1/breakages", `{"blocks":-3}`).status() == 400
@@ -36,7 +36,7 @@ test "broken blocks leave the stock, until the pallet is empty" {
 
 test "workers who take from one pallet at once can't take more than it has" {
   with_yard(yard => {
-    _ = post_batch(yard.worker, "2027-02-20")
+    _ = post_batch(manager(), "2027-02-20")
     statuses = tasks.map_index(3, _ => {
       yard.worker.post("/pallets/1/breakages", `{"blocks":40}`).status()
     })

@@ -6,7 +6,7 @@ with scenarios, Keys, keys.KeyChecks = test_keys()
 
 test "a test passes only if every sample reaches the grade, and it uses up its blocks" {
   with_yard(yard => {
-    _ = post_batch(yard.worker, "2027-02-20", pallets: [6])
+    _ = post_batch(manager(), "2027-02-20", pallets: [6])
     expect crush(yard.worker, 1, "7").status() == 403
     expect crush(yard.tester, 1, "7, 9.5").json_at("passed") == "true"
     expect crush(yard.tester, 1, "20, 6.99, 20").json_at("passed") == "false"
@@ -23,7 +23,7 @@ test "a test passes only if every sample reaches the grade, and it uses up its b
 
 test "only the manager voids a test, and its blocks stay gone" {
   with_yard(yard => {
-    _ = post_batch(yard.worker, "2027-02-20")
+    _ = post_batch(manager(), "2027-02-20")
     _ = crush(yard.tester, 1, "0.8")
     void = `{"reason":"mistyped"}`
     expect yard.tester.post("/tests/1/void", void).status() == 403

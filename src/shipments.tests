@@ -2,7 +2,8 @@ import keys
 import tasks
 import server/scenarios
 import ./yard {
-  Yard, open_site, crush, heavy, post_batch, record_temperatures, send, test_keys, with_yard,
+  Yard, open_site, crush, heavy, manager, post_batch, record_temperatures, send, test_keys,
+  with_yard,
 }
 
 with scenarios, Keys, keys.KeyChecks = test_keys()
@@ -12,7 +13,7 @@ fn with_stock(scene: fn(Yard)) {
   with_yard(yard => {
     open_site("Quay")
     record_temperatures(12, 15, celsius: 20)
-    for day in [10, 11] { _ = post_batch(yard.worker, "2027-02-{day}") }
+    for day in [10, 11] { _ = post_batch(manager(), "2027-02-{day}") }
     _ = crush(yard.tester, 1, "8")
     scene(yard)
   })
@@ -24,7 +25,7 @@ test "blocks ship only when they're cured, covered and not held" {
   with_stock(yard => {
     expect send(yard.worker, 2, 10).text_at("code") == "awaiting_test"
 
-    _ = post_batch(yard.worker, "2027-02-12")
+    _ = post_batch(manager(), "2027-02-12")
     _ = crush(yard.tester, 3, "8")
     expect send(yard.worker, 3, 10).text_at("code") == "curing"
     expect send(yard.worker, 2, 10).status() == 201

@@ -13,7 +13,7 @@ test "the stock is split by grade and status, and a downgrade leaves the totals 
 
     open_site("Quay")
     record_temperatures(11, 14, celsius: 20)
-    for day in [10, 10, 10, 10, 20] { _ = post_batch(yard.worker, "2027-02-{day}") }
+    for day in [10, 10, 10, 10, 20] { _ = post_batch(manager(), "2027-02-{day}") }
     _ = crush(yard.tester, 1, "5")
     _ = crush(yard.tester, 2, "8, 8")
     _ = send(yard.worker, 2, 30)
