@@ -42,17 +42,21 @@ A tester may do all that a worker may, and a manager all that a tester may. The 
 | | `GET /pallets?batch_id=ID&location=NAME&in_stock=true`, `GET /pallets/:id/moves` | |
 | | `GET /tests?batch_id=ID&passed=false`, `GET /shipments?site_id=ID` | |
 | | `GET /grades`, `/curing-table`, `/temperatures`, `/cement-deliveries`, `/sites` | |
-| | `POST /batches`, `/cement-deliveries`, `/sites`, `/shipments` | |
+| | `POST /batches` | Made today, or on one of the three days before. An earlier day gets 403 `too_old` |
+| | `POST /cement-deliveries`, `/sites`, `/shipments` | |
 | | `PUT` or `DELETE /temperatures/:day` | |
 | | `POST /pallets/:id/moves`, `POST /pallets/:id/breakages` | `{"to": "bay 2"}`, `{"blocks": 3}` |
 | tester | `POST /tests` | One strength for each block crushed |
 | manager | `PUT /curing-table`, `POST /grades` | |
+| | `POST /batches` | For an earlier day too |
 | | `PUT /batches/:id/grade` | Downgrades its stock |
 | | `POST /tests/:id/void`, `DELETE /batches/:id` | Corrects a mistake. A void takes `{"reason": "mistyped"}` |
 | | `GET` or `POST /accounts` | `{"name": "Ann", "role": "worker"}` |
 | | `POST /accounts/:id/token` | Returns a new token, and ends the last one. The admin's is changed only by setting `ADMIN_TOKEN` |
 
 Every filter is optional. A list has up to 100 `items`, and its `next` goes in `?after=` to get more. A refusal has an `error`, and often a `code`. A write that's repeated with the same `Idempotency-Key` header is only done once. A write that keeps colliding with others gets 503, saves nothing, and can be sent again.
+
+A slip in a batch's day can't be caught if it's within those three days, so a worker's batch can count as up to three days older than it is. Nor can a slip of the manager's, of any size.
 
 ## What's proved, and what's tested
 These are proved of the functions that decide, for any table, temperatures and results that they're given:

@@ -58,20 +58,20 @@ fn find_bearer(take hash: [u8; 32]) -> auth.LookupResult<Bearer> {
 }
 
 // Each of these is someone whose token still works, as the request's own transaction sees it.
-pub check Worker { pub readonly account_id: Int }
+pub check Worker { pub readonly account_id: Int, pub readonly role: Role }
 pub check Tester { pub readonly worker: Worker }
 pub check Manager { pub readonly worker: Worker }
 
 pub Worker is verbs.Caller<Bearer> {
   checks = ["token"]
-  fn admit(take by: SignedIn<Bearer>, _given: (), edit tx: Tx) -> Worker { confirm(edit tx, by.id) }
+  fn admit(take by: SignedIn<Bearer>, _given: (), edit tx: Tx) -> Worker { confirm(edit tx, by) }
 }
 
 pub Tester is verbs.Caller<Bearer> {
   checks = ["token"]
   role = Int(Role.tester)
   fn admit(take by: SignedIn<Bearer>, _given: (), edit tx: Tx) -> Tester {
-    Tester { worker: confirm(edit tx, by.id) }
+    Tester { worker: confirm(edit tx, by) }
   }
 }
 
@@ -79,18 +79,18 @@ pub Manager is verbs.Caller<Bearer> {
   checks = ["token"]
   role = Int(Role.manager)
   fn admit(take by: SignedIn<Bearer>, _given: (), edit tx: Tx) -> Manager {
-    Manager { worker: confirm(edit tx, by.id) }
+    Manager { worker: confirm(edit tx, by) }
   }
 }
 
 // `sign_in` runs before the transaction, so the token may have been replaced since.
-fn confirm(edit tx: Tx, bearer: Bearer) -> Worker {
-  if bearer is :stored(id, hash) {
+fn confirm(edit tx: Tx, by: SignedIn<Bearer>) -> Worker {
+  if by.id is :stored(id, hash) {
     _ = tx.one<Int>("select id from {Accounts.rows()} where id = {id} and token_hash = {hash}")
       else fail error.new(401, "that token has been replaced", code: "token_replaced")
   }
 
-  Worker { account_id: bearer.account_id() }
+  Worker { account_id: by.id.account_id(), role: Role.all[by.role] }
 }
 
 // ## Tables

@@ -7,11 +7,11 @@ import server/db { Page, Tx }
 import server/http { Created }
 import server/row
 import server/verbs { Verbs }
-import ./access { Manager, Worker }
+import ./access { Manager, Role, Worker }
 import ./calendar
 import ./cement { Delivery }
 import ./counts { Counts }
-import ./grades
+import ./grades { Grade }
 import ./pallets { Pallet }
 import ./release { Standing, Status }
 import ./standings { Batch }
@@ -33,8 +33,23 @@ data NewBatch is Json { made_on: Date, grade_id: Int, cement_delivery_id: Int, p
 data PalletRow is Row { batch_id: Int, location: Text, made: Int, in_stock: Int }
 data Added is Json { id: Int, pallets: List<Pallet> }
 
+// This lets Friday's batch go in on Monday.
+const max_days_late = 3
+
+// An old batch can be ready at once, so a mistyped day could release wet blocks.
+fn may_record(role: Role, made_on: Date, today: Date) -> Bool {
+  role == :manager or today.day_number() - made_on.day_number() <= max_days_late
+}
+
 fn add_batch(worker: Worker, edit tx: Tx, new: NewBatch) -> Created<Added> {
   calendar.check_has_begun(new.made_on)
+  if not may_record(worker.role, new.made_on, calendar.today()) {
+    fail error.forbidden(
+      "only the manager records a batch from over {max_days_late} days ago",
+      code: "too_old",
+    )
+  }
+
   grade = grades.find(edit tx, new.grade_id)
   delivery = tx.find<Delivery>(access.cement_deliveries(), new.cement_delivery_id)
     else fail error.not_found("there's no cement delivery {new.cement_delivery_id}")
@@ -47,12 +62,7 @@ fn add_batch(worker: Worker, edit tx: Tx, new: NewBatch) -> Created<Added> {
     fail error.conflict("the manager has to set the curing table first", code: "no_curing_table")
   }
 
-  id = row.required(tx.execute_one<Int>("""
-    insert into {access.batches_to_write(worker)}
-      (made_on, made_grade_id, grade_id, cement_delivery_id)
-    values ({new.made_on}, {grade.id}, {grade.id}, {delivery.id}) returning id
-    """))
-
+  id = save_batch(worker, edit tx, new.made_on, grade, delivery)
   rows = new.pallets.map(pallet => {
     PalletRow {
       batch_id: id,
@@ -65,6 +75,15 @@ fn add_batch(worker: Worker, edit tx: Tx, new: NewBatch) -> Created<Added> {
   _ = tx.insert_all(access.pallets_to_write(worker), rows)
   pallets = tx.all<Pallet>("select * from {access.pallets()} where batch_id = {id} order by id")
   Created(Added { id, pallets })
+}
+
+// Returns its id. main.stet has the rule that any caller of this has to keep.
+fn save_batch(worker: Worker, edit tx: Tx, made_on: Date, grade: Grade, delivery: Delivery) -> Int {
+  row.required(tx.execute_one<Int>("""
+    insert into {access.batches_to_write(worker)}
+      (made_on, made_grade_id, grade_id, cement_delivery_id)
+    values ({made_on}, {grade.id}, {grade.id}, {delivery.id}) returning id
+    """))
 }
 
 pub data BatchView {

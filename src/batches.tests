@@ -2,8 +2,8 @@ import keys
 import tasks
 import server/scenarios { wait }
 import ./yard {
-  add_grades_and_cement, crush, heavy, light, manager, open_site, send, set_grade, standard,
-  post_batch, record_temperatures, statuses, test_keys, with_server, with_yard,
+  add_grades_and_cement, add_person, curing_table, crush, heavy, light, manager, open_site, send,
+  set_grade, standard, post_batch, record_temperatures, statuses, test_keys, with_server, with_yard,
 }
 
 with scenarios, Keys, keys.KeyChecks = test_keys()
@@ -30,6 +30,47 @@ test "a batch needs blocks, a grade, and cement that had already come" {
     expect post_batch(yard.worker, "2027-03-02").text_at("code") == "bad_day"
     expect post_batch(manager(), "2027-01-31").text_at("code") == "cement_came_later"
     expect post_batch(manager(), "2027-02-01").status() == 201
+  })
+}
+
+test "only the manager records a batch from more than three days ago" {
+  with_yard(yard => {
+    for client in [yard.worker, yard.tester] {
+      for made_on in ["2027-03-01", "2027-02-28", "2027-02-27", "2027-02-26"] {
+        expect post_batch(client, made_on).status() == 201
+      }
+
+      before = client.get("/stock").body
+      for made_on in ["2027-02-25", "2027-02-01"] {
+        refused = post_batch(client, made_on)
+        expect refused.status() == 403 and refused.text_at("code") == "too_old"
+      }
+
+      expect client.get("/stock").body == before
+    }
+
+    for client in [manager(), add_person("bob", :manager)] {
+      for made_on in ["2027-02-25", "2027-02-09"] {
+        expect post_batch(client, made_on).status() == 201
+      }
+    }
+  })
+}
+
+// Auckland's midnight is two hours after the scene begins.
+test "the three days end at the yard's midnight, but a retry still gets its first reply" {
+  with_server(settings: ["TIME_ZONE=Pacific/Auckland"], () => {
+    add_grades_and_cement()
+    _ = manager().put("/curing-table", curing_table)
+    ann = add_person("ann", :worker)
+    with_key = ann.with_header("idempotency-key", "k")
+    first = post_batch(with_key, "2027-02-26")
+    expect first.status() == 201
+
+    wait(2h)
+    expect post_batch(ann, "2027-02-26").text_at("code") == "too_old"
+    expect post_batch(ann, "2027-02-27").status() == 201
+    expect post_batch(with_key, "2027-02-26").body == first.body
   })
 }
 

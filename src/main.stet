@@ -31,6 +31,14 @@ claim before shipments.save_shipment(_, _, _, lines) inside db.change {
 
 claim never uses access.shipment_lines_to_write except [shipments.save_shipment]
 
+// No route saves a batch from more than three days ago, unless its caller is a manager.
+claim before batches.save_batch(caller, _, made_on, _, _) inside db.change {
+  caller.role == :manager
+    or any calendar.today returned today { made_on.day_number() >= today.day_number() - 3 }
+}
+
+claim never uses access.batches_to_write except [batches.save_batch, samples.update_weakest]
+
 // Pallets hold every count. The database can't tell a new pallet that wasn't really made.
 claim never uses access.pallets_to_write except [
   batches.add_batch,

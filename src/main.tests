@@ -61,6 +61,7 @@ fn set_up_shift(name: Str) -> Customer {
       ([worker], "select * from strength_test"),
       ([worker, tester], "select * from strength_test where void_reason is not null"),
       ([worker, tester], "select * from batch where grade_id <> made_grade_id"),
+      ([worker, tester], "select id, made_on from batch where made_on < '2027-02-26'"),
       ([worker, tester], "select * from grade"),
       ([worker, tester], "select * from curing_band, forecast"),
       ([worker, tester], "select id, name, role, token_hash::text from account"),

@@ -3,7 +3,7 @@
 import json { Json }
 import keys
 import time { Date }
-import server/scenarios { Reply, move_clock }
+import server/scenarios { Reply, TestClient, move_clock }
 import ./yard { crush, manager, open_site, post_batch, set_grade, test_keys, with_yard }
 
 with scenarios, Keys, keys.KeyChecks = test_keys()
@@ -45,7 +45,7 @@ fn date(day: Int) -> Date {
 }
 
 type Cement = Int where 1 <= it <= 2
-type MadeOn = Int where 22 <= it <= 24
+type MadeOn = Int where 22 <= it <= 27
 type Day = Int where 23 <= it <= 30
 type BatchId = Int where 1 <= it <= 8
 type PalletId = Int where 1 <= it <= 16  // Batch n has pallets 2n - 1 and 2n.
@@ -58,6 +58,11 @@ const pallet_sizes = [100, 4]
 
 data Made { day: MadeOn, grade: Grade, cement: Cement, sample: Sample? }
 
+// A run starts with batches that are old enough to have cured.
+type MadeEarly = Made where it.day <= 24
+
+type Person = worker | tester | manager
+
 // With no grade, it asks for the batch's own.
 data Line { pallet_id: Int, blocks: Int, grade: Grade? = none }
 data Order { pallet_id: PalletId, blocks: Few, grade: Grade? }
@@ -67,7 +72,7 @@ fn Order.line(self) -> Line {
 }
 
 type Action =
-  | make(Made)
+  | make(Made, by: Person)
   | remove(BatchId)
   | test_one(PalletId, Sample)
   | void(TestId)
@@ -88,6 +93,7 @@ data Sent { site: Int, batch_id: Int, grade: Grade, blocks: Int }
 data Result { batch_id: Int, mpa: F64, is_void: Bool = false }
 
 data Model {
+  clients: List<TestClient>,  // one for each Person
   lots: List<Lot> = [],
   last_batch_id: Int = 0,
   pallets: List<Pallet> = [],
@@ -221,10 +227,16 @@ fn Model.take_blocks(edit self, pallet_id: Int, blocks: Int, count: fn(edit Bloc
   "done"
 }
 
-fn Model.make(edit self, made: Made) {
+fn Model.make(edit self, made: Made, person: Person) {
+  client = @clients[Int(person)]
+  added = post_batch(client, "{date(made.day)}", made.grade.id, made.cement, pallet_sizes)
+  if person != :manager and not [@today, @today - 1, @today - 2, @today - 3].has(made.day) {
+    expect added.status() == 403 and added.text_at("code") == "too_old"
+    return
+  }
+
   @last_batch_id += 1
   id = @last_batch_id
-  added = post_batch(manager(), "{date(made.day)}", made.grade.id, made.cement, pallet_sizes)
   expect added.int_at("id") == id
   @lots.push(Lot { id, made, grade: made.grade })
   for i, size in pallet_sizes {
@@ -277,7 +289,7 @@ fn Model.load(edit self, site: Int, lines: [Line]) -> Text {
 
 fn Model.act(edit self, action: Action) {
   match action {
-    :make(made) => @make(made)
+    :make(made, person) => @make(made, person)
     :remove(id) => {
       removed = outcome(manager().delete("/batches/{id}"), 204)
       lot = @find_lot(id) else {
@@ -488,13 +500,13 @@ fn Model.compare(self) {
   }
 }
 
-fn run_both(history: [Made; 8], actions: [Action]) {
-  with_yard(_ => {
+fn run_both(history: [MadeEarly; 8], actions: [Action]) {
+  with_yard(yard => {
     for name in site_names { open_site(name) }
-    var model = Model {}
+    var model = Model { clients: [yard.worker, yard.tester, manager()] }
     for day in 23..=28 { model.act(:temperature(day, :warm)) }
     for at, made in history {
-      model.make(made)
+      model.make(made, :manager)
 
       // Ship whatever can go, so that later failures find blocks at the sites.
       if made.sample is not none {
@@ -512,7 +524,7 @@ fn run_both(history: [Made; 8], actions: [Action]) {
   })
 }
 
-test "the server agrees with a plain model" (history: [Made; 8], actions: Actions) {
+test "the server agrees with a plain model" (history: [MadeEarly; 8], actions: Actions) {
   set_time_limit(5m)
   run_both(history, actions)
 }
@@ -520,7 +532,7 @@ test "the server agrees with a plain model" (history: [Made; 8], actions: Action
 // Generated runs are short, and seldom get this far.
 test "they agree as shipped blocks are failed, downgraded and cleared" {
   plain = Made { day: 22, grade: :standard, cement: 1, sample: none }
-  history = [
+  history: [MadeEarly; 8] = [
     Made { ..plain, day: 23 },
     Made { ..plain, sample: :fair },
     Made { ..plain, day: 23, grade: :heavy },
@@ -548,10 +560,12 @@ test "they agree as shipped blocks are failed, downgraded and cleared" {
     :set_table(:too_hot),
     :ship_all_ready(2, with_one_more: 13),
     :temperature(29, :cool),
+    :make(Made { ..plain, day: 26 }, by: :worker),
     :next_day,
+    :make(Made { ..plain, day: 26 }, by: :tester),
     :ship_all_ready(2, with_one_more: none),
     :temperature(25, none),
     :set_table(:wintry),
-    :make(Made { ..plain, sample: :crumbled }),
+    :make(Made { ..plain, sample: :crumbled }, by: :manager),
   ])
 }
