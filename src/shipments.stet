@@ -9,6 +9,7 @@ import server/row_ids { Id }
 import server/verbs { Verbs }
 import ./access { Sites, Worker }
 import ./pallets
+import ./quality { Goods }
 import ./standings
 import ./units { Blocks, Name, Paging, is_same_name }
 
@@ -139,7 +140,8 @@ pub spec fn was_cleared(line: Line) -> Bool {
 
 spec fn was_released(batch_id: Int, grade_id: Int) -> Bool {
   any standings.find_batch(_, id) returned batch {
-    id == batch_id and batch.grade_id == grade_id and standings.was_seen_fit_to_ship(batch)
+    stock = Goods { batch: batch.origin, sold_mpa: batch.sold_mpa }
+    id == batch_id and batch.grade_id == grade_id and standings.was_seen_fit_to_ship(stock)
   }
 }
 

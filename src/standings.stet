@@ -44,7 +44,12 @@ pub fn find_batch(edit tx: Tx, id: Int) -> Batch {
 
 // Returns the standing of each batch's stock, in the same order.
 pub fn of_batches(edit tx: Tx, batches: [Batch]) -> List<Standing> {
-  assess_each(edit tx, batches, take_a_break)
+  of_goods(edit tx, batches.map(batch => batch.stock()))
+}
+
+// The same for blocks that may have shipped, as another grade than their batch has now.
+pub fn of_goods(edit tx: Tx, goods: [Goods]) -> List<Standing> {
+  assess_each(edit tx, goods, take_a_break)
 }
 
 // A request is stopped if it computes for 250 ms without one. Only a query may take one.
@@ -52,53 +57,48 @@ pub fn take_a_break() {
   if not tasks.yield_now() { fail error.stopped("the request has ended") }
 }
 
-fn assess_each(
-  edit tx: Tx,
-  batches: [Batch],
-  before_each: fn() fails error.Error,
-) -> List<Standing> {
+fn assess_each(edit tx: Tx, goods: [Goods], before_each: fn() fails error.Error) -> List<Standing> {
   claim if succeeds {
-    result.size == batches.size and every i in 0..batches.size {
-      if result[i].status == :ready { was_seen_fit_to_ship(batches[i]) }
+    result.size == goods.size and every i in 0..goods.size {
+      if result[i].status == :ready { was_seen_fit_to_ship(goods[i]) }
     }
   }
 
-  earliest = batches.map(batch => batch.origin.made_on).min() else return []
+  earliest = goods.map(each => each.batch.made_on).min() else return []
   yard_weather = Weather {
     table: weather.find_table(edit tx) else panic("a batch is only recorded once there's a table"),
     temperatures: weather.temperatures_after(edit tx, earliest),
     today: calendar.today(),
   }
 
-  nearest = nearest_results(edit tx, batches.map(batch => batch.origin.id))
+  nearest = nearest_results(edit tx, goods.map(each => each.batch.id))
   var found = List<Standing>()
-  for at, batch in batches {
+  for at, each in goods {
     invariant found.size == at and every i in 0..at {
-      if found[i].status == :ready { was_seen_fit_to_ship(batches[i]) }
+      if found[i].status == :ready { was_seen_fit_to_ship(goods[i]) }
     }
 
     before_each()
-    found.push(release.assess(batch.stock(), nearest.to(batch.origin), yard_weather))
+    found.push(release.assess(each, nearest.to(each.batch), yard_weather))
   }
 
   found
 }
 
 pub fn of_batch(edit tx: Tx, batch: Batch) -> Standing {
-  claim if succeeds and result.status == :ready { was_seen_fit_to_ship(batch) }
+  claim if succeeds and result.status == :ready { was_seen_fit_to_ship(batch.stock()) }
 
-  assess_each(edit tx, [batch], () => {})[0]
+  assess_each(edit tx, [batch.stock()], () => {})[0]
 }
 
-// The table, the temperatures since it was made, the date and its nearest results have been read,
-// and they show that its stock has cured, is covered, and isn't held.
-pub spec fn was_seen_fit_to_ship(batch: Batch) -> Bool {
-  goods = Goods { batch: batch.origin, sold_mpa: batch.sold_mpa }
+// The table, the temperatures since they were made, the date and their nearest results have been
+// read, and show that the goods have cured, are covered, and aren't held.
+pub spec fn was_seen_fit_to_ship(goods: Goods) -> Bool {
   any weather.find_table(_) returned some(table) {
     any weather.temperatures_after(_, since) returned temperatures {
-      since <= batch.origin.made_on and any calendar.today returned today {
+      since <= goods.batch.made_on and any calendar.today returned today {
         any nearest_results(_, _) returned nearest {
-          nearest.by_batch.get(batch.origin.id) is some(results)
+          nearest.by_batch.get(goods.batch.id) is some(results)
             and release.may_ship(goods, results, Weather { table, temperatures, today })
         }
       }
