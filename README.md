@@ -1,6 +1,6 @@
 # Blocks Still Curing
 
-An HTTP service on Postgres for one block yard. It releases concrete blocks for sale as they cure and pass strength tests, predicts when each batch can ship, and shows what a failed test puts on hold, in the yard and at customers' sites. NOTES.md has the choices that the brief left open.
+An HTTP service on Postgres for one block yard. It releases concrete blocks for sale as they cure and pass strength tests, predicts when each batch can ship, and shows what a failed test puts on hold, in the yard and at customers' sites. It also lists shipped blocks that a later correction has put in doubt. NOTES.md has the choices that the brief left open.
 
 ## Running it
 With Postgres 14 or later installed:
@@ -38,6 +38,7 @@ A tester may do all that a worker may, and a manager all that a tester may. The 
 |-|-|-|
 | worker | `GET /batches?in_stock=true`, `GET /batches/:id` | The status (`held`, `curing`, `awaiting_test` or `ready`) and the counts. `cured_on` is the day that it was cured, or is predicted to be. `can_ship_on` is that day too, once it's covered and not held |
 | | `GET /holds?failed_batch=ID` | Held blocks, by pallet and by site |
+| | `GET /in-doubt` | Shipped blocks that aren't held, but wouldn't be allowed to ship today, by site. Each lot's `reason` is `curing` or `awaiting_test` |
 | | `GET /stock` | The yard's totals, and its stock by grade and status |
 | | `GET /pallets?batch_id=ID&location=NAME&in_stock=true`, `GET /pallets/:id/moves` | |
 | | `GET /tests?batch_id=ID&passed=false`, `GET /shipments?site_id=ID` | |

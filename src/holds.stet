@@ -26,9 +26,9 @@ data HeldAtSite is Json { id: Int, customer: Text, name: Text, blocks: Int, held
 data Held is Json { batch_id: Int, grade_id: Int, blocks: Int, held_by_batches: List<Int> }
 
 // Blocks of one batch and grade that are in one place.
-data Lot is Row { goods: Goods, grade_id: Int, blocks: Int }
+pub data Lot is Row { goods: Goods, grade_id: Int, blocks: Int }
 data InYard is Row { pallet_id: Int, location: Text, lot: Lot }
-data AtSite is Row { site_id: Int, customer: Text, site_name: Text, lot: Lot }
+pub data AtSite is Row { site_id: Int, customer: Text, site_name: Text, lot: Lot }
 
 data Filter is http.Query { failed_batch: Int? = none }
 
@@ -155,7 +155,7 @@ fn lots_in_yard(edit tx: Tx, batch_ids: [Int]) -> List<InYard> {
 }
 
 // These have the grade that they were shipped as, whatever has become of their batch since.
-fn lots_at_sites(edit tx: Tx, batch_ids: [Int]) -> List<AtSite> {
+pub fn lots_at_sites(edit tx: Tx, batch_ids: [Int]) -> List<AtSite> {
   tx.all<AtSite>("""
     select sent.*, site.customer, site.name as site_name, g.min_mpa as sold_mpa,
       b.id, b.made_on, b.made_grade_id, b.cement_delivery_id

@@ -15,6 +15,7 @@ import ./batches
 import ./calendar
 import ./cement
 import ./database
+import ./doubts
 import ./grades
 import ./holds
 import ./pallets
@@ -57,6 +58,7 @@ fn add_routes(edit router: http.Router<access.Bearer>) {
   samples.add_routes(edit router)
   shipments.add_routes(edit router)
   holds.add_routes(edit router)
+  doubts.add_routes(edit router)
   stock.add_routes(edit router)
   router.health("/healthz", () => true)
 }

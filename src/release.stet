@@ -59,6 +59,19 @@ pub fn Standing.can_ship_on(self) -> Int? {
   }
 }
 
+// Why blocks that have shipped wouldn't be allowed to now.
+pub type Doubt = curing | awaiting_test
+pub Doubt is Json
+
+// Held blocks have a report of their own.
+pub fn Standing.doubt(self) -> Doubt? {
+  match @status {
+    :curing => :curing
+    :awaiting_test => :awaiting_test
+    :held | :ready => none
+  }
+}
+
 // ## The rule
 
 pub spec fn may_ship(goods: Goods, results: [Tested], weather: Weather) -> Bool {
