@@ -177,10 +177,10 @@ fn Model.is_in_reach(self, lot: Lot, sold_as: Grade, failed: Lot) -> Bool {
   })
 }
 
-fn Model.covered_by(self, lot: Lot) -> Int? {
+fn Model.covered_by(self, lot: Lot, sold_as: Grade) -> Int? {
   run = @walk(lot, true, other => other.grade == lot.made.grade and other.cement == lot.made.cement)
   tested = try @first_tested(run)
-  if @has_passed(tested, lot, lot.grade) { tested.id } else { none }
+  if @has_passed(tested, lot, sold_as) { tested.id } else { none }
 }
 
 fn Model.percent(self, lot: Lot, before: Int) -> Int {
@@ -204,7 +204,7 @@ fn Model.cured_on(self, lot: Lot) -> Int? {
 fn Model.status(self, lot: Lot) -> Str {
   if @is_held(lot, lot.grade) { return "held" }
   if @percent(lot, @today) < 100 { return "curing" }
-  if @covered_by(lot) is none { "awaiting_test" } else { "ready" }
+  if @covered_by(lot, lot.grade) is none { "awaiting_test" } else { "ready" }
 }
 
 // ## Acting on both
@@ -388,7 +388,7 @@ data ShownBatch is Json {
 
 fn Model.show(self, lot: Lot) -> ShownBatch {
   cured_on = @cured_on(lot)
-  is_cleared = @covered_by(lot) is not none and not @is_held(lot, lot.grade)
+  is_cleared = @covered_by(lot, lot.grade) is not none and not @is_held(lot, lot.grade)
   var missing = 0
   for day in lot.made.day + 1..@today {
     if not @skies.has(day) and @percent(lot, day) < 100 { missing += 1 }
@@ -402,7 +402,7 @@ fn Model.show(self, lot: Lot) -> ShownBatch {
     days_without_temperature: missing,
     cured_on: cured_on.map(day => date(day)),
     can_ship_on: if is_cleared { cured_on.map(day => date(day)) } else { none },
-    covered_by_batch: @covered_by(lot),
+    covered_by_batch: @covered_by(lot, lot.grade),
     held_by_batches: @held_by(lot, lot.grade),
     blocks: @blocks_of(lot),
   }
@@ -428,12 +428,15 @@ fn Model.held(self, lot: Lot, sold_as: Grade, blocks: Int, failed: Lot?) -> Held
   Held { batch_id: lot.id, grade_id: sold_as.id, blocks, held_by_batches: @held_by(lot, sold_as) }
 }
 
+fn Model.blocks_sent(self, site: Int, lot: Lot, grade: Grade) -> Int {
+  @sent
+    .filter(each => each.site == site and each.batch_id == lot.id and each.grade == grade)
+    .sum(each => each.blocks)
+}
+
 fn Model.held_at(self, site: Int, failed: Lot?) -> List<Held> {
   @lots.flat_map(lot => {
-    sent = @sent.filter(each => each.site == site and each.batch_id == lot.id)
-    Grade.all.filter_map(grade => {
-      @held(lot, grade, sent.filter(each => each.grade == grade).sum(each => each.blocks), failed)
-    })
+    Grade.all.filter_map(grade => @held(lot, grade, @blocks_sent(site, lot, grade), failed))
   })
 }
 
@@ -459,6 +462,44 @@ fn Model.holds(self, failed: Lot?) -> Holds {
     pallets,
     sites,
   }
+}
+
+data InDoubt is Json { batch_id: Int, grade_id: Int, blocks: Int, reason: Text }
+data DoubtsAtSite is Json { id: Int, name: Text, blocks: Int, lots: List<InDoubt> }
+data Doubts is Json { blocks: Int, sites: List<DoubtsAtSite> }
+
+fn Model.is_fit(self, lot: Lot, sold_as: Grade) -> Bool {
+  @percent(lot, @today) == 100
+    and @covered_by(lot, sold_as) is not none
+    and not @is_held(lot, sold_as)
+}
+
+fn Model.in_doubt_at(self, site: Int) -> List<InDoubt> {
+  @lots.flat_map(lot => {
+    Grade.all.filter_map(grade => {
+      blocks = @blocks_sent(site, lot, grade)
+      if blocks == 0 or @is_held(lot, grade) or @is_fit(lot, grade) { return none }
+      reason = if @percent(lot, @today) < 100 { "curing" } else { "awaiting_test" }
+      InDoubt { batch_id: lot.id, grade_id: grade.id, blocks, reason }
+    })
+  })
+}
+
+fn Model.doubts(self) -> Doubts {
+  var sites = List<DoubtsAtSite>()
+  for at, name in site_names {
+    lots = @in_doubt_at(at + 1)
+    blocks = lots.sum(each => each.blocks)
+    if blocks > 0 { sites.push(DoubtsAtSite { id: at + 1, name, blocks, lots }) }
+  }
+
+  Doubts { blocks: sites.sum(site => site.blocks), sites }
+}
+
+fn Model.shipped_and_fit(self) -> Int {
+  @sent
+    .filter(each => @find_lot(each.batch_id) is some(lot) and @is_fit(lot, each.grade))
+    .sum(each => each.blocks)
 }
 
 data GradeStock is Json { grade_id: Int, ready: Int, curing: Int, awaiting_test: Int, held: Int }
@@ -493,7 +534,11 @@ fn Model.compare(self) {
   expect json.decode<List<Pallet>>(manager().get("/pallets").json_at("items")) == @pallets
   expect json.decode<Stock>(manager().get("/stock").body) == @stock()
 
-  expect json.decode<Holds>(manager().get("/holds").body) == @holds(none)
+  holds = json.decode<Holds>(manager().get("/holds").body)
+  doubts = json.decode<Doubts>(manager().get("/in-doubt").body)
+  expect holds == @holds(none)
+  expect doubts == @doubts()
+  expect @shipped_and_fit() + holds.at_sites + doubts.blocks == total(@pallets).shipped
   for failed in @lots.filter(lot => @has_failed(lot)) {
     expect json.decode<Holds>(manager().get("/holds?failed_batch={failed.id}").body)
       == @holds(failed)
@@ -567,5 +612,39 @@ test "they agree as shipped blocks are failed, downgraded and cleared" {
     :temperature(25, none),
     :set_table(:wintry),
     :make(Made { ..plain, sample: :crumbled }, by: :manager),
+  ])
+}
+
+test "they agree as shipped blocks go from fit to in doubt to held, and back" {
+  plain = Made { day: 23, grade: :standard, cement: 1, sample: none }
+  history: [MadeEarly; 8] = [
+    Made { ..plain, day: 22 },
+    Made { ..plain, day: 22, cement: 2 },
+    Made { ..plain, day: 22, grade: :light },
+    plain,
+    Made { ..plain, day: 24, sample: :fair },
+    Made { ..plain, day: 24, cement: 2, sample: :strong },
+    Made { ..plain, day: 24, grade: :light, sample: :weak },
+    Made { ..plain, day: 24, grade: :heavy, cement: 2, sample: :strong },
+  ]
+
+  set_time_limit(2m)
+  run_both(history, [
+    :void(1),
+    :test_one(3, :fair),
+    :test_one(5, :weak),
+
+    // Batch 4 fails. The last two passes keep that from holding batch 1, but don't cover it.
+    :test_one(7, :weak),
+    :regrade(1, :light),
+    :ship_all_ready(2, with_one_more: none),
+    :set_table(:wintry),
+    :void(6),
+    :temperature(25, none),
+    :set_table(:usual),
+    :temperature(29, :warm),
+    :next_day,
+    :void(7),
+    :test_one(9, :strong),
   ])
 }
