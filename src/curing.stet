@@ -32,8 +32,9 @@ fn Table.daily_share(self, celsius: Celsius) -> Share {
     }
   }
 
-  band = @bands.last_where(band => band.from_celsius <= celsius) else return 0
-  band.percent_per_day.units
+  // A report can ask this millions of times, so it's a binary search.
+  reached = @bands.partition_point(band => band.from_celsius <= celsius)
+  if reached == 0 { 0 } else { @bands[reached - 1].percent_per_day.units }
 }
 
 // What a batch has earned by the start of `day`. A day with no temperature earns nothing.
