@@ -4,7 +4,7 @@ import server/db { Tx }
 import server/http
 import server/verbs { Verbs }
 import ./access { Worker }
-import ./holds
+import ./holds { AtSite }
 import ./quality { Goods }
 import ./release { Doubt }
 import ./standings
@@ -17,28 +17,33 @@ data Report is Json { blocks: Int, sites: List<Site> }
 data Site is Json { id: Int, customer: Text, name: Text, blocks: Int, lots: List<Lot> }
 data Lot is Json { batch_id: Int, grade_id: Int, blocks: Int, reason: Doubt }
 
+// Years of shipments are worked through a part at a time. A request is stopped if it reads too many
+// rows at once, or computes for 3 s between two statements.
+const batches_at_once = 500
+
 fn show_doubts(_: Worker, edit tx: Tx) -> Report {
   doubts = find_doubts(edit tx)
+  batch_ids = Set.of(doubts.map((goods, _) => goods.batch.id)).keys().sorted()
   var sites = Map<Int, Site>()
-  for row in holds.lots_at_sites(edit tx, doubts.map((goods, _) => goods.batch.id)) {
-    standings.take_a_break()
-    sent = row.lot
-    reason = doubts.get(sent.goods) else continue  // The batch is only in doubt as another grade.
-    edit site = sites.get_or_insert_by(row.site_id, () => {
-      Site { id: row.site_id, customer: row.customer, name: row.site_name, blocks: 0, lots: [] }
-    })
-
-    site.blocks += sent.blocks
-    site.lots.push(Lot {
-      batch_id: sent.goods.batch.id,
-      grade_id: sent.grade_id,
-      blocks: sent.blocks,
-      reason,
-    })
+  for some_ids in batch_ids.chunks(batches_at_once) {
+    for row in holds.lots_at_sites(edit tx, some_ids) {
+      // The batch may only be in doubt as another grade.
+      if doubts.get(row.lot.goods) is some(reason) { add_lot(edit sites, row, reason) }
+    }
   }
 
-  listed = sites.values()
+  listed = sites.values().sorted_by(site => site.id)
   Report { blocks: listed.sum(site => site.blocks), sites: listed }
+}
+
+fn add_lot(edit sites: Map<Int, Site>, row: AtSite, reason: Doubt) {
+  edit site = sites.get_or_insert_by(row.site_id, () => {
+    Site { id: row.site_id, customer: row.customer, name: row.site_name, blocks: 0, lots: [] }
+  })
+
+  (batch_id, grade_id, blocks) = (row.lot.goods.batch.id, row.lot.grade_id, row.lot.blocks)
+  site.blocks += blocks
+  site.lots.push(Lot { batch_id, grade_id, blocks, reason })
 }
 
 // Each batch is judged once for each strength that it was shipped as, however many sites have it.
@@ -53,8 +58,10 @@ fn find_doubts(edit tx: Tx) -> Map<Goods, Doubt> {
     """)
 
   var doubts = Map<Goods, Doubt>()
-  for i, standing in standings.of_goods(edit tx, shipped) {
-    if standing.doubt() is some(reason) { doubts[shipped[i]] = reason }
+  for goods in shipped.chunks(batches_at_once) {
+    for i, standing in standings.of_goods(edit tx, goods) {
+      if standing.doubt() is some(reason) { doubts[goods[i]] = reason }
+    }
   }
 
   doubts

@@ -1,0 +1,112 @@
+#!/usr/bin/env python3
+"""Asks for the report of doubts in a yard with ten years of shipments, from 8,000 batches."""
+import json
+import os
+import secrets
+import subprocess
+import time
+import urllib.request
+from concurrent.futures import ThreadPoolExecutor
+
+TOKEN = secrets.token_hex(16)
+BATCHES = 8_000
+PALLETS = 10  # in each batch, and each goes to another site
+SITES = 500
+BLOCKS = 88  # from each pallet
+SHIPPED = BATCHES * PALLETS * BLOCKS
+
+# Sending this as requests would take many minutes. The database's rules still check it. There are
+# four grades, a delivery lasts 40 batches, and the last four of those are tested.
+HISTORY = f"""
+    insert into temperature select current_date - n, 16 from generate_series(1, 3700) n;
+    insert into grade (name, min_mpa) select 'grade ' || n, 7 from generate_series(1, 4) n;
+    insert into site (customer, name)
+      select repeat('B', 100), lpad(n::text, 100, '0') from generate_series(1, {SITES}) n;
+    insert into cement_delivery (supplier, docket, kilograms, delivered_on)
+      select 'Acme', n, 28000, current_date - 3700 from generate_series(1, {BATCHES} / 40) n;
+    insert into batch (made_on, made_grade_id, grade_id, cement_delivery_id, weakest_mpa)
+      select current_date - 3660 + n * 3650 / {BATCHES}, n % 4 + 1, n % 4 + 1, n / 40 + 1,
+        case when n % 40 >= 36 then 8 end
+      from generate_series(0, {BATCHES} - 1) n;
+    insert into pallet (batch_id, location, made, in_stock, shipped, tested)
+      select id, 'bay 1', {BLOCKS} + tested, 0, {BLOCKS}, tested
+      from batch, generate_series(1, {PALLETS}) n,
+        lateral (select (n = 1 and weakest_mpa is not null)::int as tested) sample
+      order by id, n;
+    insert into strength_test (pallet_id, strengths_mpa, weakest_mpa, tested_by)
+      select id, array[8], 8, 1 from pallet where tested = 1 order by id;
+    insert into shipment (site_id) select id % {SITES} + 1 from pallet order by id;
+    analyze batch, pallet, shipment, strength_test;
+    insert into shipment_line (shipment_id, pallet_id, grade_id, blocks)
+      select p.id, p.id, b.grade_id, {BLOCKS} from pallet p join batch b on b.id = p.batch_id;
+    analyze shipment_line;
+"""
+
+
+def call(method, path, body=None):
+    request = urllib.request.Request(
+        os.environ["URL"] + path,
+        method=method,
+        data=None if body is None else json.dumps(body).encode(),
+        headers={"authorization": f"Bearer {TOKEN}", "content-type": "application/json"},
+    )
+    with urllib.request.urlopen(request, timeout=60) as reply:
+        return reply.read()
+
+
+def wait_until_up():
+    for _ in range(600):
+        try:
+            return call("GET", "/healthz")
+        except OSError:
+            time.sleep(0.1)
+    raise AssertionError("the server didn't start")
+
+
+def report(path):
+    started = time.monotonic()
+    body = call("GET", path)
+    print(f"{path}: {len(body)} bytes in {time.monotonic() - started:.2f} s")
+    return json.loads(body)
+
+
+def set_table(bands):
+    call("PUT", "/curing-table", {"bands": bands, "expected_celsius": 15})
+
+
+def check():
+    set_table([{"from_celsius": 15, "percent_per_day": 25}])
+    psql = ["psql", os.environ["DATABASE_URL"], "--no-psqlrc", "--quiet", "--command", HISTORY]
+    subprocess.run(psql, check=True)
+    assert report("/in-doubt") == {"blocks": 0, "sites": []}
+
+    # The first test covered every fourth batch of the first delivery.
+    call("POST", "/tests/1/void", {"reason": "wrong batch"})
+    lots = [lot for site in report("/in-doubt")["sites"] for lot in site["lots"]]
+    assert sorted(lot["batch_id"] for lot in lots) == sorted([*range(1, 41, 4)] * PALLETS)
+    assert {(lot["blocks"], lot["reason"]) for lot in lots} == {(BLOCKS, "awaiting_test")}
+
+    # No day reaches this table, so each batch has to look up every day since it was made.
+    set_table([{"from_celsius": 20 + i / 10, "percent_per_day": 25} for i in range(200)])
+    doubts = report("/in-doubt")
+    assert doubts["blocks"] == SHIPPED
+    assert [site["id"] for site in doubts["sites"]] == [*range(1, SITES + 1)]
+    for site in doubts["sites"]:
+        pallet_ids = range((site["id"] - 1) or SITES, BATCHES * PALLETS + 1, SITES)
+        batch_ids = [(each - 1) // PALLETS + 1 for each in pallet_ids]
+        assert site["lots"] == [
+            {"batch_id": each, "grade_id": (each - 1) % 4 + 1, "blocks": BLOCKS, "reason": "curing"}
+            for each in batch_ids
+        ]
+
+    with ThreadPoolExecutor(4) as pool:
+        assert list(pool.map(report, ["/in-doubt"] * 4)) == [doubts] * 4
+
+
+server = subprocess.Popen([os.environ["PROGRAM"]], env={**os.environ, "ADMIN_TOKEN": TOKEN})
+try:
+    wait_until_up()
+    check()
+finally:
+    server.terminate()
+    server.wait()
