@@ -117,3 +117,26 @@ pub proof fn missing_temperatures_release_nothing(
     weather.today.day_number(),
   )
 }
+
+// The report of holds has the blocks that `judge` finds a failure for, and the report of doubts has
+// those with a doubt. Between them they have all that's unfit, and nothing twice.
+pub proof fn shipped_blocks_are_in_one_state(goods: Goods, results: [Tested], weather: Weather) {
+  spec is_fit = may_ship(goods, results, weather)
+  spec is_held = not quality.judge(goods, results).held_by.is_empty()
+  spec doubt = assess(goods, results, weather).doubt()
+  claim [is_fit, is_held, doubt is not none].count(state => state) == 1
+  claim if doubt is some(reason) { (reason == :curing) == not has_cured(goods, weather) }
+}
+
+// No customer is left with blocks that neither report has, if no sample of their mix and cement was
+// ever as strong as they were sold.
+pub proof fn unproven_blocks_are_reported(goods: Goods, results: [Tested], weather: Weather) {
+  require every tested in results {
+    tested.batch.made_grade_id != goods.batch.made_grade_id
+      or tested.batch.cement_delivery_id != goods.batch.cement_delivery_id
+      or tested.weakest_mpa < goods.sold_mpa
+  }
+
+  claim not quality.judge(goods, results).held_by.is_empty()
+    or assess(goods, results, weather).doubt() is not none
+}
