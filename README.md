@@ -57,6 +57,8 @@ A tester may do all that a worker may, and a manager all that a tester may. The 
 
 Every filter is optional. A list has up to 100 `items`, and its `next` goes in `?after=` to get more. A refusal has an `error`, and often a `code`. A write that's repeated with the same `Idempotency-Key` header is only done once. A write that keeps colliding with others gets 503, saves nothing, and can be sent again.
 
+The reports of holds and doubts have no pages. With 8,000 batches and 350,000 lots at sites, the report of doubts took about half a second, or 4 s and 22 MB when every lot was in doubt.
+
 A slip in a batch's day can't be caught if it's within those three days, so a worker's batch can count as up to three days older than it is. Nor can a slip of the manager's, of any size.
 
 ## What's proved, and what's tested
@@ -66,10 +68,13 @@ These are proved of the functions that decide, for any table, temperatures and r
 - Leaving out temperatures never makes a batch more cured or `ready`, or either of those days earlier.
 - A failure holds each related batch back to the last passing one. A batch whose own sample is weaker than it's sold as is always held, a newly tested batch that's too weak never lifts a hold or gives cover, and a downgrade never adds a hold.
 - `held_by_batches` names just the nearest failures that hold a batch, and `covered_by_batch` the pass that covers it. Whether one given failure holds some blocks follows the same rule of holds.
+- Blocks are judged to be exactly one of fit to ship, held and in doubt, and a doubt's reason is `curing` exactly when they haven't cured enough. If no sample of their mix and cement is as strong as they were sold, they're held or in doubt.
 - A batch's nearest results give the same holds and cover as the whole history, and name the same batches.
 - Shipping, testing or breaking blocks moves just that many out of stock, and leaves the number made alone.
 
 This is proved of every route: a shipment is saved only if, in the same transaction, each line's blocks were taken from its pallet, and what was read of that pallet's batch showed it to be of the line's grade, cured, covered and not held. That proof would let two identical lines share one taking, which the database refuses. The compiler also checks that nothing else writes a shipment's lines, that a downgrade writes no pallet, where all the counts are kept, and that no route takes one of the library's signed-in callers, whose token wouldn't be checked again in its transaction.
+
+So is this: a batch is saved only if the caller's role is manager, or its day is at most three before the day that was read as today in the same transaction. The compiler checks that the only other code that writes batches for a worker or a tester is what keeps a batch's weakest result.
 
 The database checks these at run time, whichever route or program writes:
 - Each pallet's blocks made equal those in stock, shipped, tested and broken. No count is negative, and the shipped and tested counts match the shipments and tests.
@@ -80,6 +85,7 @@ The database checks these at run time, whichever route or program writes:
 The proofs stop at SQL, since they can't see what a statement reads or writes. So these are only tested:
 - That the queries find the right batch, table, temperatures and nearest results, and that a shipment's rows have its lines. The query for the nearest results is tested against the very condition that their proof assumes.
 - That the report of holds has every held block, and with `failed_batch` just that failure's. Its query for the batches that a failure reaches is compared with the proved rule.
-- That a valid shipment is accepted, that replies show what was decided, what day it is in the yard, the report of stock, who may do what, that a replaced token stops working, and that a name is only recorded once.
+- That the report of doubts finds every shipped lot, judges it at the grade that it was shipped as, and lists and totals it. So that the two reports between them have every unfit block at a site, and none twice, is only tested.
+- That a valid shipment or batch is accepted, that replies show what was decided, what day it is in the yard, the report of stock, who may do what, that a replaced token stops working, and that a name is only recorded once.
 
-The tests also compare the server with a plain model on generated histories, which have several pallets, lines and sites, changes of table and day, and removed batches. They compare the batches' statuses, dates and counts, and the reports of holds and stock. Others try each route in each role, send the database writes that it must refuse, race requests, lose replies, and run the largest requests and the longest curing through two copies of the built program.
+The tests also compare the server with a plain model on generated histories, which have several pallets, lines and sites, changes of table and day, and removed batches. They compare the batches' statuses, dates and counts, and the reports of holds, doubts and stock. Others try each route in each role, send the database writes that it must refuse, race requests, lose replies, and run the largest requests and the longest curing through two copies of the built program. One script, which needs `psql`, asks for the report of doubts in a yard with ten years of shipments from 8,000 batches.
