@@ -199,7 +199,8 @@ test "blocks that ship just as their pass is voided are either stopped or report
     shipped = if is_sent { 60 } else { 50 }
     expect manager().get("/in-doubt").int_at("blocks") == shipped
 
-    // A report that ran meanwhile saw the yard before the void, or after it.
-    expect [no_doubts, report()].has(replies[2].body)
+    // A report that ran meanwhile saw what had been saved by then. A shipment that was checked
+    // before the void can be saved just after it, so that may be the void alone.
+    expect [no_doubts, the_fifty("awaiting_test"), report()].has(replies[2].body)
   })
 }
