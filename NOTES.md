@@ -1,7 +1,7 @@
 # Notes
 
 ## Open questions
-- **Should old temperatures be left to the manager, as old batches are?** For now, any worker may set any past day's. So a mistyped one, such as 16 °C for 6 °C, can still make a batch `ready` early. What it let ship is in doubt once it's corrected, unless those blocks have cured by then.
+None.
 
 ## Rules that must always hold
 1. No block ships before its batch has cured enough and is covered by a passing test.
@@ -11,13 +11,15 @@
 5. Blocks made equal those in stock, shipped, tested and broken, and downgrading never changes that total.
 6. Only a tester or the manager enters results, and only the manager changes what they're judged by.
 7. An account has one token at a time, and one that has been replaced can start nothing more.
-8. Every shipped block is in exactly one state: fit to ship today at the grade that it was shipped as, in the report of holds, or in the report of doubts.
+8. Every block at a site is in exactly one state, at the grade that the site has it as: fit to ship today, in the report of holds, or in the report of doubts. Only the manager changes that grade.
 9. Only the manager records a batch that was made more than three days ago.
+10. A site has exactly what it was sent less what came back, and no block comes back twice, even when requests race.
 
 ## Other rules
 - A batch cures by whole days. The day that it's made doesn't count, and nor does today until it's over.
 - A day has one temperature, and earns the share of the warmest band that it reaches. It earns nothing below the coldest band, or with no temperature.
 - Curing is worked out afresh from the current table and temperatures, so a correction can put a ready batch back to `curing`.
+- Any worker may set any past day's temperature.
 - A prediction assumes the temperature that the manager expects, which is set with the curing table.
 - No batch can be recorded until there's a curing table.
 - A recorded day has to be from 2000 up to today, and a batch can't be older than its cement.
@@ -33,14 +35,18 @@
 - A batch that has passed its own tests is never held by another's failure.
 - `held_by_batches` names only the nearest tested batch on each side, by grade and by cement, where that one failed. Clearing it can show another failure behind it.
 - A downgrade applies to all of a batch's stock, and can be undone. Samples of the same mix then only have to reach the lower grade, and one that does counts as a pass for it. A failure of another mix with the same cement is still a failure.
-- Shipped blocks are judged at the grade that they were shipped as.
-- Shipped blocks are in doubt when no failure holds them, and yet they wouldn't be allowed to ship today, whatever the cause and whether or not their batch has stock left. The reason is `curing` if the batch hasn't cured enough by today, and otherwise `awaiting_test`.
-- Nobody clears a doubt. Blocks leave that report once they'd be allowed to ship again, or once a failure holds them.
-- In the report of doubts, a lot is all that one site was sent of one batch as one grade. Sites are in order of id, and lots in order of batch and then grade. A site with no lot in doubt is left out.
+- Blocks at a site are judged at the grade that they were shipped as, until the manager regrades them there. The reports of holds and doubts count only what a site still has.
+- Blocks at a site are in doubt when no failure holds them, and yet they wouldn't be allowed to ship today, whatever the cause and whether or not their batch has stock left. The reason is `curing` if the batch hasn't cured enough by today, and otherwise `awaiting_test`.
+- Nobody clears a doubt. Blocks leave that report once they'd be allowed to ship again, once a failure holds them, or once they come back.
+- In the report of doubts, a lot is all that one site has of one batch as one grade. Sites are in order of id, and lots in order of batch and then grade. A site with no lot in doubt is left out.
 - With `failed_batch`, the report of holds has the blocks that this failure holds at the grade that they're sold as, even if a nearer failure holds them too.
 - A shipment's line has to name its batch's current grade, and a shipment goes whole or not at all.
-- Blocks don't come back from a site, so a shipment is final.
+- Shipments, returns and regrades are final. A shipment still shows what was sent after its blocks have come back.
+- Blocks can be returned whatever their status, and come off their pallet's `shipped`. Broken ones, which include those dumped at the site, count as broken. Sound ones go back into that pallet's stock, at its location, even if it was empty, and take their batch's present grade and status.
+- A regrade is to the grade that the batch was made to, or a weaker one than that, and never to the grade that the blocks already have. It changes no count and no other blocks, and clears nothing by itself: the blocks are judged afresh at the new grade.
+- A line of a return or a regrade names the grade that the site now has the blocks as. The lines together can't name more than the site has of a pallet and grade, and a request is saved whole or not at all.
+- Only a held batch can be scrapped, and the manager has to give its exact stock, all of which then counts as broken. Its results go on counting for other batches.
 - A held pallet can be moved, and an empty one can't.
-- A breakage, a cement delivery and a grade can't be changed once recorded. A batch can be removed only while all of its blocks are in stock.
-- One request can have up to 500 pallets of 100,000 blocks, 100 shipment lines, 100 samples or 200 bands.
+- A breakage, a cement delivery and a grade can't be changed once recorded. A batch can be removed only while all of its blocks are in stock, and none has ever shipped.
+- One request can have up to 500 pallets of 100,000 blocks, 100 lines of a shipment, a return or a regrade, 100 samples or 200 bands.
 - No other program writes to the database.
