@@ -39,6 +39,7 @@ A tester may do all that a worker may, and a manager all that a tester may. The 
 | worker | `GET /batches?in_stock=true`, `GET /batches/:id` | The status (`held`, `curing`, `awaiting_test` or `ready`) and the counts. `cured_on` is the day that it was cured, or is predicted to be. `can_ship_on` is that day too, once it's covered and not held |
 | | `GET /holds?failed_batch=ID` | Held blocks, by pallet and by site |
 | | `GET /in-doubt` | Shipped blocks that aren't held, but wouldn't be allowed to ship today, by site. Each lot's `reason` is `curing` or `awaiting_test` |
+| | `GET /sites/:id/blocks` | What a site has, by pallet and grade, with each line's status at that grade |
 | | `GET /stock` | The yard's totals, and its stock by grade and status |
 | | `GET /pallets?batch_id=ID&location=NAME&in_stock=true`, `GET /pallets/:id/moves` | |
 | | `GET /tests?batch_id=ID&passed=false`, `GET /shipments?site_id=ID` | |

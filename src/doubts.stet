@@ -7,7 +7,7 @@ import ./access { Worker }
 import ./holds { AtSite }
 import ./quality { Goods }
 import ./release { Doubt }
-import ./standings
+import ./standings { batches_at_once }
 
 pub fn add_routes(edit router: http.Router<access.Bearer>) {
   router.query("GET /in-doubt", show_doubts)
@@ -16,10 +16,6 @@ pub fn add_routes(edit router: http.Router<access.Bearer>) {
 data Report is Json { blocks: Int, sites: List<Site> }
 data Site is Json { id: Int, customer: Text, name: Text, blocks: Int, lots: List<Lot> }
 data Lot is Json { batch_id: Int, grade_id: Int, blocks: Int, reason: Doubt }
-
-// Years of shipments are worked through a part at a time. A request is stopped if it reads too many
-// rows at once, or computes for 3 s between two statements.
-const batches_at_once = 500
 
 fn show_doubts(_: Worker, edit tx: Tx) -> Report {
   doubts = find_doubts(edit tx)

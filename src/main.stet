@@ -21,6 +21,7 @@ import ./holds
 import ./pallets
 import ./samples
 import ./shipments
+import ./site_blocks
 import ./stock
 import ./weather
 
@@ -57,6 +58,7 @@ fn add_routes(edit router: http.Router<access.Bearer>) {
   pallets.add_routes(edit router)
   samples.add_routes(edit router)
   shipments.add_routes(edit router)
+  site_blocks.add_routes(edit router)
   holds.add_routes(edit router)
   doubts.add_routes(edit router)
   stock.add_routes(edit router)

@@ -20,7 +20,11 @@ pub fn add_routes(edit router: http.Router<access.Bearer>) {
   router.change("POST /shipments", ship)
 }
 
-data Site is Json, Row { id: Id<Sites>, customer: Text, name: Text }
+pub data Site is Json, Row { id: Id<Sites>, customer: Text, name: Text }
+
+pub fn find_site(edit tx: Tx, id: Int) -> Site {
+  tx.find<Site>(access.sites(), id) else fail error.not_found("there's no site {id}")
+}
 
 fn list_sites(_: Worker, paging: Paging) -> Page<Site> {
   db.page<Site>(access.sites(), "id", paging.page())
@@ -77,9 +81,7 @@ data NewShipment is Json { site_id: Int, lines: Lines }
 
 // If any line is refused, the transaction is rolled back, and nothing ships.
 fn ship(worker: Worker, edit tx: Tx, new: NewShipment) -> Created<Shipment> {
-  site = tx.find<Site>(access.sites(), new.site_id)
-    else fail error.not_found("there's no site {new.site_id}")
-
+  site = find_site(edit tx, new.site_id)
   var promises = Set<(Int, Int)>()
   for at, line in new.lines {
     invariant every done in new.lines[..at] { was_promised(done, promises) }

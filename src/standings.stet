@@ -52,6 +52,10 @@ pub fn of_goods(edit tx: Tx, goods: [Goods]) -> List<Standing> {
   assess_each(edit tx, goods, take_a_break)
 }
 
+// Years of shipments are worked through a part at a time. A request is stopped if it reads too many
+// rows at once, or computes for 3 s between two statements.
+pub const batches_at_once = 500
+
 // A request is stopped if it computes for 250 ms without one. Only a query may take one.
 pub fn take_a_break() {
   if not tasks.yield_now() { fail error.stopped("the request has ended") }

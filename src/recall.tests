@@ -1,0 +1,45 @@
+// What the scenes about blocks at sites share: one start, and a helper for each request.
+import json { Json }
+import ./yard {
+  Yard, add_person, crush, manager, open_site, post_batch, record_temperatures, send, with_server,
+}
+
+// Batches 1 and 2 were 88 blocks of 7N each, on pallets 1 and 2, and test 1, from pallet 2, covers
+// both. From pallet 1, site 1 has been sent 30 and 20, and site 2 has been sent 10.
+pub fn with_sixty_shipped(scene: fn(Yard)) {
+  with_server(() => {
+    table = `{"expected_celsius":15,"bands":[{"from_celsius":15,"percent_per_day":25}]}`
+    expect manager().put("/curing-table", table).status() == 200
+    record_temperatures(19, 28, celsius: 16)
+    for (name, min_mpa) in [("7N", "7.3"), ("3N", "3.6"), ("10N", "10.4")] {
+      grade = "\{\"name\":\"{name}\",\"min_mpa\":{min_mpa}}"
+      expect manager().post("/grades", grade).status() == 201
+    }
+
+    delivery = `{"supplier":"Acme","docket":"A1","kilograms":28000,"delivered_on":"2027-02-09"}`
+    expect manager().post("/cement-deliveries", delivery).status() == 201
+    for day in [21, 22] {
+      expect post_batch(manager(), "2027-02-{day}", pallets: [88]).status() == 201
+    }
+
+    expect crush(manager(), 2, "8.0").status() == 201
+    for name in ["Quay", "Mill"] { open_site(name) }
+    for (site, blocks) in [(1, 30), (1, 20), (2, 10)] {
+      expect send(manager(), 1, blocks, site).status() == 201
+    }
+
+    scene(Yard { worker: add_person("ann", :worker), tester: add_person("tess", :tester) })
+  })
+}
+
+// This holds both batches as 7N, but not as 3N.
+pub fn enter_the_failure() { expect crush(manager(), 2, "5.0").status() == 201 }
+
+data SiteLine is Json { pallet_id: Int, grade_id: Int, blocks: Int, status: Text }
+
+// A site's lines, each like "50 of pallet 1 as grade 1, ready".
+pub fn lines_at(site: Int) -> List<Text> {
+  json.decode<List<SiteLine>>(manager().get("/sites/{site}/blocks").json_at("lines")).map(line => {
+    "{line.blocks} of pallet {line.pallet_id} as grade {line.grade_id}, {line.status}"
+  })
+}

@@ -1,0 +1,69 @@
+// What each customer's site has. It's added up from the records, so it can't be out of date.
+import json { Json }
+import sql { Row }
+import server/db { Tx }
+import server/http
+import server/verbs { Verbs }
+import ./access { Worker }
+import ./quality { Goods }
+import ./release { Status }
+import ./shipments
+import ./standings
+
+pub fn add_routes(edit router: http.Router<access.Bearer>) {
+  router.query("GET /sites/:id/blocks", show_blocks)
+}
+
+// Blocks of one pallet and grade that came to a site.
+pub data Change is Row { site_id: Int, batch_id: Int, pallet_id: Int, grade_id: Int, blocks: Int }
+
+// What a site has is the sum of these.
+pub fn changes() -> sql.Rows<Change> {
+  """
+    select s.site_id, p.batch_id, l.pallet_id, l.grade_id, l.blocks
+    from {access.shipment_lines()} l
+      join {access.shipments()} s on s.id = l.shipment_id
+      join {access.pallets()} p on p.id = l.pallet_id
+    """
+}
+
+data Report is Json { blocks: Int, lines: List<Line> }
+data Line is Json { pallet_id: Int, batch_id: Int, grade_id: Int, blocks: Int, status: Status }
+data OnSite is Row { pallet_id: Int, grade_id: Int, blocks: Int, goods: Goods }
+
+fn show_blocks(_: Worker, edit tx: Tx, id: Int) -> Report {
+  site = shipments.find_site(edit tx, id)
+  rows = tx.all<OnSite>("""
+    select has.pallet_id, has.grade_id, has.blocks, g.min_mpa as sold_mpa,
+      b.id, b.made_on, b.made_grade_id, b.cement_delivery_id
+    from (
+      select c.batch_id, c.pallet_id, c.grade_id, coalesce(sum(c.blocks), 0) as blocks
+      from {changes()} c where c.site_id = {site.id}
+      group by c.batch_id, c.pallet_id, c.grade_id having sum(c.blocks) > 0) has
+      join {access.batches()} b on b.id = has.batch_id
+      join {access.grades()} g on g.id = has.grade_id
+    order by has.pallet_id, has.grade_id
+    """)
+
+  statuses = find_statuses(edit tx, Set.of(rows.map(row => row.goods)).keys())
+  lines = rows.map(row => {
+    Line {
+      pallet_id: row.pallet_id,
+      batch_id: row.goods.batch.id,
+      grade_id: row.grade_id,
+      blocks: row.blocks,
+      status: statuses[row.goods],
+    }
+  })
+
+  Report { blocks: lines.sum(line => line.blocks), lines }
+}
+
+fn find_statuses(edit tx: Tx, all_goods: [Goods]) -> Map<Goods, Status> {
+  var statuses = Map<Goods, Status>()
+  for goods in all_goods.chunks(standings.batches_at_once) {
+    for i, standing in standings.of_goods(edit tx, goods) { statuses[goods[i]] = standing.status }
+  }
+
+  statuses
+}
