@@ -218,3 +218,20 @@ ShipmentLines is tables.Shared { name = "shipment_line" }
 
 pub fn shipment_lines() -> sql.Rows<ShipmentLines> { ShipmentLines.rows().read_only() }
 pub fn shipment_lines_to_write(_: Worker) -> Writable<ShipmentLines> { ShipmentLines.rows() }
+
+pub type Returns {}
+Returns is tables.Shared { name = "site_return" }
+
+pub Returns is row_ids.Table {
+  Key = Int
+  fn column() -> row_ids.Column { Returns.whole().ids_in("id") }
+}
+
+pub fn returns() -> sql.Rows<Returns> { Returns.rows().read_only() }
+pub fn returns_to_write(_: Worker) -> Writable<Returns> { Returns.rows() }
+
+pub type ReturnLines {}
+ReturnLines is tables.Shared { name = "return_line" }
+
+pub fn return_lines() -> sql.Rows<ReturnLines> { ReturnLines.rows().read_only() }
+pub fn return_lines_to_write(_: Worker) -> Writable<ReturnLines> { ReturnLines.rows() }

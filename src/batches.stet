@@ -14,6 +14,7 @@ import ./counts { Counts }
 import ./grades { Grade }
 import ./pallets { Pallet }
 import ./release { Standing, Status }
+import ./site_blocks
 import ./standings { Batch }
 import ./units { Blocks, Name, Paging, Percent }
 import ./weather
@@ -155,10 +156,14 @@ fn downgrade(manager: Manager, edit tx: Tx, id: Int, new: NewGrade) -> BatchView
   show_batch(manager.worker, edit tx, id)
 }
 
-// This is for a batch that was recorded wrongly. Once a block has left its stock, it has to stay.
+// This is for a batch that was recorded wrongly. Once a block has left its stock, it has to stay,
+// even if the block comes back.
 fn remove_batch(manager: Manager, edit tx: Tx, id: Int) {
   blocks = standings.find_batch(edit tx, id).blocks
-  if blocks.in_stock != blocks.made {
+  has_shipped = tx.one<Int>(
+    "select 1 from {site_blocks.changes()} c where c.batch_id = {id} limit 1"
+  ) is not none
+  if blocks.in_stock != blocks.made or has_shipped {
     fail error.conflict("some of its blocks have left the stock", code: "in_use")
   }
 

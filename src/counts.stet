@@ -36,6 +36,22 @@ pub fn Counts.after(self, fate: Fate, blocks: Size) -> Counts? {
   }
 }
 
+// It's none if there aren't that many at sites.
+pub fn Counts.after_return(self, sound: Size, broken: Size) -> Counts? {
+  claim (result is none) == (sound + broken > @shipped)
+  claim if result is some(after) {
+    after.made == @made
+      and after.in_stock == @in_stock + sound
+      and after.shipped == @shipped - sound - broken
+      and after.tested == @tested
+      and after.broken == @broken + broken
+  }
+
+  if sound + broken > @shipped { return none }
+  shipped = @shipped - sound - broken
+  Counts { ..self, in_stock: @in_stock + sound, shipped, broken: @broken + broken }
+}
+
 pub spec fn Counts.gone(self, fate: Fate) -> Int {
   match fate {
     :shipped => @shipped

@@ -241,5 +241,36 @@ pub Migrations is db.Schema {
           where p.id = new.pallet_id)
         """,
     ).ignorable(),
+    db.step(
+      "create_return",
+      """
+        create table site_return (
+          id bigserial primary key,
+          site_id bigint not null references site,
+          reason text not null,
+          recorded_at timestamptz not null default now(),
+          recorded_by bigint not null references account);
+        create index return_by_site on site_return (site_id, id);
+        create table return_line (
+          id bigserial primary key,
+          return_id bigint not null references site_return,
+          pallet_id bigint not null references pallet,
+          grade_id bigint not null references grade,
+          sound integer not null,
+          broken integer not null,
+          constraint some_are_returned check (sound >= 0 and broken >= 0 and sound + broken > 0));
+        create index line_by_return on return_line (return_id);
+        create index return_line_by_pallet on return_line (pallet_id)
+        """,
+    ),
+    db_rules.always(
+      "shipped_is_sent_less_returned",
+      "pallet",
+      """
+        shipped = (select coalesce(sum(blocks), 0) from shipment_line where pallet_id = pallet.id)
+          - (select coalesce(sum(sound + broken), 0) from return_line where pallet_id = pallet.id)
+        """,
+    ),
+    db_rules.drop("shipped_blocks_add_up"),
   ]
 }

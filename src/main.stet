@@ -19,6 +19,7 @@ import ./doubts
 import ./grades
 import ./holds
 import ./pallets
+import ./returns
 import ./samples
 import ./shipments
 import ./site_blocks
@@ -46,6 +47,7 @@ claim never uses access.pallets_to_write except [
   batches.add_batch,
   batches.remove_batch,
   pallets.take_blocks,
+  pallets.put_back,
   pallets.move_pallet,
 ]
 
@@ -59,6 +61,7 @@ fn add_routes(edit router: http.Router<access.Bearer>) {
   samples.add_routes(edit router)
   shipments.add_routes(edit router)
   site_blocks.add_routes(edit router)
+  returns.add_routes(edit router)
   holds.add_routes(edit router)
   doubts.add_routes(edit router)
   stock.add_routes(edit router)

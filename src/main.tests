@@ -3,6 +3,7 @@ import server/access_test { Customer }
 import server/request_search
 import server/scenarios { anonymous }
 import server/test_db
+import ./recall
 import ./yard { add_person, manager, test_keys, with_server }
 
 with scenarios, Keys, KeyChecks = test_keys()
@@ -51,6 +52,8 @@ fn set_up_shift(name: Str) -> Customer {
   pallet_id = yard.post_batch(manager(), "2027-02-10", pallets: [9]).int_at("pallets.0.id")
   _ = yard.crush(tester, pallet_id, "8")
   _ = yard.send(worker, pallet_id, 2)
+  _ = yard.send(worker, pallet_id, 4)
+  _ = recall.give_back(worker, 1, [recall.Back { pallet_id, sound: 1 }])
   _ = worker.post("/pallets/{pallet_id}/moves", `{"to":"gate"}`)
   _ = yard.set_grade(manager(), yard.post_batch(worker, "2027-02-26").int_at("id"), yard.light)
 

@@ -29,7 +29,7 @@ fn list_pallets(_: Worker, filter: Filter, paging: Paging) -> Page<Pallet> {
   db.page<Pallet>(rows, "id", paging.page())
 }
 
-fn find(edit tx: Tx, id: Int) -> Pallet {
+pub fn find(edit tx: Tx, id: Int) -> Pallet {
   tx.find<Pallet>(access.pallets(), id) else fail error.not_found("there's no pallet {id}")
 }
 
@@ -44,6 +44,13 @@ pub fn take_blocks(worker: Worker, edit tx: Tx, id: Int, fate: Fate, blocks: Siz
   changed = Pallet { ..pallet, blocks: left }
   tx.save(access.pallets_to_write(worker), pallet, changed)
   changed
+}
+
+// This is the only way that blocks come back. The caller has checked that a site has them.
+pub fn put_back(worker: Worker, edit tx: Tx, id: Int, sound: Size, broken: Size) {
+  pallet = find(edit tx, id)
+  blocks = pallet.blocks.after_return(sound, broken) else panic("a site's blocks count as shipped")
+  tx.save(access.pallets_to_write(worker), pallet, Pallet { ..pallet, blocks })
 }
 
 data Breakage is Json { blocks: Blocks }

@@ -1,5 +1,6 @@
 // What the scenes about blocks at sites share: one start, and a helper for each request.
 import json { Json }
+import server/scenarios { Reply, TestClient }
 import ./yard {
   Yard, add_person, crush, manager, open_site, post_batch, record_temperatures, send, with_server,
 }
@@ -42,4 +43,16 @@ pub fn lines_at(site: Int) -> List<Text> {
   json.decode<List<SiteLine>>(manager().get("/sites/{site}/blocks").json_at("lines")).map(line => {
     "{line.blocks} of pallet {line.pallet_id} as grade {line.grade_id}, {line.status}"
   })
+}
+
+// A line of a return.
+pub data Back is Json { pallet_id: Int = 1, grade_id: Int = 1, sound: Int = 0, broken: Int = 0 }
+
+pub fn give_back(client: TestClient, site: Int, lines: [Back], reason: Str = "recall") -> Reply {
+  body = json.object().put("site_id", site).put("reason", reason).put("lines", lines)
+  client.post("/returns", body.finish())
+}
+
+pub fn counts_of(pallet_id: Int) -> Text {
+  manager().get("/pallets").json_at("items.{pallet_id - 1}.blocks")
 }

@@ -1,20 +1,23 @@
 // What each customer's site has. It's added up from the records, so it can't be out of date.
+import error
 import json { Json }
 import sql { Row }
 import server/db { Tx }
 import server/http
 import server/verbs { Verbs }
 import ./access { Worker }
+import ./grades
+import ./pallets
 import ./quality { Goods }
 import ./release { Status }
-import ./shipments
+import ./shipments { Site }
 import ./standings
 
 pub fn add_routes(edit router: http.Router<access.Bearer>) {
   router.query("GET /sites/:id/blocks", show_blocks)
 }
 
-// Blocks of one pallet and grade that came to a site.
+// Blocks of one pallet and grade that came to a site, or if they're negative, that left it.
 pub data Change is Row { site_id: Int, batch_id: Int, pallet_id: Int, grade_id: Int, blocks: Int }
 
 // What a site has is the sum of these.
@@ -24,8 +27,56 @@ pub fn changes() -> sql.Rows<Change> {
     from {access.shipment_lines()} l
       join {access.shipments()} s on s.id = l.shipment_id
       join {access.pallets()} p on p.id = l.pallet_id
+    union all
+    select r.site_id, p.batch_id, l.pallet_id, l.grade_id, -(l.sound + l.broken)
+    from {access.return_lines()} l
+      join {access.returns()} r on r.id = l.return_id
+      join {access.pallets()} p on p.id = l.pallet_id
     """
 }
+
+// ## Checking a request
+
+// The blocks that one line of a request names. No sum of a request's numbers can overflow an i128.
+pub data Named { pallet_id: Int, grade_id: Int, blocks: i128 }
+
+// Refuses the lines unless the site has all that they name.
+pub fn check_has(edit tx: Tx, site: Site, lines: [Named]) {
+  pallet_ids = Set.of(lines.map(line => line.pallet_id)).keys()
+  for id in pallet_ids { _ = pallets.find(edit tx, id) }
+  for id in Set.of(lines.map(line => line.grade_id)) { _ = grades.find(edit tx, id) }
+
+  if find_shortage(find_changes(edit tx, site, pallet_ids), lines) is some(line) {
+    fail error.conflict(
+      "the site hasn't that many of pallet {line.pallet_id} as grade {line.grade_id}",
+      code: "not_at_site",
+    )
+  }
+}
+
+fn find_changes(edit tx: Tx, site: Site, pallet_ids: [Int]) -> List<Change> {
+  tx.all<Change>(
+    "select * from {changes()} c where c.site_id = {site.id} and c.pallet_id = any({pallet_ids})"
+  )
+}
+
+// Returns a line of whose pallet and grade the lines together name more than the site has.
+fn find_shortage(history: [Change], lines: [Named]) -> Named? {
+  for line in lines {
+    named = lines
+      .filter(other => other.pallet_id == line.pallet_id and other.grade_id == line.grade_id)
+      .sum(other => other.blocks)
+    at_site = history
+      .filter(change => change.pallet_id == line.pallet_id and change.grade_id == line.grade_id)
+      .sum(change => change.blocks)
+
+    if named > at_site { return line }
+  }
+
+  none
+}
+
+// ## The report
 
 data Report is Json { blocks: Int, lines: List<Line> }
 data Line is Json { pallet_id: Int, batch_id: Int, grade_id: Int, blocks: Int, status: Status }

@@ -1,0 +1,65 @@
+// Blocks that come back from a customer's site.
+import format
+import json { Json }
+import sql { Row }
+import server/db { Tx }
+import server/http { Created }
+import server/row
+import server/row_ids { Id }
+import server/verbs { Verbs }
+import ./access { Returns, Worker }
+import ./pallets
+import ./shipments { Site }
+import ./site_blocks { Named }
+import ./units { Name }
+
+pub fn add_routes(edit router: http.Router<access.Bearer>) {
+  router.change("POST /returns", take_back)
+}
+
+// This has no upper limit, since too many is a conflict with what the site has.
+type Count = Int where it >= 0
+
+data Line is Json, Row { pallet_id: Int, grade_id: Int, sound: Count, broken: Count }
+  where sound > 0 or broken > 0, "must have some blocks"
+
+fn Line.named(self) -> Named {
+  Named { pallet_id: @pallet_id, grade_id: @grade_id, blocks: i128(@sound) + @broken }
+}
+
+data SavedLine is Row { return_id: Id<Returns>, line: Line }
+
+data Header is Json, Row {
+  id: Id<Returns>,
+  site_id: Int,
+  reason: Text,
+  recorded_at: Moment,
+  recorded_by: Int,
+}
+
+data Return is Json { header: format.Flat<Header>, lines: List<Line> }
+
+type Lines = List<Line> where 1 <= it.size <= 100
+data NewReturn is Json { site_id: Int, reason: Name, lines: Lines }
+
+// No status matters here. Sound blocks join their batch's stock, and are judged with it.
+fn take_back(worker: Worker, edit tx: Tx, new: NewReturn) -> Created<Return> {
+  site = shipments.find_site(edit tx, new.site_id)
+  site_blocks.check_has(edit tx, site, new.lines.map(line => line.named()))
+  for line in new.lines {
+    pallets.put_back(worker, edit tx, line.pallet_id, line.sound, line.broken)
+  }
+
+  Created(save_return(worker, edit tx, site, new.reason, new.lines))
+}
+
+fn save_return(worker: Worker, edit tx: Tx, site: Site, reason: Str, lines: [Line]) -> Return {
+  header = row.required(tx.execute_one<Header>("""
+    insert into {access.returns_to_write(worker)} (site_id, reason, recorded_by)
+    values ({site.id}, {reason}, {worker.account_id}) returning *
+    """))
+
+  rows = lines.map(line => SavedLine { return_id: header.id, line })
+  _ = tx.insert_all(access.return_lines_to_write(worker), rows)
+  Return { header: format.Flat(header), lines }
+}
