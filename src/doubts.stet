@@ -1,4 +1,4 @@
-// The report of shipped blocks that no failure holds, but that wouldn't be allowed to ship today.
+// The report of blocks at sites that no failure holds, but that wouldn't be allowed to ship today.
 import json { Json }
 import server/db { Tx }
 import server/http
@@ -7,6 +7,7 @@ import ./access { Worker }
 import ./holds { AtSite }
 import ./quality { Goods }
 import ./release { Doubt }
+import ./site_blocks
 import ./standings { batches_at_once }
 
 pub fn add_routes(edit router: http.Router<access.Bearer>) {
@@ -42,13 +43,11 @@ fn add_lot(edit sites: Map<Int, Site>, row: AtSite, reason: Doubt) {
   site.lots.push(Lot { batch_id, grade_id, blocks, reason })
 }
 
-// Each batch is judged once for each strength that it was shipped as, however many sites have it.
+// Each batch is judged once for each strength that a site has had it as, however many sites have.
 fn find_doubts(edit tx: Tx) -> Map<Goods, Doubt> {
   shipped = tx.all<Goods>("""
     select b.id, b.made_on, b.made_grade_id, b.cement_delivery_id, g.min_mpa as sold_mpa
-    from (
-      select distinct p.batch_id, l.grade_id
-      from {access.shipment_lines()} l join {access.pallets()} p on p.id = l.pallet_id) sent
+    from (select distinct c.batch_id, c.grade_id from {site_blocks.changes()} c) sent
       join {access.batches()} b on b.id = sent.batch_id
       join {access.grades()} g on g.id = sent.grade_id
     """)

@@ -6,6 +6,7 @@ import server/http
 import server/verbs { Verbs }
 import ./access { Worker }
 import ./quality { Goods }
+import ./site_blocks
 import ./standings { Nearest }
 
 pub fn add_routes(edit router: http.Router<access.Bearer>) {
@@ -154,21 +155,18 @@ fn lots_in_yard(edit tx: Tx, batch_ids: [Int]) -> List<InYard> {
     """)
 }
 
-// These have the grade that they were shipped as, whatever has become of their batch since.
+// These have the grade that their site has them as, whatever has become of their batch since.
 pub fn lots_at_sites(edit tx: Tx, batch_ids: [Int]) -> List<AtSite> {
   tx.all<AtSite>("""
-    select sent.*, site.customer, site.name as site_name, g.min_mpa as sold_mpa,
+    select has.*, site.customer, site.name as site_name, g.min_mpa as sold_mpa,
       b.id, b.made_on, b.made_grade_id, b.cement_delivery_id
     from (
-      select s.site_id, p.batch_id, l.grade_id, coalesce(sum(l.blocks), 0) as blocks
-      from {access.shipment_lines()} l
-        join {access.pallets()} p on p.id = l.pallet_id
-        join {access.shipments()} s on s.id = l.shipment_id
-      where p.batch_id = any({batch_ids})
-      group by s.site_id, p.batch_id, l.grade_id) sent
-      join {access.sites()} site on site.id = sent.site_id
-      join {access.batches()} b on b.id = sent.batch_id
-      join {access.grades()} g on g.id = sent.grade_id
-    order by sent.site_id, sent.batch_id, sent.grade_id
+      select c.site_id, c.batch_id, c.grade_id, coalesce(sum(c.blocks), 0) as blocks
+      from {site_blocks.changes()} c where c.batch_id = any({batch_ids})
+      group by c.site_id, c.batch_id, c.grade_id having sum(c.blocks) > 0) has
+      join {access.sites()} site on site.id = has.site_id
+      join {access.batches()} b on b.id = has.batch_id
+      join {access.grades()} g on g.id = has.grade_id
+    order by has.site_id, has.batch_id, has.grade_id
     """)
 }

@@ -56,3 +56,11 @@ pub fn give_back(client: TestClient, site: Int, lines: [Back], reason: Str = "re
 pub fn counts_of(pallet_id: Int) -> Text {
   manager().get("/pallets").json_at("items.{pallet_id - 1}.blocks")
 }
+
+// How many blocks are held in the yard, and how many at sites.
+pub fn held() -> (Int, Int) {
+  report = manager().get("/holds")
+  (report.int_at("in_yard"), report.int_at("at_sites"))
+}
+
+pub fn in_doubt() -> Int { manager().get("/in-doubt").int_at("blocks") }

@@ -1,8 +1,10 @@
 import keys
 import tasks
 import server/scenarios { anonymous }
-import ./recall { Back, counts_of, lines_at, give_back, with_sixty_shipped }
-import ./yard { manager, send, test_keys }
+import ./recall {
+  Back, counts_of, enter_the_failure, held, in_doubt, lines_at, give_back, with_sixty_shipped,
+}
+import ./yard { crush, light, manager, send, set_grade, test_keys }
 
 with scenarios, Keys, keys.KeyChecks = test_keys()
 
@@ -103,5 +105,54 @@ test "a batch that has shipped can't be removed, even once all of it is back" {
     expect counts_of(1) == `{"made":88,"in_stock":88,"shipped":0,"tested":0,"broken":0}`
     refused = manager().delete("/batches/1")
     expect refused.status() == 409 and refused.text_at("code") == "in_use"
+  })
+}
+
+test "held blocks that come back are held in the yard, and no longer at their site" {
+  with_sixty_shipped(yard => {
+    enter_the_failure()
+    expect held() == (114, 60)
+
+    _ = give_back(yard.worker, 2, [Back { sound: 10 }])
+    expect held() == (124, 50)
+    sites = manager().get("/holds")
+    expect sites.int_at("sites.size") == 1 and sites.int_at("sites.0.id") == 1
+
+    _ = give_back(yard.worker, 1, [Back { sound: 25, broken: 5 }])
+    expect held() == (149, 20)
+    expect manager().get("/holds?failed_batch=2").int_at("at_sites") == 20
+    expect send(yard.worker, 1, 1).text_at("code") == "held"
+  })
+}
+
+test "sound blocks take their batch's present grade" {
+  with_sixty_shipped(yard => {
+    enter_the_failure()
+    _ = set_grade(manager(), 1, light)
+    expect give_back(yard.worker, 1, [Back { sound: 50 }]).status() == 201
+    expect counts_of(1) == `{"made":88,"in_stock":78,"shipped":10,"tested":0,"broken":0}`
+    expect held() == (86, 10)
+
+    expect send(yard.worker, 1, 78).text_at("code") == "wrong_grade"
+    expect send(yard.worker, 1, 78, grade: light).status() == 201
+  })
+}
+
+test "blocks in doubt can come back to an empty pallet, and be moved and tested there" {
+  with_sixty_shipped(yard => {
+    _ = yard.worker.post("/pallets/1/moves", `{"to":"gate"}`)
+    _ = send(yard.worker, 1, 28, site: 2)
+    _ = manager().post("/tests/1/void", `{"reason":"wrong batch"}`)
+    expect in_doubt() == 88
+
+    _ = give_back(yard.worker, 1, [Back { sound: 3 }])
+    expect in_doubt() == 85
+    _ = give_back(yard.worker, 2, [Back { broken: 38 }])
+    expect manager().get("/in-doubt").int_at("sites.size") == 1
+
+    expect yard.worker.get("/pallets?location=gate&in_stock=true").int_at("items.size") == 1
+    expect yard.worker.post("/pallets/1/moves", `{"to":"lab"}`).status() == 200
+    expect crush(yard.tester, 1, "8.0, 8.0, 8.0").status() == 201
+    expect in_doubt() == 0
   })
 }
