@@ -38,14 +38,15 @@ A tester may do all that a worker may, and a manager all that a tester may. The 
 |-|-|-|
 | worker | `GET /batches?in_stock=true`, `GET /batches/:id` | The status (`held`, `curing`, `awaiting_test` or `ready`) and the counts. `cured_on` is the day that it was cured, or is predicted to be. `can_ship_on` is that day too, once it's covered and not held |
 | | `GET /holds?failed_batch=ID` | Held blocks, by pallet and by site |
-| | `GET /in-doubt` | Shipped blocks that aren't held, but wouldn't be allowed to ship today, by site. Each lot's `reason` is `curing` or `awaiting_test` |
+| | `GET /in-doubt` | Blocks at sites that aren't held, but wouldn't be allowed to ship today, by site. Each lot's `reason` is `curing` or `awaiting_test` |
 | | `GET /sites/:id/blocks` | What a site has, by pallet and grade, with each line's status at that grade |
 | | `GET /stock` | The yard's totals, and its stock by grade and status |
 | | `GET /pallets?batch_id=ID&location=NAME&in_stock=true`, `GET /pallets/:id/moves` | |
-| | `GET /tests?batch_id=ID&passed=false`, `GET /shipments?site_id=ID` | |
+| | `GET /tests?batch_id=ID&passed=false`, `GET /shipments?site_id=ID`, `GET /returns?site_id=ID` | |
 | | `GET /grades`, `/curing-table`, `/temperatures`, `/cement-deliveries`, `/sites` | |
 | | `POST /batches` | Made today, or on one of the three days before. An earlier day gets 403 `too_old` |
 | | `POST /cement-deliveries`, `/sites`, `/shipments` | |
+| | `POST /returns` | Takes blocks back from a site: `{"site_id": 1, "reason": "recall", "lines": [{"pallet_id": 1, "grade_id": 1, "sound": 25, "broken": 5}]}` |
 | | `PUT` or `DELETE /temperatures/:day` | |
 | | `POST /pallets/:id/moves`, `POST /pallets/:id/breakages` | `{"to": "bay 2"}`, `{"blocks": 3}` |
 | tester | `POST /tests` | One strength for each block crushed |

@@ -2,7 +2,7 @@
 import format
 import json { Json }
 import sql { Row }
-import server/db { Tx }
+import server/db { Page, Tx }
 import server/http { Created }
 import server/row
 import server/row_ids { Id }
@@ -11,9 +11,10 @@ import ./access { Returns, Worker }
 import ./pallets
 import ./shipments { Site }
 import ./site_blocks { Named }
-import ./units { Name }
+import ./units { Name, Paging }
 
 pub fn add_routes(edit router: http.Router<access.Bearer>) {
+  router.query("GET /returns", list_returns)
   router.change("POST /returns", take_back)
 }
 
@@ -39,6 +40,26 @@ data Header is Json, Row {
 
 data Return is Json { header: format.Flat<Header>, lines: List<Line> }
 
+fn Header.with_lines(self, lines: [Line]) -> Return { Return { header: format.Flat(self), lines } }
+
+data Filter is http.Query { site_id: Int? = none }
+
+fn list_returns(_: Worker, edit tx: Tx, filter: Filter, paging: Paging) -> Page<Return> {
+  var rows = access.returns()
+  if filter.site_id is some(id) { rows = rows.where("site_id = {id}") }
+  page = tx.page<Header>(rows, "id desc", paging.page())
+  ids = page.items.map(header => header.id)
+  saved = tx.all<SavedLine>(
+    "select * from {access.return_lines()} where return_id = any({ids}) order by id"
+  )
+
+  items = page.items.map(header => {
+    header.with_lines(saved.filter(each => each.return_id == header.id).map(each => each.line))
+  })
+
+  Page { items, next: page.next }
+}
+
 type Lines = List<Line> where 1 <= it.size <= 100
 data NewReturn is Json { site_id: Int, reason: Name, lines: Lines }
 
@@ -61,5 +82,5 @@ fn save_return(worker: Worker, edit tx: Tx, site: Site, reason: Str, lines: [Lin
 
   rows = lines.map(line => SavedLine { return_id: header.id, line })
   _ = tx.insert_all(access.return_lines_to_write(worker), rows)
-  Return { header: format.Flat(header), lines }
+  header.with_lines(lines)
 }

@@ -44,6 +44,7 @@ test "a return of more than the site has is refused, and saves nothing" {
     }
 
     expect yard.worker.get("/stock").body == stock
+    expect yard.worker.get("/returns").json_at("items") == "[]"
     expect lines_at(2) == ["10 of pallet 1 as grade 1, ready"]
 
     expect give_back(yard.worker, 2, [Back { sound: 6 }, Back { broken: 4 }]).status() == 201
@@ -82,6 +83,7 @@ test "no block comes back twice, even if two returns race" {
     })
 
     expect replies.map(reply => reply.status()).sorted() == [201, 409]
+    expect yard.worker.get("/returns").int_at("items.size") == 1
     expect counts_of(1) == `{"made":88,"in_stock":38,"shipped":50,"tested":0,"broken":0}`
   })
 }
@@ -154,5 +156,19 @@ test "blocks in doubt can come back to an empty pallet, and be moved and tested 
     expect yard.worker.post("/pallets/1/moves", `{"to":"lab"}`).status() == 200
     expect crush(yard.tester, 1, "8.0, 8.0, 8.0").status() == 201
     expect in_doubt() == 0
+  })
+}
+
+test "returns are listed as they were sent, newest first" {
+  with_sixty_shipped(yard => {
+    first = give_back(yard.worker, 1, [Back { sound: 2 }, Back { broken: 1 }], "refused load").body
+    second = give_back(yard.tester, 2, [Back { sound: 3 }]).body
+    third = give_back(manager(), 1, [Back { broken: 4 }]).body
+    expect yard.worker.get("/returns").json_at("items") == "[{third},{second},{first}]"
+
+    page = yard.worker.get("/returns?site_id=1&limit=1")
+    expect page.json_at("items") == "[{third}]"
+    expect yard.worker.get("/returns?site_id=1&after={page.text_at("next")}").json_at("items")
+      == "[{first}]"
   })
 }
