@@ -42,7 +42,7 @@ A tester may do all that a worker may, and a manager all that a tester may. The 
 | | `GET /sites/:id/blocks` | What a site has, by pallet and grade, with each line's status at that grade |
 | | `GET /stock` | The yard's totals, and its stock by grade and status |
 | | `GET /pallets?batch_id=ID&location=NAME&in_stock=true`, `GET /pallets/:id/moves` | |
-| | `GET /tests?batch_id=ID&passed=false`, `GET /shipments?site_id=ID`, `GET /returns?site_id=ID` | |
+| | `GET /tests?batch_id=ID&passed=false`, `GET /shipments?site_id=ID`, `GET /returns?site_id=ID`, `GET /regrades?site_id=ID` | |
 | | `GET /grades`, `/curing-table`, `/temperatures`, `/cement-deliveries`, `/sites` | |
 | | `POST /batches` | Made today, or on one of the three days before. An earlier day gets 403 `too_old` |
 | | `POST /cement-deliveries`, `/sites`, `/shipments` | |
@@ -53,6 +53,7 @@ A tester may do all that a worker may, and a manager all that a tester may. The 
 | manager | `PUT /curing-table`, `POST /grades` | |
 | | `POST /batches` | For an earlier day too |
 | | `PUT /batches/:id/grade` | Downgrades its stock |
+| | `POST /regrades` | Changes the grade that a site has blocks as: `{"site_id": 1, "reason": "engineer's letter", "to_grade_id": 2, "lines": [{"pallet_id": 1, "grade_id": 1, "blocks": 20}]}` |
 | | `POST /tests/:id/void`, `DELETE /batches/:id` | Corrects a mistake. A void takes `{"reason": "mistyped"}` |
 | | `GET` or `POST /accounts` | `{"name": "Ann", "role": "worker"}` |
 | | `POST /accounts/:id/token` | Returns a new token, and ends the last one. The admin's is changed only by setting `ADMIN_TOKEN` |

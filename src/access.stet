@@ -235,3 +235,20 @@ ReturnLines is tables.Shared { name = "return_line" }
 
 pub fn return_lines() -> sql.Rows<ReturnLines> { ReturnLines.rows().read_only() }
 pub fn return_lines_to_write(_: Worker) -> Writable<ReturnLines> { ReturnLines.rows() }
+
+pub type Regrades {}
+Regrades is tables.Shared { name = "regrade" }
+
+pub Regrades is row_ids.Table {
+  Key = Int
+  fn column() -> row_ids.Column { Regrades.whole().ids_in("id") }
+}
+
+pub fn regrades() -> sql.Rows<Regrades> { Regrades.rows().read_only() }
+pub fn regrades_to_write(_: Manager) -> Writable<Regrades> { Regrades.rows() }
+
+pub type RegradeLines {}
+RegradeLines is tables.Shared { name = "regrade_line" }
+
+pub fn regrade_lines() -> sql.Rows<RegradeLines> { RegradeLines.rows().read_only() }
+pub fn regrade_lines_to_write(_: Manager) -> Writable<RegradeLines> { RegradeLines.rows() }

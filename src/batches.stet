@@ -146,9 +146,7 @@ fn downgrade(manager: Manager, edit tx: Tx, id: Int, new: NewGrade) -> BatchView
 
   made = grades.find(edit tx, standings.find_batch(edit tx, id).origin.made_grade_id)
   grade = grades.find(edit tx, new.grade_id)
-  if grade.id != made.id and grade.min_mpa >= made.min_mpa {
-    fail error.conflict("that isn't below the grade that was made", code: "not_a_lower_grade")
-  }
+  grades.check_may_sell_as(made, grade)
 
   tx.must_change(
     "update {access.batches_to_correct(manager)} set grade_id = {grade.id} where id = {id}"

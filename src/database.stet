@@ -272,5 +272,26 @@ pub Migrations is db.Schema {
         """,
     ),
     db_rules.drop("shipped_blocks_add_up"),
+    db.step(
+      "create_regrade",
+      """
+        create table regrade (
+          id bigserial primary key,
+          site_id bigint not null references site,
+          reason text not null,
+          to_grade_id bigint not null references grade,
+          recorded_at timestamptz not null default now(),
+          recorded_by bigint not null references account);
+        create index regrade_by_site on regrade (site_id, id);
+        create table regrade_line (
+          id bigserial primary key,
+          regrade_id bigint not null references regrade,
+          pallet_id bigint not null references pallet,
+          grade_id bigint not null references grade,
+          blocks integer not null check (blocks > 0));
+        create index line_by_regrade on regrade_line (regrade_id);
+        create index regrade_line_by_pallet on regrade_line (pallet_id)
+        """,
+    ),
   ]
 }

@@ -21,6 +21,13 @@ pub fn find(edit tx: Tx, id: Int) -> Grade {
   tx.find<Grade>(access.grades(), id) else fail error.not_found("there's no grade {id}")
 }
 
+// Blocks may be sold as the grade that they were made to, or as a weaker one.
+pub fn check_may_sell_as(made: Grade, grade: Grade) {
+  if grade.id != made.id and grade.min_mpa >= made.min_mpa {
+    fail error.conflict("that isn't below the grade that was made", code: "not_a_lower_grade")
+  }
+}
+
 fn list_grades(_: Worker, paging: Paging) -> Page<Grade> {
   db.page<Grade>(access.grades(), "id", paging.page())
 }

@@ -19,6 +19,7 @@ import ./doubts
 import ./grades
 import ./holds
 import ./pallets
+import ./regrades
 import ./returns
 import ./samples
 import ./shipments
@@ -62,6 +63,7 @@ fn add_routes(edit router: http.Router<access.Bearer>) {
   shipments.add_routes(edit router)
   site_blocks.add_routes(edit router)
   returns.add_routes(edit router)
+  regrades.add_routes(edit router)
   holds.add_routes(edit router)
   doubts.add_routes(edit router)
   stock.add_routes(edit router)

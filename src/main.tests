@@ -54,6 +54,7 @@ fn set_up_shift(name: Str) -> Customer {
   _ = yard.send(worker, pallet_id, 2)
   _ = yard.send(worker, pallet_id, 4)
   _ = recall.give_back(worker, 1, [recall.Back { pallet_id, sound: 1 }])
+  _ = recall.regrade_at(manager(), 1, yard.light, [recall.Kept { pallet_id, blocks: 1 }])
   _ = worker.post("/pallets/{pallet_id}/moves", `{"to":"gate"}`)
   _ = yard.set_grade(manager(), yard.post_batch(worker, "2027-02-26").int_at("id"), yard.light)
 
@@ -66,6 +67,8 @@ fn set_up_shift(name: Str) -> Customer {
       ([worker, tester], "select * from batch where grade_id <> made_grade_id"),
       ([worker, tester], "select id, made_on from batch where made_on < '2027-02-26'"),
       ([worker, tester], "select * from grade"),
+      ([worker, tester], "select * from regrade"),
+      ([worker, tester], "select * from regrade_line"),
       ([worker, tester], "select * from curing_band, forecast"),
       ([worker, tester], "select id, name, role, token_hash::text from account"),
     ],

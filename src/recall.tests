@@ -53,6 +53,19 @@ pub fn give_back(client: TestClient, site: Int, lines: [Back], reason: Str = "re
   client.post("/returns", body.finish())
 }
 
+// A line of a regrade.
+pub data Kept is Json { pallet_id: Int = 1, grade_id: Int = 1, blocks: Int }
+
+pub fn regrade_at(client: TestClient, site: Int, to_grade: Int, lines: [Kept]) -> Reply {
+  body = json.object()
+    .put("site_id", site)
+    .put("reason", "engineer's letter")
+    .put("to_grade_id", to_grade)
+    .put("lines", lines)
+
+  client.post("/regrades", body.finish())
+}
+
 pub fn counts_of(pallet_id: Int) -> Text {
   manager().get("/pallets").json_at("items.{pallet_id - 1}.blocks")
 }

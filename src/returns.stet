@@ -11,15 +11,12 @@ import ./access { Returns, Worker }
 import ./pallets
 import ./shipments { Site }
 import ./site_blocks { Named }
-import ./units { Name, Paging }
+import ./units { Count, Name, Paging }
 
 pub fn add_routes(edit router: http.Router<access.Bearer>) {
   router.query("GET /returns", list_returns)
   router.change("POST /returns", take_back)
 }
-
-// This has no upper limit, since too many is a conflict with what the site has.
-type Count = Int where it >= 0
 
 data Line is Json, Row { pallet_id: Int, grade_id: Int, sound: Count, broken: Count }
   where sound > 0 or broken > 0, "must have some blocks"

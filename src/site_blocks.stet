@@ -20,7 +20,7 @@ pub fn add_routes(edit router: http.Router<access.Bearer>) {
 // Blocks of one pallet and grade that came to a site, or if they're negative, that left it.
 pub data Change is Row { site_id: Int, batch_id: Int, pallet_id: Int, grade_id: Int, blocks: Int }
 
-// What a site has is the sum of these.
+// What a site has is the sum of these. A regrade's line leaves one grade, and comes to another.
 pub fn changes() -> sql.Rows<Change> {
   """
     select s.site_id, p.batch_id, l.pallet_id, l.grade_id, l.blocks
@@ -32,6 +32,13 @@ pub fn changes() -> sql.Rows<Change> {
     from {access.return_lines()} l
       join {access.returns()} r on r.id = l.return_id
       join {access.pallets()} p on p.id = l.pallet_id
+    union all
+    select r.site_id, p.batch_id, l.pallet_id, side.grade_id, side.blocks
+    from {access.regrade_lines()} l
+      join {access.regrades()} r on r.id = l.regrade_id
+      join {access.pallets()} p on p.id = l.pallet_id
+      cross join lateral (
+        select l.grade_id, -l.blocks as blocks union all select r.to_grade_id, l.blocks) side
     """
 }
 

@@ -24,3 +24,6 @@ pub type Percent = Decimal(2) where 0 <= it <= 100
 
 // A number of blocks from one pallet.
 pub type Blocks = Int where 1 <= it <= 100_000
+
+// A number of blocks that's compared with what's there. Too many is a conflict, however many it is.
+pub type Count = Int where it >= 0

@@ -1,0 +1,106 @@
+// Blocks that stay at a site, and that its customer accepts as another grade.
+import error
+import format
+import json { Json }
+import sql { Row }
+import server/db { Page, Tx }
+import server/http { Created }
+import server/row
+import server/row_ids { Id }
+import server/verbs { Verbs }
+import ./access { Manager, Regrades, Worker }
+import ./grades { Grade }
+import ./pallets
+import ./shipments { Site }
+import ./site_blocks { Named }
+import ./standings
+import ./units { Count, Name, Paging }
+
+pub fn add_routes(edit router: http.Router<access.Bearer>) {
+  router.query("GET /regrades", list_regrades)
+  router.change("POST /regrades", regrade)
+}
+
+data Line is Json, Row { pallet_id: Int, grade_id: Int, blocks: Count }
+  where blocks > 0, "must have some blocks"
+
+fn Line.named(self) -> Named {
+  Named { pallet_id: @pallet_id, grade_id: @grade_id, blocks: @blocks }
+}
+
+data SavedLine is Row { regrade_id: Id<Regrades>, line: Line }
+
+data Header is Json, Row {
+  id: Id<Regrades>,
+  site_id: Int,
+  reason: Text,
+  to_grade_id: Int,
+  recorded_at: Moment,
+  recorded_by: Int,
+}
+
+data Regrade is Json { header: format.Flat<Header>, lines: List<Line> }
+
+fn Header.with_lines(self, lines: [Line]) -> Regrade {
+  Regrade { header: format.Flat(self), lines }
+}
+
+data Filter is http.Query { site_id: Int? = none }
+
+fn list_regrades(_: Worker, edit tx: Tx, filter: Filter, paging: Paging) -> Page<Regrade> {
+  var rows = access.regrades()
+  if filter.site_id is some(id) { rows = rows.where("site_id = {id}") }
+  page = tx.page<Header>(rows, "id desc", paging.page())
+  ids = page.items.map(header => header.id)
+  saved = tx.all<SavedLine>(
+    "select * from {access.regrade_lines()} where regrade_id = any({ids}) order by id"
+  )
+
+  items = page.items.map(header => {
+    header.with_lines(saved.filter(each => each.regrade_id == header.id).map(each => each.line))
+  })
+
+  Page { items, next: page.next }
+}
+
+type Lines = List<Line> where 1 <= it.size <= 100
+data NewRegrade is Json { site_id: Int, reason: Name, to_grade_id: Int, lines: Lines }
+
+// Like a downgrade, this clears nothing by itself, since the tests have to reach the new grade.
+fn regrade(manager: Manager, edit tx: Tx, new: NewRegrade) -> Created<Regrade> {
+  claim never uses access.pallets_to_write
+
+  site = shipments.find_site(edit tx, new.site_id)
+  grade = grades.find(edit tx, new.to_grade_id)
+  site_blocks.check_has(edit tx, site, new.lines.map(line => line.named()))
+  for line in new.lines { check_new_grade(edit tx, line, grade) }
+
+  Created(save_regrade(manager, edit tx, site, new.reason, grade, new.lines))
+}
+
+fn check_new_grade(edit tx: Tx, line: Line, grade: Grade) {
+  if line.grade_id == grade.id.value {
+    fail error.conflict("the site already has them as grade {grade.id}", code: "same_grade")
+  }
+
+  batch = standings.find_batch(edit tx, pallets.find(edit tx, line.pallet_id).batch_id)
+  grades.check_may_sell_as(grades.find(edit tx, batch.origin.made_grade_id), grade)
+}
+
+fn save_regrade(
+  manager: Manager,
+  edit tx: Tx,
+  site: Site,
+  reason: Str,
+  grade: Grade,
+  lines: [Line],
+) -> Regrade {
+  header = row.required(tx.execute_one<Header>("""
+    insert into {access.regrades_to_write(manager)} (site_id, reason, to_grade_id, recorded_by)
+    values ({site.id}, {reason}, {grade.id}, {manager.worker.account_id}) returning *
+    """))
+
+  rows = lines.map(line => SavedLine { regrade_id: header.id, line })
+  _ = tx.insert_all(access.regrade_lines_to_write(manager), rows)
+  header.with_lines(lines)
+}
