@@ -53,6 +53,7 @@ A tester may do all that a worker may, and a manager all that a tester may. The 
 | manager | `PUT /curing-table`, `POST /grades` | |
 | | `POST /batches` | For an earlier day too |
 | | `PUT /batches/:id/grade` | Downgrades its stock |
+| | `POST /batches/:id/scrap` | Counts all of a held batch's stock as broken. `{"blocks": 86}` has to be exactly that stock |
 | | `POST /regrades` | Changes the grade that a site has blocks as: `{"site_id": 1, "reason": "engineer's letter", "to_grade_id": 2, "lines": [{"pallet_id": 1, "grade_id": 1, "blocks": 20}]}` |
 | | `POST /tests/:id/void`, `DELETE /batches/:id` | Corrects a mistake. A void takes `{"reason": "mistyped"}` |
 | | `GET` or `POST /accounts` | `{"name": "Ann", "role": "worker"}` |

@@ -16,7 +16,7 @@ import ./pallets { Pallet }
 import ./release { Standing, Status }
 import ./site_blocks
 import ./standings { Batch }
-import ./units { Blocks, Name, Paging, Percent }
+import ./units { Blocks, Count, Name, Paging, Percent }
 import ./weather
 
 pub fn add_routes(edit router: http.Router<access.Bearer>) {
@@ -24,6 +24,7 @@ pub fn add_routes(edit router: http.Router<access.Bearer>) {
   router.change("POST /batches", add_batch)
   router.query("GET /batches/:id", show_batch)
   router.change("PUT /batches/:id/grade", downgrade)
+  router.change("POST /batches/:id/scrap", scrap)
   router.change("DELETE /batches/:id", remove_batch)
 }
 
@@ -151,6 +152,36 @@ fn downgrade(manager: Manager, edit tx: Tx, id: Int, new: NewGrade) -> BatchView
   tx.must_change(
     "update {access.batches_to_correct(manager)} set grade_id = {grade.id} where id = {id}"
   )
+  show_batch(manager.worker, edit tx, id)
+}
+
+data Scrap is Json { blocks: Count } where blocks > 0, "must have some blocks"
+
+// This can't be undone, so the count shows that the manager has seen what's in stock now.
+fn scrap(manager: Manager, edit tx: Tx, id: Int, wanted: Scrap) -> BatchView {
+  batch = standings.find_batch(edit tx, id)
+  if standings.of_batch(edit tx, batch).status != :held {
+    fail error.conflict("no failed test holds batch {id}", code: "not_held")
+  }
+
+  if wanted.blocks != batch.blocks.in_stock {
+    fail error.conflict("batch {id} has {batch.blocks.in_stock} in stock", code: "wrong_count")
+  }
+
+  stocked = tx.all<Pallet>(
+    "select * from {access.pallets()} where batch_id = {id} and in_stock > 0 order by id"
+  )
+
+  for pallet in stocked {
+    _ = pallets.take_blocks(
+      manager.worker,
+      edit tx,
+      pallet.id.value,
+      :broken,
+      pallet.blocks.in_stock,
+    )
+  }
+
   show_batch(manager.worker, edit tx, id)
 }
 

@@ -1,6 +1,10 @@
 import keys
 import tasks
 import server/scenarios { wait }
+import ./recall {
+  Back, Kept, counts_of, enter_the_failure, give_back, held, in_doubt, regrade_at, scrap_batch,
+  with_sixty_shipped,
+}
 import ./yard {
   add_grades_and_cement, add_person, curing_table, crush, heavy, light, manager, open_site, send,
   set_grade, standard, post_batch, record_temperatures, statuses, test_keys, with_server, with_yard,
@@ -246,5 +250,69 @@ test "blocks that ship just as they're downgraded don't go as the old grade afte
     if shipped == 0 { expect replies[0].text_at("code") == "wrong_grade" }
     expect replies[1].int_at("blocks.shipped") == shipped
     expect manager().get("/stock").int_at("blocks.in_stock") == 99 - shipped
+  })
+}
+
+test "only the manager scraps, and only all of a held batch's stock" {
+  with_sixty_shipped(yard => {
+    for (site, sound) in [(1, 50), (2, 10)] { _ = give_back(yard.worker, site, [Back { sound }]) }
+    expect scrap_batch(manager(), 1, 88).text_at("code") == "not_held"
+
+    enter_the_failure()
+    for blocks in [87, 89, 100_001] {
+      refused = scrap_batch(manager(), 1, blocks)
+      expect refused.status() == 409 and refused.text_at("code") == "wrong_count"
+    }
+
+    expect scrap_batch(yard.worker, 1, 88).status() == 403
+    expect scrap_batch(manager(), 9, 88).status() == 404
+
+    scrapped = scrap_batch(manager(), 1, 88)
+    expect scrapped.status() == 200 and scrapped.body == manager().get("/batches/1").body
+    expect counts_of(1) == `{"made":88,"in_stock":0,"shipped":0,"tested":0,"broken":88}`
+    expect scrap_batch(manager(), 1, 88).text_at("code") == "wrong_count"
+    expect scrap_batch(manager(), 1, 0).status() == 400
+  })
+}
+
+test "a recall ends with nothing held or in doubt, and every block counted" {
+  with_sixty_shipped(yard => {
+    enter_the_failure()
+    _ = give_back(yard.worker, 2, [Back { sound: 10 }])
+    _ = give_back(yard.worker, 1, [Back { sound: 25, broken: 5 }])
+    _ = regrade_at(manager(), 1, light, [Kept { blocks: 20 }])
+    expect held() == (149, 0)
+
+    // Batch 2's failure goes on holding batch 1.
+    expect scrap_batch(manager(), 2, 86).status() == 200
+    expect held() == (63, 0)
+
+    _ = set_grade(manager(), 1, light)
+    expect held() == (0, 0) and in_doubt() == 0
+    expect manager().get("/stock").json_at("blocks")
+      == `{"made":176,"in_stock":63,"shipped":20,"tested":2,"broken":91}`
+  })
+}
+
+test "blocks that come back just as their batch is scrapped aren't scrapped uncounted" {
+  with_sixty_shipped(yard => {
+    enter_the_failure()
+    replies = simulate(only: [], () => {
+      tasks.map_index(2, i => {
+        if i == 0 {
+          scrap_batch(manager(), 1, 28)
+        } else {
+          give_back(yard.worker, 2, [Back { sound: 10 }])
+        }
+      })
+    })
+
+    expect replies[1].status() == 201
+    if replies[0].status() == 200 {
+      expect counts_of(1) == `{"made":88,"in_stock":10,"shipped":50,"tested":0,"broken":28}`
+    } else {
+      expect replies[0].text_at("code") == "wrong_count"
+      expect counts_of(1) == `{"made":88,"in_stock":38,"shipped":50,"tested":0,"broken":0}`
+    }
   })
 }

@@ -58,9 +58,21 @@ fn set_up_shift(name: Str) -> Customer {
   _ = worker.post("/pallets/{pallet_id}/moves", `{"to":"gate"}`)
   _ = yard.set_grade(manager(), yard.post_batch(worker, "2027-02-26").int_at("id"), yard.light)
 
+  // One held batch is scrapped, and another is left for the tests to try.
+  failed = yard.post_batch(worker, "2027-02-27", yard.heavy, cement: 2, pallets: [3])
+  _ = yard.crush(tester, failed.int_at("pallets.0.id"), "1")
+  _ = recall.scrap_batch(manager(), failed.int_at("id"), 2)
+  _ = yard.post_batch(worker, "2027-02-27", yard.heavy, cement: 2, pallets: [2])
+
   Customer {
     people: [manager(), tester, worker],
-    refused: [(worker, "POST /tests"), (worker, "/accounts/*"), (tester, "/accounts/*")],
+    refused: [
+      (worker, "POST /tests"),
+      (worker, "/accounts/*"),
+      (tester, "/accounts/*"),
+      (worker, "POST /batches/:id/scrap"),
+      (tester, "POST /batches/:id/scrap"),
+    ],
     never_changes: [
       ([worker], "select * from strength_test"),
       ([worker, tester], "select * from strength_test where void_reason is not null"),

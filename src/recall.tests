@@ -66,6 +66,10 @@ pub fn regrade_at(client: TestClient, site: Int, to_grade: Int, lines: [Kept]) -
   client.post("/regrades", body.finish())
 }
 
+pub fn scrap_batch(client: TestClient, batch_id: Int, blocks: Int) -> Reply {
+  client.post("/batches/{batch_id}/scrap", json.object().put("blocks", blocks).finish())
+}
+
 pub fn counts_of(pallet_id: Int) -> Text {
   manager().get("/pallets").json_at("items.{pallet_id - 1}.blocks")
 }
