@@ -293,5 +293,50 @@ pub Migrations is db.Schema {
         create index regrade_line_by_pallet on regrade_line (pallet_id)
         """,
     ),
+    db_rules.on_insert("returned_blocks_were_at_site", "return_line", no_site_is_short).ignorable(),
+    db_rules.on_insert("regraded_blocks_were_at_site", "regrade_line", no_site_is_short)
+      .ignorable(),
+
+    // The report of holds would miss these too.
+    db_rules.on_insert(
+      "site_blocks_are_never_upgraded",
+      "regrade_line",
+      """
+        (select g.min_mpa from regrade r join grade g on g.id = r.to_grade_id
+          where r.id = new.regrade_id)
+          <= (select g.min_mpa
+            from pallet p join batch b on b.id = p.batch_id join grade g on g.id = b.made_grade_id
+            where p.id = new.pallet_id)
+        """,
+    ).ignorable(),
+    db_rules.on_update("return_is_final", "site_return", "false").ignorable(),
+    db_rules.on_update("return_line_is_final", "return_line", "false").ignorable(),
+    db_rules.on_delete("return_line_is_kept", "return_line", "false").ignorable(),
+    db_rules.on_update("regrade_is_final", "regrade", "false").ignorable(),
+    db_rules.on_update("regrade_line_is_final", "regrade_line", "false").ignorable(),
+    db_rules.on_delete("regrade_line_is_kept", "regrade_line", "false").ignorable(),
   ]
 }
+
+// No site has given up more of the new line's pallet, at any grade, than it has had. This is part
+// of two steps, so it can't be edited either.
+const no_site_is_short: Literal = """
+  not exists (
+    select 1 from (
+      select s.site_id, l.grade_id, l.blocks
+      from shipment_line l join shipment s on s.id = l.shipment_id
+      where l.pallet_id = new.pallet_id
+      union all
+      select r.site_id, l.grade_id, -(l.sound + l.broken)
+      from return_line l join site_return r on r.id = l.return_id
+      where l.pallet_id = new.pallet_id
+      union all
+      select r.site_id, l.grade_id, -l.blocks
+      from regrade_line l join regrade r on r.id = l.regrade_id
+      where l.pallet_id = new.pallet_id
+      union all
+      select r.site_id, r.to_grade_id, l.blocks
+      from regrade_line l join regrade r on r.id = l.regrade_id
+      where l.pallet_id = new.pallet_id) change
+    group by change.site_id, change.grade_id having sum(change.blocks) < 0)
+  """

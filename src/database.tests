@@ -2,8 +2,9 @@ import keys
 import sql
 import server/scenarios
 import server/test_db
+import ./recall { Back, Kept, give_back, regrade_at }
 import ./yard {
-  crush, manager, open_site, post_batch, record_temperatures, send, test_keys, with_yard,
+  crush, light, manager, open_site, post_batch, record_temperatures, send, test_keys, with_yard,
 }
 
 with scenarios, Keys, keys.KeyChecks = test_keys()
@@ -97,7 +98,7 @@ test "the database refuses blocks that come from nowhere or vanish, though the s
   })
 }
 
-test "the database refuses to bring back blocks that were shipped or crushed" {
+test "the database refuses to bring back blocks by rewriting a shipment or a test" {
   with_used_pallets(() => {
     expect_broken("line_is_kept", [
       "delete from shipment_line",
@@ -149,5 +150,62 @@ test "the database refuses to sell blocks as stronger than their batch" {
       "insert into shipment_line (shipment_id, pallet_id, grade_id, blocks) values (1, 1, 1, 5)",
       "update pallet set in_stock = in_stock - 5, shipped = shipped + 5 where id = 1",
     ])
+  })
+}
+
+// Site 1 has returned 2 of its 10 blocks, and has 3 of the rest as light. Site 2 has 20.
+fn with_return_and_regrade(scene: fn()) {
+  with_used_pallets(() => {
+    expect send(manager(), 1, 20, site: 2).status() == 201
+    expect give_back(manager(), 1, [Back { sound: 2 }]).status() == 201
+    expect regrade_at(manager(), 1, light, [Kept { blocks: 3 }]).status() == 201
+    scene()
+  })
+}
+
+test "the database refuses to take back or regrade blocks that a site doesn't have" {
+  with_return_and_regrade(() => {
+    six_back: Sql = "update pallet set in_stock = in_stock + 6, shipped = shipped - 6 where id = 1"
+    expect_broken("shipped_is_sent_less_returned", [six_back])
+    expect_broken("shipped_is_sent_less_returned", [
+      "insert into return_line values (default, 1, 1, 1, 1, 0)",
+    ])
+    expect_broken("some_are_returned", ["insert into return_line values (default, 1, 1, 1, 1, -1)"])
+
+    expect_broken("returned_blocks_were_at_site", [
+      "insert into return_line values (default, 1, 1, 1, 6, 0)",
+      six_back,
+    ])
+    expect_broken("returned_blocks_were_at_site", [
+      "insert into return_line values (default, 1, 1, 1, 2, 0), (default, 1, 1, 2, 4, 0)",
+      six_back,
+    ])
+    expect_broken("regraded_blocks_were_at_site", [
+      "insert into regrade_line values (default, 1, 1, 1, 6)",
+    ])
+    expect_broken("site_blocks_are_never_upgraded", [
+      "insert into regrade (id, site_id, reason, to_grade_id, recorded_by) values (9, 1, 'a', 3, 1)",
+      "insert into regrade_line values (default, 9, 1, 1, 1)",
+    ])
+
+    expect refusal([
+      "insert into return_line values (default, 1, 1, 1, 3, 0), (default, 1, 1, 2, 3, 0)",
+      six_back,
+    ]) is none
+  })
+}
+
+test "the database refuses to rewrite a return or a regrade" {
+  with_return_and_regrade(() => {
+    expect_broken("return_is_final", ["update site_return set site_id = 2"])
+    expect_broken("return_line_is_final", ["update return_line set grade_id = 2"])
+    expect_broken("return_line_is_kept", [
+      "delete from return_line",
+      "update pallet set in_stock = in_stock - 2, shipped = shipped + 2 where id = 1",
+    ])
+
+    expect_broken("regrade_is_final", ["update regrade set site_id = 2"])
+    expect_broken("regrade_line_is_final", ["update regrade_line set blocks = 4"])
+    expect_broken("regrade_line_is_kept", ["delete from regrade_line"])
   })
 }
