@@ -4,6 +4,7 @@ import json { Json }
 import keys
 import time { Date }
 import server/scenarios { Reply, TestClient, move_clock }
+import ./recall { Back, Kept, give_back, regrade_at, scrap_batch }
 import ./yard { crush, manager, open_site, post_batch, set_grade, test_keys, with_yard }
 
 with scenarios, Keys, keys.KeyChecks = test_keys()
@@ -71,6 +72,12 @@ fn Order.line(self) -> Line {
   Line { pallet_id: @pallet_id, blocks: @blocks, grade: @grade }
 }
 
+type Nth = Int where 0 <= it <= 15
+type Share = one | all | too_many
+
+// A line about the site's nth block and those like it. With a grade, it names that one instead.
+data Pick { nth: Nth, share: Share, broken: Nth = 0, grade: Grade? = none }
+
 type Action =
   | make(Made, by: Person)
   | remove(BatchId)
@@ -80,16 +87,19 @@ type Action =
   | ship_all_ready(Site, with_one_more: PalletId?)
   | break_some(PalletId, Few)
   | regrade(BatchId, Grade)
+  | take_back(Site, Pick, Pick?)
+  | keep_as(Site, Grade, Pick, Pick?)
+  | scrap(BatchId, is_miscounted: Bool)
   | temperature(Day, Sky?)
   | set_table(Rates)
   | next_day
 
 type Actions = List<Action> where it.size <= 12
 
-data Lot { id: Int, made: Made, grade: Grade }
+data Lot { id: Int, made: Made, grade: Grade, has_shipped: Bool = false }
 data Blocks is Json { made: Int, in_stock: Int, shipped: Int = 0, tested: Int = 0, broken: Int = 0 }
 data Pallet is Json { id: Int, batch_id: Int, blocks: Blocks }
-data Sent { site: Int, batch_id: Int, grade: Grade, blocks: Int }
+data Block { site: Int, pallet_id: Int, grade: Grade }
 data Result { batch_id: Int, mpa: F64, is_void: Bool = false }
 
 data Model {
@@ -97,7 +107,7 @@ data Model {
   lots: List<Lot> = [],
   last_batch_id: Int = 0,
   pallets: List<Pallet> = [],
-  sent: List<Sent> = [],
+  at_sites: List<Block> = [],  // one for each block
   results: List<Result> = [],
   skies: Map<Int, Sky> = Map(),
   rates: Rates = :usual,
@@ -281,10 +291,119 @@ fn Model.load(edit self, site: Int, lines: [Line]) -> Text {
     lot = @lot_on(line.pallet_id) else panic("its blocks were taken")
     if (line.grade else lot.grade) != lot.grade { return "wrong_grade" }
     if @status(lot) != "ready" { return @status(lot) }
-    @sent.push(Sent { site, batch_id: lot.id, grade: lot.grade, blocks: line.blocks })
+    @at_sites.grow_by(line.blocks, Block { site, pallet_id: line.pallet_id, grade: lot.grade })
+    for edit each in @lots { each.has_shipped = each.has_shipped or each.id == lot.id }
   }
 
   "done"
+}
+
+data Chosen { block: Block, blocks: Int, broken: Int }
+
+fn Model.choose(self, site: Int, first: Pick, second: Pick?) -> List<Chosen> {
+  var here = @at_sites.filter(block => block.site == site)
+  if here.is_empty() { here.push(Block { site, pallet_id: 1, grade: :standard }) }
+  [some(first), second].filter_map(each => {
+    pick = try each
+    block = here[pick.nth % here.size]
+    alike = here.count(other => other == block)
+    blocks = match pick.share {
+      :one => 1
+      :all => alike
+      :too_many => alike + 1
+    }
+
+    named = Block { ..block, grade: pick.grade else block.grade }
+    Chosen { block: named, blocks, broken: pick.broken % (blocks + 1) }
+  })
+}
+
+// Takes the blocks off their site one at a time, and returns every refusal that applies.
+fn Model.lift(edit self, lines: [Chosen]) -> List<Text> {
+  var refusals = List<Text>()
+  for line in lines {
+    if @lot_on(line.block.pallet_id) is none { refusals.push("missing") }
+    for _ in 0..line.blocks {
+      match @at_sites.find(line.block) {
+        some(at) => _ = @at_sites.remove(at)
+        none => refusals.push("not_at_site")
+      }
+    }
+  }
+
+  refusals
+}
+
+fn expect_outcome(reply: Reply, success: Int, refusals: [Text]) {
+  given = outcome(reply, success)
+  expect if refusals.is_empty() { given == "done" } else { refusals.has(given) }
+}
+
+fn Model.take_back(edit self, site: Int, lines: [Chosen]) {
+  bodies = lines.map(line => {
+    (block, broken) = (line.block, line.broken)
+    Back {
+      pallet_id: block.pallet_id,
+      grade_id: block.grade.id,
+      sound: line.blocks - broken,
+      broken,
+    }
+  })
+
+  var after = copy self
+  refusals = after.lift(lines)
+  expect_outcome(give_back(@clients[Int(Person.worker)], site, bodies), 201, refusals)
+  if not refusals.is_empty() { return }
+
+  self = after
+  for body in bodies {
+    edit pallet =
+      @pallets.first_where(pallet => pallet.id == body.pallet_id) else panic("it shipped")
+    pallet.blocks.shipped -= body.sound + body.broken
+    pallet.blocks.in_stock += body.sound
+    pallet.blocks.broken += body.broken
+  }
+}
+
+fn Model.keep_as(edit self, site: Int, grade: Grade, lines: [Chosen]) {
+  bodies = lines.map(line => {
+    Kept { pallet_id: line.block.pallet_id, grade_id: line.block.grade.id, blocks: line.blocks }
+  })
+
+  var after = copy self
+  var refusals = after.lift(lines)
+  for line in lines {
+    if line.block.grade == grade { refusals.push("same_grade") }
+    if @lot_on(line.block.pallet_id) is some(lot) and grade.mpa > lot.made.grade.mpa {
+      refusals.push("not_a_lower_grade")
+    }
+
+    after.at_sites.grow_by(line.blocks, Block { ..line.block, grade })
+  }
+
+  expect_outcome(regrade_at(manager(), site, grade.id, bodies), 201, refusals)
+  if refusals.is_empty() { self = after }
+}
+
+fn Model.scrap(edit self, id: Int, is_miscounted: Bool) {
+  lot = @find_lot(id) else {
+    expect scrap_batch(manager(), id, 1).status() == 404
+    return
+  }
+
+  in_stock = @blocks_of(lot).in_stock
+  count = if is_miscounted or in_stock == 0 { in_stock + 1 } else { in_stock }
+  var refusals = List<Text>()
+  if @status(lot) != "held" { refusals.push("not_held") }
+  if count != in_stock { refusals.push("wrong_count") }
+  expect_outcome(scrap_batch(manager(), id, count), 200, refusals)
+  if not refusals.is_empty() { return }
+
+  for edit pallet in @pallets {
+    if pallet.batch_id == id {
+      pallet.blocks.broken += replace(edit pallet.blocks.in_stock, 0)
+    }
+  }
 }
 
 fn Model.act(edit self, action: Action) {
@@ -297,7 +416,7 @@ fn Model.act(edit self, action: Action) {
         return
       }
 
-      is_unused = @blocks_of(lot).in_stock == @blocks_of(lot).made
+      is_unused = @blocks_of(lot).in_stock == @blocks_of(lot).made and not lot.has_shipped
       expect removed == if is_unused { "done" } else { "in_use" }
       if is_unused {
         @lots.retain(other => other.id != id)
@@ -345,6 +464,9 @@ fn Model.act(edit self, action: Action) {
       expect regraded == if is_allowed { "done" } else { "not_a_lower_grade" }
       if is_allowed { lot.grade = grade }
     }
+    :take_back(site, first, second) => @take_back(site, @choose(site, first, second))
+    :keep_as(site, grade, first, second) => @keep_as(site, grade, @choose(site, first, second))
+    :scrap(id, is_miscounted) => @scrap(id, is_miscounted)
     :temperature(day, some(sky)) => {
       reply = manager().put("/temperatures/{date(day)}", "\{\"celsius\":{sky.celsius}}")
       expect reply.status() == if day <= @today { 200 } else { 400 }
@@ -428,15 +550,15 @@ fn Model.held(self, lot: Lot, sold_as: Grade, blocks: Int, failed: Lot?) -> Held
   Held { batch_id: lot.id, grade_id: sold_as.id, blocks, held_by_batches: @held_by(lot, sold_as) }
 }
 
-fn Model.blocks_sent(self, site: Int, lot: Lot, grade: Grade) -> Int {
-  @sent
-    .filter(each => each.site == site and each.batch_id == lot.id and each.grade == grade)
-    .sum(each => each.blocks)
+fn Model.blocks_at(self, site: Int, lot: Lot, grade: Grade) -> Int {
+  @at_sites.count(block => {
+    block.site == site and (block.pallet_id + 1) / 2 == lot.id and block.grade == grade
+  })
 }
 
 fn Model.held_at(self, site: Int, failed: Lot?) -> List<Held> {
   @lots.flat_map(lot => {
-    Grade.all.filter_map(grade => @held(lot, grade, @blocks_sent(site, lot, grade), failed))
+    Grade.all.filter_map(grade => @held(lot, grade, @blocks_at(site, lot, grade), failed))
   })
 }
 
@@ -477,7 +599,7 @@ fn Model.is_fit(self, lot: Lot, sold_as: Grade) -> Bool {
 fn Model.in_doubt_at(self, site: Int) -> List<InDoubt> {
   @lots.flat_map(lot => {
     Grade.all.filter_map(grade => {
-      blocks = @blocks_sent(site, lot, grade)
+      blocks = @blocks_at(site, lot, grade)
       if blocks == 0 or @is_held(lot, grade) or @is_fit(lot, grade) { return none }
       reason = if @percent(lot, @today) < 100 { "curing" } else { "awaiting_test" }
       InDoubt { batch_id: lot.id, grade_id: grade.id, blocks, reason }
@@ -497,9 +619,29 @@ fn Model.doubts(self) -> Doubts {
 }
 
 fn Model.shipped_and_fit(self) -> Int {
-  @sent
-    .filter(each => @find_lot(each.batch_id) is some(lot) and @is_fit(lot, each.grade))
-    .sum(each => each.blocks)
+  @at_sites.count(block => @lot_on(block.pallet_id) is some(lot) and @is_fit(lot, block.grade))
+}
+
+data SiteLine is Json { pallet_id: Int, batch_id: Int, grade_id: Int, blocks: Int, status: Text }
+data SiteBlocks is Json { blocks: Int, lines: List<SiteLine> }
+
+fn Model.site_blocks(self, site: Int) -> SiteBlocks {
+  lines = @pallets.flat_map(pallet => {
+    Grade.all.filter_map(grade => {
+      blocks = @at_sites.count(block => block == Block { site, pallet_id: pallet.id, grade })
+      if blocks == 0 { return none }
+      status = @status(Lot { ..try @lot_on(pallet.id), grade })
+      SiteLine {
+        pallet_id: pallet.id,
+        batch_id: pallet.batch_id,
+        grade_id: grade.id,
+        blocks,
+        status,
+      }
+    })
+  })
+
+  SiteBlocks { blocks: @at_sites.count(block => block.site == site), lines }
 }
 
 data GradeStock is Json { grade_id: Int, ready: Int, curing: Int, awaiting_test: Int, held: Int }
@@ -533,6 +675,9 @@ fn Model.compare(self) {
   expect listed.reversed() == @lots.map(lot => @show(lot))
   expect json.decode<List<Pallet>>(manager().get("/pallets").json_at("items")) == @pallets
   expect json.decode<Stock>(manager().get("/stock").body) == @stock()
+  for site in 1..=site_names.size {
+    expect json.decode<SiteBlocks>(manager().get("/sites/{site}/blocks").body) == @site_blocks(site)
+  }
 
   holds = json.decode<Holds>(manager().get("/holds").body)
   doubts = json.decode<Doubts>(manager().get("/in-doubt").body)
@@ -646,5 +791,46 @@ test "they agree as shipped blocks go from fit to in doubt to held, and back" {
     :next_day,
     :void(7),
     :test_one(9, :strong),
+  ])
+}
+
+test "they agree as a recall brings blocks back, regrades them and scraps them" {
+  plain = Made { day: 23, grade: :standard, cement: 1, sample: none }
+  history: [MadeEarly; 8] = [
+    Made { ..plain, day: 22 },
+    Made { ..plain, sample: :fair },
+    Made { ..plain, day: 22, grade: :heavy, cement: 2 },
+    Made { ..plain, grade: :heavy, cement: 2, sample: :strong },
+    plain,
+    Made { ..plain, day: 24, sample: :fair },
+    Made { ..plain, day: 24, grade: :light, cement: 2 },
+    Made { ..plain, day: 24, grade: :light, cement: 2, sample: :weak },
+  ]
+
+  (one, all) = (Pick { nth: 0, share: :one }, Pick { nth: 0, share: :all })
+  set_time_limit(2m)
+  run_both(history, [
+    :ship_all_ready(1, with_one_more: none),
+    :take_back(2, all, none),
+    :take_back(1, all, one),
+    :take_back(1, one, none),
+    :remove(1),
+    :scrap(2, is_miscounted: false),
+    :test_one(3, :weak),
+    :test_one(7, :fair),
+    :keep_as(1, :standard, Pick { ..one, nth: 3 }, Pick { ..one, nth: 4 }),
+    :keep_as(1, :light, one, Pick { ..all, nth: 3 }),
+    :keep_as(1, :heavy, one, none),
+    :keep_as(2, :light, Pick { ..all, share: :too_many }, none),
+    :keep_as(2, :light, one, one),
+    :regrade(2, :light),
+    :take_back(2, Pick { ..one, broken: 1 }, Pick { ..one, grade: :light }),
+    :scrap(3, is_miscounted: true),
+    :scrap(3, is_miscounted: false),
+    :take_back(2, Pick { ..all, broken: 1 }, none),
+    :void(6),
+    :void(2),
+    :keep_as(1, :heavy, Pick { ..one, nth: 12 }, none),
+    :ship_all_ready(2, with_one_more: none),
   ])
 }
