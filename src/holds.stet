@@ -38,27 +38,36 @@ fn show_holds(_: Worker, edit tx: Tx, filter: Filter) -> Report {
   suspects = suspect_batches(edit tx, filter.failed_batch)
   nearest = standings.nearest_results(edit tx, suspects)
 
-  var yard_rows = lots_in_yard(edit tx, suspects), site_rows = lots_at_sites(edit tx, suspects)
-  if filter.failed_batch is some(id) {
-    all_goods = yard_rows.map(row => row.lot.goods) + site_rows.map(row => row.lot.goods)
-    held = held_by_failure(id, Set.of(all_goods), nearest)
-    yard_rows.retain(row => held.has(row.lot.goods))
-    site_rows.retain(row => held.has(row.lot.goods))
+  var pallets = List<HeldPallet>(), sites = Map<Int, HeldAtSite>(), batch_ids = Set<Int>()
+  for some_ids in suspects.sorted().chunks(standings.batches_at_once) {
+    var yard_rows = lots_in_yard(edit tx, some_ids), site_rows = lots_at_sites(edit tx, some_ids)
+    if filter.failed_batch is some(id) {
+      all_goods = yard_rows.map(row => row.lot.goods) + site_rows.map(row => row.lot.goods)
+      held = held_by_failure(id, Set.of(all_goods), nearest)
+      yard_rows.retain(row => held.has(row.lot.goods))
+      site_rows.retain(row => held.has(row.lot.goods))
+    }
+
+    for row in yard_rows {
+      held = row.lot.held(nearest) else continue
+      batch_ids.add(held.batch_id)
+      pallets.push(HeldPallet { id: row.pallet_id, location: row.location, held })
+    }
+
+    for row in site_rows {
+      held = row.lot.held(nearest) else continue
+      batch_ids.add(held.batch_id)
+      add_held(edit sites, row, held)
+    }
   }
 
-  pallets = yard_rows.filter_map(row => {
-    HeldPallet { id: row.pallet_id, location: row.location, held: try row.lot.held(nearest) }
-  })
-
-  sites = held_by_site(site_rows, nearest)
-  in_yard = pallets.map(pallet => pallet.held)
-  at_sites = sites.flat_map(site => site.held)
+  listed = sites.values().sorted_by(site => site.id)
   Report {
-    in_yard: in_yard.sum(held => held.blocks),
-    at_sites: at_sites.sum(held => held.blocks),
-    batch_ids: Set.of((in_yard + at_sites).map(held => held.batch_id)).keys().sorted(),
-    pallets,
-    sites,
+    in_yard: pallets.sum(pallet => pallet.held.blocks),
+    at_sites: listed.sum(site => site.blocks),
+    batch_ids: batch_ids.keys().sorted(),
+    pallets: pallets.sorted_by(pallet => pallet.id),
+    sites: listed,
   }
 }
 
@@ -82,25 +91,13 @@ fn Lot.held(self, nearest: Nearest) -> Held? {
   Held { batch_id: @goods.batch.id, grade_id: @grade_id, blocks: @blocks, held_by_batches }
 }
 
-fn held_by_site(rows: [AtSite], nearest: Nearest) -> List<HeldAtSite> {
-  var sites = Map<Int, HeldAtSite>()
-  for row in rows {
-    held = row.lot.held(nearest) else continue
-    edit site = sites.get_or_insert_by(row.site_id, () => {
-      HeldAtSite {
-        id: row.site_id,
-        customer: row.customer,
-        name: row.site_name,
-        blocks: 0,
-        held: [],
-      }
-    })
+fn add_held(edit sites: Map<Int, HeldAtSite>, row: AtSite, take held: Held) {
+  edit site = sites.get_or_insert_by(row.site_id, () => {
+    HeldAtSite { id: row.site_id, customer: row.customer, name: row.site_name, blocks: 0, held: [] }
+  })
 
-    site.blocks += held.blocks
-    site.held.push(held)
-  }
-
-  sites.values()
+  site.blocks += held.blocks
+  site.held.push(held)
 }
 
 // Returns the batches that lie between the passes on either side of a failure, along either link.

@@ -1,5 +1,5 @@
 #!/usr/bin/env python3
-"""Asks for the report of doubts in a yard with ten years of shipments, from 8,000 batches."""
+"""Asks for the reports in a yard with ten years of shipments, from 8,000 batches."""
 import json
 import os
 import secrets
@@ -42,6 +42,29 @@ HISTORY = f"""
     analyze shipment_line;
 """
 
+# Each batch has 5 sound blocks and 3 broken ones back from its first pallet, and 20 regraded from its
+# second. A new site is sent one each of 5,000 batches. Then every test turns out to be void.
+RECALL = f"""
+    insert into grade (name, min_mpa) values ('light', 3.5);
+    insert into site_return (site_id, reason, recorded_by)
+      select site_id, 'recall', 1 from shipment where id % {PALLETS} = 1 order by id;
+    insert into return_line (return_id, pallet_id, grade_id, sound, broken)
+      select id, (id - 1) * {PALLETS} + 1, grade_id, 5, 3 from batch;
+    insert into regrade (site_id, reason, to_grade_id, recorded_by)
+      select site_id, 'letter', 5, 1 from shipment where id % {PALLETS} = 2 order by id;
+    insert into regrade_line (regrade_id, pallet_id, grade_id, blocks)
+      select id, (id - 1) * {PALLETS} + 2, grade_id, 20 from batch;
+    insert into site (customer, name) values ('Byrne', 'Dock');
+    insert into shipment (site_id) values ({SITES} + 1);
+    insert into shipment_line (shipment_id, pallet_id, grade_id, blocks)
+      select {BATCHES * PALLETS} + 1, (id - 1) * {PALLETS} + 1, grade_id, 1 from batch where id <= 5000;
+    update pallet set broken = 3, in_stock = 5 - (batch_id <= 5000)::int,
+      shipped = shipped - 8 + (batch_id <= 5000)::int where id % {PALLETS} = 1;
+    update strength_test set void_reason = 'faulty press' where void_reason is null;
+    update batch set weakest_mpa = null where weakest_mpa is not null;
+    analyze site_return, return_line, regrade, regrade_line;
+"""
+
 
 def call(method, path, body=None):
     request = urllib.request.Request(
@@ -74,10 +97,14 @@ def set_table(bands):
     call("PUT", "/curing-table", {"bands": bands, "expected_celsius": 15})
 
 
+def run_sql(statements):
+    psql = ["psql", os.environ["DATABASE_URL"], "--no-psqlrc", "--quiet", "--command", statements]
+    subprocess.run(psql, check=True)
+
+
 def check():
     set_table([{"from_celsius": 15, "percent_per_day": 25}])
-    psql = ["psql", os.environ["DATABASE_URL"], "--no-psqlrc", "--quiet", "--command", HISTORY]
-    subprocess.run(psql, check=True)
+    run_sql(HISTORY)
     assert report("/in-doubt") == {"blocks": 0, "sites": []}
 
     # The first test covered every fourth batch of the first delivery.
@@ -103,10 +130,36 @@ def check():
         assert list(pool.map(report, ["/in-doubt"] * 4)) == [doubts] * 4
 
 
+def check_recall():
+    run_sql(RECALL)
+    dock = report(f"/sites/{SITES + 1}/blocks")
+    assert dock["blocks"] == 5000
+    assert [(line["batch_id"], line["status"]) for line in dock["lines"]] == [
+        (each, "curing") for each in range(1, 5001)
+    ]
+
+    # With no pass left, one failure of each grade holds all but the regraded blocks. Those are only
+    # held where another mix failed with their cement.
+    for batch in range(4):
+        call("POST", "/tests", {"pallet_id": batch * PALLETS + 1, "strengths_mpa": [5]})
+    holds = report("/holds")
+    at_sites, regraded = SHIPPED - BATCHES * 8 + 5000, BATCHES * 20
+    held = [lot for site in holds["sites"] for lot in site["held"]]
+    assert sum(lot["blocks"] for lot in held if lot["grade_id"] != 5) == at_sites - regraded
+    assert holds["at_sites"] + report("/in-doubt")["blocks"] == at_sites
+    assert holds["in_yard"] == BATCHES * 5 - 5000 - 4
+    assert holds["batch_ids"] == [*range(1, BATCHES + 1)]
+    assert [pallet["id"] for pallet in holds["pallets"]] == [*range(1, BATCHES * PALLETS, PALLETS)]
+    assert [site["id"] for site in holds["sites"]] == [*range(1, SITES + 2)]
+    assert [lot["batch_id"] for lot in holds["sites"][-1]["held"]] == [*range(1, 5001)]
+    assert report("/holds?failed_batch=1")["batch_ids"][-2:] == [BATCHES - 7, BATCHES - 3]
+
+
 server = subprocess.Popen([os.environ["PROGRAM"]], env={**os.environ, "ADMIN_TOKEN": TOKEN})
 try:
     wait_until_up()
     check()
+    check_recall()
 finally:
     server.terminate()
     server.wait()
