@@ -92,6 +92,35 @@ def check():
         "made": 600 * 100_000, "in_stock": in_stock, "shipped": shipped, "tested": 101, "broken": 0,
     }
 
+    check_recall(singles, largest)
+
+
+def check_recall(singles, largest):
+    """Everything is held, and the site has all 100,000 of each single pallet."""
+    ok("POST", "/grades", {"name": "light", "min_mpa": 3.5})
+    record = {"site_id": 1, "reason": LONGEST_NAME}
+    for _ in range(100):
+        lines = [{"pallet_id": each, "grade_id": 1, "blocks": 1000} for each in singles]
+        ok("POST", "/regrades", {**record, "to_grade_id": 2, "lines": lines})
+        lines = [{"pallet_id": each, "grade_id": 2, "sound": 999, "broken": 1} for each in singles]
+        ok("POST", "/returns", {**record, "lines": lines})
+    for path in ["/returns", "/regrades"]:
+        assert [len(each["lines"]) for each in ok("GET", path)["items"]] == [100] * 100
+
+    def unload_lorry(i):
+        line = {"pallet_id": largest[1], "grade_id": 1, "sound": 40_000, "broken": 0}
+        return call("POST", "/returns", {**record, "lines": [line]}, PORTS[i % 2])[0]
+
+    with ThreadPoolExecutor(8) as pool:
+        statuses = sorted(pool.map(unload_lorry, range(8)))
+    assert statuses == [201] * 2 + [409] * 6, statuses
+    assert ok("GET", "/sites/1/blocks")["blocks"] == 10_000
+
+    in_stock = 500 * 100_000 - 10_000 - 101
+    assert ok("POST", "/batches/101/scrap", {"blocks": in_stock})["blocks"] == {
+        "made": 500 * 100_000, "in_stock": 0, "shipped": 10_000, "tested": 101, "broken": in_stock,
+    }
+
 
 def check_longest_curing():
     """Every day since 2000 was too cold, so each batch has all of them to look up in the table."""
@@ -101,10 +130,10 @@ def check_longest_curing():
     with ThreadPoolExecutor(4) as pool:
         list(pool.map(lambda day: ok("PUT", f"/temperatures/{day}", {"celsius": -1}), days))
 
-    ok("POST", "/grades", {"name": "slow", "min_mpa": 7})
+    slow = ok("POST", "/grades", {"name": "slow", "min_mpa": 7})["id"]
     delivery = {"supplier": "Acme", "docket": "A1", "kilograms": 1, "delivered_on": str(first)}
     batch = {
-        "made_on": str(first), "grade_id": 2, "pallets": [{"blocks": 1, "location": "bay 1"}],
+        "made_on": str(first), "grade_id": slow, "pallets": [{"blocks": 1, "location": "bay 1"}],
         "cement_delivery_id": ok("POST", "/cement-deliveries", delivery)["id"],
     }
     for _ in range(500):
