@@ -159,6 +159,16 @@ data Scrap is Json { blocks: Count } where blocks > 0, "must have some blocks"
 
 // This can't be undone, so the count shows that the manager has seen what's in stock now.
 fn scrap(manager: Manager, edit tx: Tx, id: Int, wanted: Scrap) -> BatchView {
+  claim before pallets.take_blocks(_, _, _, fate, _) {
+    fate == :broken and any standings.find_batch(_, found_id) returned batch {
+      found_id == id
+        and batch.blocks.in_stock == wanted.blocks
+        and any standings.of_batch(_, judged) returned standing {
+          judged == batch and standing.status == :held
+        }
+    }
+  }
+
   batch = standings.find_batch(edit tx, id)
   if standings.of_batch(edit tx, batch).status != :held {
     fail error.conflict("no failed test holds batch {id}", code: "not_held")

@@ -20,7 +20,7 @@ import ./grades
 import ./holds
 import ./pallets
 import ./regrades
-import ./returns
+import ./returns as site_returns  // A claim reads `returns` as a word of its own.
 import ./samples
 import ./shipments
 import ./site_blocks
@@ -34,6 +34,19 @@ claim before shipments.save_shipment(_, _, _, lines) inside db.change {
 }
 
 claim never uses access.shipment_lines_to_write except [shipments.save_shipment]
+
+// No route saves a return or a regrade unless it has found, in the same transaction, that the site
+// has all of the blocks that it names.
+claim before site_returns.save_return(_, _, site, _, lines) inside db.change {
+  site_returns.were_taken_back(site, lines)
+}
+
+claim before regrades.save_regrade(_, _, site, _, grade, lines) inside db.change {
+  regrades.was_checked(site, grade, lines)
+}
+
+claim never uses access.return_lines_to_write except [site_returns.save_return]
+claim never uses access.regrade_lines_to_write except [regrades.save_regrade]
 
 // No route saves a batch from more than three days ago, unless its caller is a manager.
 claim before batches.save_batch(caller, _, made_on, _, _) inside db.change {
@@ -62,7 +75,7 @@ fn add_routes(edit router: http.Router<access.Bearer>) {
   samples.add_routes(edit router)
   shipments.add_routes(edit router)
   site_blocks.add_routes(edit router)
-  returns.add_routes(edit router)
+  site_returns.add_routes(edit router)
   regrades.add_routes(edit router)
   holds.add_routes(edit router)
   doubts.add_routes(edit router)

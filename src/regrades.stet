@@ -25,6 +25,8 @@ data Line is Json, Row { pallet_id: Int, grade_id: Int, blocks: Count }
   where blocks > 0, "must have some blocks"
 
 fn Line.named(self) -> Named {
+  claim result.pallet_id == @pallet_id and result.grade_id == @grade_id and result.blocks == @blocks
+
   Named { pallet_id: @pallet_id, grade_id: @grade_id, blocks: @blocks }
 }
 
@@ -79,6 +81,8 @@ fn regrade(manager: Manager, edit tx: Tx, new: NewRegrade) -> Created<Regrade> {
 }
 
 fn check_new_grade(edit tx: Tx, line: Line, grade: Grade) {
+  claim if succeeds { was_allowed(line, grade) }
+
   if line.grade_id == grade.id.value {
     fail error.conflict("the site already has them as grade {grade.id}", code: "same_grade")
   }
@@ -87,6 +91,7 @@ fn check_new_grade(edit tx: Tx, line: Line, grade: Grade) {
   grades.check_may_sell_as(grades.find(edit tx, batch.origin.made_grade_id), grade)
 }
 
+// main.stet has the rule that any caller of this has to keep.
 fn save_regrade(
   manager: Manager,
   edit tx: Tx,
@@ -103,4 +108,23 @@ fn save_regrade(
   rows = lines.map(line => SavedLine { regrade_id: header.id, line })
   _ = tx.insert_all(access.regrade_lines_to_write(manager), rows)
   header.with_lines(lines)
+}
+
+// ## What has to come before a regrade is saved
+
+pub spec fn was_checked(site: Site, grade: Grade, lines: [Line]) -> Bool {
+  site_blocks.was_seen_to_have(site, lines.map(line => line.named()))
+    and every line in lines { was_allowed(line, grade) }
+}
+
+// The grade isn't the line's own, and is what its pallet's batch was made to, or weaker than that.
+spec fn was_allowed(line: Line, grade: Grade) -> Bool {
+  line.grade_id != grade.id.value and any pallets.find(_, pallet_id) returned pallet {
+    pallet_id == line.pallet_id and any standings.find_batch(_, batch_id) returned batch {
+      batch_id == pallet.batch_id and any grades.find(_, made_id) returned made {
+        made_id == batch.origin.made_grade_id
+          and (grade.id == made.id or grade.min_mpa < made.min_mpa)
+      }
+    }
+  }
 }

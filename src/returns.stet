@@ -22,6 +22,9 @@ data Line is Json, Row { pallet_id: Int, grade_id: Int, sound: Count, broken: Co
   where sound > 0 or broken > 0, "must have some blocks"
 
 fn Line.named(self) -> Named {
+  claim result.pallet_id == @pallet_id and result.grade_id == @grade_id
+  claim result.blocks == @sound + @broken
+
   Named { pallet_id: @pallet_id, grade_id: @grade_id, blocks: i128(@sound) + @broken }
 }
 
@@ -71,6 +74,7 @@ fn take_back(worker: Worker, edit tx: Tx, new: NewReturn) -> Created<Return> {
   Created(save_return(worker, edit tx, site, new.reason, new.lines))
 }
 
+// main.stet has the rule that any caller of this has to keep.
 fn save_return(worker: Worker, edit tx: Tx, site: Site, reason: Str, lines: [Line]) -> Return {
   header = row.required(tx.execute_one<Header>("""
     insert into {access.returns_to_write(worker)} (site_id, reason, recorded_by)
@@ -80,4 +84,13 @@ fn save_return(worker: Worker, edit tx: Tx, site: Site, reason: Str, lines: [Lin
   rows = lines.map(line => SavedLine { return_id: header.id, line })
   _ = tx.insert_all(access.return_lines_to_write(worker), rows)
   header.with_lines(lines)
+}
+
+// The site had all of the lines' blocks, and each line's were put back on its pallet.
+pub spec fn were_taken_back(site: Site, lines: [Line]) -> Bool {
+  site_blocks.was_seen_to_have(site, lines.map(line => line.named())) and every line in lines {
+    any pallets.put_back(_, _, id, sound, broken) returned _ {
+      id == line.pallet_id and sound == line.sound and broken == line.broken
+    }
+  }
 }

@@ -49,6 +49,8 @@ pub data Named { pallet_id: Int, grade_id: Int, blocks: i128 }
 
 // Refuses the lines unless the site has all that they name.
 pub fn check_has(edit tx: Tx, site: Site, lines: [Named]) {
+  claim if succeeds { was_seen_to_have(site, lines) }
+
   pallet_ids = Set.of(lines.map(line => line.pallet_id)).keys()
   for id in pallet_ids { _ = pallets.find(edit tx, id) }
   for id in Set.of(lines.map(line => line.grade_id)) { _ = grades.find(edit tx, id) }
@@ -69,6 +71,8 @@ fn find_changes(edit tx: Tx, site: Site, pallet_ids: [Int]) -> List<Change> {
 
 // Returns a line of whose pallet and grade the lines together name more than the site has.
 fn find_shortage(history: [Change], lines: [Named]) -> Named? {
+  claim (result is none) == has_all(history, lines)
+
   for line in lines {
     named = lines
       .filter(other => other.pallet_id == line.pallet_id and other.grade_id == line.grade_id)
@@ -81,6 +85,49 @@ fn find_shortage(history: [Change], lines: [Named]) -> Named? {
   }
 
   none
+}
+
+// The site's records of the lines' pallets have been read, and show that it has all that they name.
+pub spec fn was_seen_to_have(site: Site, lines: [Named]) -> Bool {
+  any find_changes(_, asked, pallet_ids) returned history {
+    asked.id == site.id
+      and (every line in lines { pallet_ids.has(line.pallet_id) })
+      and has_all(history, lines)
+  }
+}
+
+spec fn has_all(history: [Change], lines: [Named]) -> Bool {
+  every line in lines {
+    left_after(history, lines, line.pallet_id, line.grade_id) >= 0
+  }
+}
+
+// What a site would have of a pallet and grade, once the lines' blocks had gone.
+spec fn left_after(history: [Change], lines: [Named], pallet_id: Int, grade_id: Int) -> Int {
+  history.sum(each => if each.pallet_id == pallet_id and each.grade_id == grade_id {
+    each.blocks
+  } else {
+    0
+  })
+    - lines.sum(each => if each.pallet_id == pallet_id and each.grade_id == grade_id {
+      each.blocks
+    } else {
+      0
+    })
+}
+
+// However a request splits its blocks among lines, it never leaves a site owing any.
+pub proof fn no_block_leaves_twice(
+  history: [Change],
+  lines: [Named],
+  pallet_id: Int,
+  grade_id: Int,
+) {
+  require left_after(history, [], pallet_id, grade_id) >= 0
+
+  claim if find_shortage(history, lines) is none {
+    left_after(history, lines, pallet_id, grade_id) >= 0
+  }
 }
 
 // ## The report
