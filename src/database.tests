@@ -2,7 +2,8 @@ import keys
 import sql
 import server/scenarios
 import server/test_db
-import ./recall { Back, Kept, give_back, regrade_at }
+import ./main
+import ./recall { Back, Kept, counts_of, give_back, lines_at, regrade_at }
 import ./yard {
   crush, light, manager, open_site, post_batch, record_temperatures, send, test_keys, with_yard,
 }
@@ -207,5 +208,28 @@ test "the database refuses to rewrite a return or a regrade" {
     expect_broken("regrade_is_final", ["update regrade set site_id = 2"])
     expect_broken("regrade_line_is_final", ["update regrade_line set blocks = 4"])
     expect_broken("regrade_line_is_kept", ["delete from regrade_line"])
+  })
+}
+
+const steps_before_returns = 29
+
+test "blocks that shipped before there were returns can come back" {
+  old_rows: Sql = """
+    insert into grade values (1, '7N', 7.3);
+    insert into curing_band values (15, 25);
+    insert into forecast (expected_celsius) values (15);
+    insert into cement_delivery values (1, 'Acme', 'A1', 28000, '2027-02-01');
+    insert into batch (made_on, made_grade_id, grade_id, cement_delivery_id)
+      values ('2027-02-10', 1, 1, 1);
+    insert into site values (1, 'Byrne', 'Quay');
+    insert into shipment values (1, 1);
+    with sent as (insert into pallet values (1, 1, 'bay 1', 88, 38, 50))
+      insert into shipment_line values (1, 1, 1, 1, 50)
+    """
+
+  test_db.run(main.main, Migrations.steps[..steps_before_returns], inserts: [old_rows], () => {
+    expect give_back(manager(), 1, [Back { sound: 12, broken: 3 }]).status() == 201
+    expect counts_of(1) == `{"made":88,"in_stock":50,"shipped":35,"tested":0,"broken":3}`
+    expect lines_at(1) == ["35 of pallet 1 as grade 1, curing"]
   })
 }
