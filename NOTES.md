@@ -1,7 +1,7 @@
 # Notes
 
 ## Open questions
-None.
+- **What should a correction do when some of the load has already been returned or regraded at the wrong site?** The ticket lets any shipment be corrected. But a return or a regrade names a site and not a shipment, and is final, so moving the load could leave its old site with less than none, and let the same blocks come back twice (rule 10). For now, just those corrections get 409 `not_at_site`. The manager can regrade the blocks back, correct the load, and regrade them at the right site. There's no such way round a return, so that load stays at the wrong site in the reports.
 
 ## Rules that must always hold
 1. No block ships before its batch has cured enough and is covered by a passing test.
@@ -14,6 +14,8 @@ None.
 8. Every block at a site is in exactly one state, at the grade that the site has it as: fit to ship today, in the report of holds, or in the report of doubts. Only the manager changes that grade.
 9. Only the manager records a batch that was made more than three days ago.
 10. A site has exactly what it was sent less what came back, and no block comes back twice, even when requests race.
+11. Only the manager changes a shipment's site, and every change stays on record.
+12. A correction of a shipment's site changes no shipment's lines, no pallet's counts and no batch's status.
 
 ## Other rules
 - A batch cures by whole days. The day that it's made doesn't count, and nor does today until it's over.
@@ -41,7 +43,9 @@ None.
 - In the report of doubts, a lot is all that one site has of one batch as one grade. Sites are in order of id, and lots in order of batch and then grade. A site with no lot in doubt is left out.
 - With `failed_batch`, the report of holds has the blocks that this failure holds at the grade that they're sold as, even if a nearer failure holds them too.
 - A shipment's line has to name its batch's current grade, and a shipment goes whole or not at all.
-- Shipments, returns and regrades are final. A shipment still shows what was sent after its blocks have come back.
+- Returns and regrades are final, and so is a shipment, apart from its site. A shipment still shows what was sent after its blocks have come back.
+- A corrected shipment counts wholly as sent to its new site, at the grades that it was shipped as, whatever its age or its blocks' status. It keeps its time and its place in the list, and can be corrected again, even back. Naming the site that it already has is 409 `same_site`.
+- A correction moves no return or regrade. The old site has to have as many of each pallet and grade as the shipment's lines add up to, whichever loads they came on, or it's 409 `not_at_site`.
 - Blocks can be returned whatever their status, and come off their pallet's `shipped`. Broken ones, which include those dumped at the site, count as broken. Sound ones go back into that pallet's stock, at its location, even if it was empty, and take their batch's present grade and status.
 - A regrade is to the grade that the batch was made to, or a weaker one than that, and never to the grade that the blocks already have. It changes no count and no other blocks, and clears nothing by itself: the blocks are judged afresh at the new grade.
 - A line of a return or a regrade names the grade that the site now has the blocks as. The lines together can't name more than the site has of a pallet and grade, and a request is saved whole or not at all.
