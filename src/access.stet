@@ -208,16 +208,27 @@ pub fn sites() -> sql.Rows<Sites> { Sites.rows().read_only() }
 pub fn sites_to_write(_: Worker) -> Writable<Sites> { Sites.rows() }
 
 pub type Shipments {}
-Shipments is tables.Shared { name = "shipment" }
+
+Shipments is tables.Shared {
+  name = "shipment"
+  fixed = ["shipped_at"]
+}
 
 pub fn shipments() -> sql.Rows<Shipments> { Shipments.rows().read_only() }
 pub fn shipments_to_write(_: Worker) -> Writable<Shipments> { Shipments.rows() }
+pub fn shipments_to_correct(_: Manager) -> Writable<Shipments> { Shipments.rows() }
 
 pub type ShipmentLines {}
 ShipmentLines is tables.Shared { name = "shipment_line" }
 
 pub fn shipment_lines() -> sql.Rows<ShipmentLines> { ShipmentLines.rows().read_only() }
 pub fn shipment_lines_to_write(_: Worker) -> Writable<ShipmentLines> { ShipmentLines.rows() }
+
+pub type Corrections {}
+Corrections is tables.Shared { name = "correction" }
+
+pub fn corrections() -> sql.Rows<Corrections> { Corrections.rows().read_only() }
+pub fn corrections_to_write(_: Manager) -> Writable<Corrections> { Corrections.rows() }
 
 pub type Returns {}
 Returns is tables.Shared { name = "site_return" }

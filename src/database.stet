@@ -315,6 +315,33 @@ pub Migrations is db.Schema {
     db_rules.on_update("regrade_is_final", "regrade", "false").ignorable(),
     db_rules.on_update("regrade_line_is_final", "regrade_line", "false").ignorable(),
     db_rules.on_delete("regrade_line_is_kept", "regrade_line", "false").ignorable(),
+    db.step(
+      "create_correction",
+      """
+        create table correction (
+          id bigserial primary key,
+          shipment_id bigint not null references shipment,
+          from_site_id bigint not null references site,
+          to_site_id bigint not null references site,
+          reason text not null,
+          recorded_at timestamptz not null default now(),
+          recorded_by bigint not null references account,
+          constraint site_is_changed check (from_site_id <> to_site_id));
+        create index correction_by_shipment on correction (shipment_id, id)
+        """,
+    ).ignorable(),
+
+    // Only the latest correction counts, or an old one could be used again.
+    db_rules.on_update(
+      "shipment_is_only_corrected",
+      "shipment",
+      """
+        new.id = old.id and new.shipped_at = old.shipped_at and (
+          select c.from_site_id = old.site_id and c.to_site_id = new.site_id
+          from correction c where c.shipment_id = new.id order by c.id desc limit 1)
+        """,
+    ).ignorable(),
+    db_rules.drop("shipment_is_final").ignorable(),
   ]
 }
 

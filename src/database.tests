@@ -109,7 +109,7 @@ test "the database refuses to bring back blocks by rewriting a shipment or a tes
       "update shipment_line set blocks = 9",
       "update pallet set in_stock = in_stock + 1, shipped = 9 where id = 1",
     ])
-    expect_broken("shipment_is_final", ["update shipment set site_id = 2"])
+    expect_broken("shipment_is_only_corrected", ["update shipment set site_id = 2"])
     expect_broken("result_is_kept", [
       "delete from strength_test",
       "update pallet set in_stock = in_stock + tested, tested = 0",

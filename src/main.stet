@@ -14,6 +14,7 @@ import ./accounts
 import ./batches
 import ./calendar
 import ./cement
+import ./corrections
 import ./database
 import ./doubts
 import ./grades
@@ -74,6 +75,7 @@ fn add_routes(edit router: http.Router<access.Bearer>) {
   pallets.add_routes(edit router)
   samples.add_routes(edit router)
   shipments.add_routes(edit router)
+  corrections.add_routes(edit router)
   site_blocks.add_routes(edit router)
   site_returns.add_routes(edit router)
   regrades.add_routes(edit router)

@@ -52,7 +52,9 @@ fn set_up_shift(name: Str) -> Customer {
   pallet_id = yard.post_batch(manager(), "2027-02-10", pallets: [9]).int_at("pallets.0.id")
   _ = yard.crush(tester, pallet_id, "8")
   _ = yard.send(worker, pallet_id, 2)
-  _ = yard.send(worker, pallet_id, 4)
+  shipment_id = yard.send(worker, pallet_id, 4).int_at("id")
+  yard.open_site("{name} annex")
+  for site in [2, 1] { _ = recall.rebook(manager(), shipment_id, site) }
   _ = recall.give_back(worker, 1, [recall.Back { pallet_id, sound: 1 }])
   _ = recall.regrade_at(manager(), 1, yard.light, [recall.Kept { pallet_id, blocks: 1 }])
   _ = worker.post("/pallets/{pallet_id}/moves", `{"to":"gate"}`)
@@ -72,6 +74,8 @@ fn set_up_shift(name: Str) -> Customer {
       (tester, "/accounts/*"),
       (worker, "POST /batches/:id/scrap"),
       (tester, "POST /batches/:id/scrap"),
+      (worker, "PUT /shipments/:id/site"),
+      (tester, "PUT /shipments/:id/site"),
     ],
     never_changes: [
       ([worker], "select * from strength_test"),
@@ -81,6 +85,8 @@ fn set_up_shift(name: Str) -> Customer {
       ([worker, tester], "select * from grade"),
       ([worker, tester], "select * from regrade"),
       ([worker, tester], "select * from regrade_line"),
+      ([worker, tester], "select * from correction"),
+      ([worker, tester], "select * from shipment where id <= {shipment_id}"),
       ([worker, tester], "select * from curing_band, forecast"),
       ([worker, tester], "select id, name, role, token_hash::text from account"),
     ],

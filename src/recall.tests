@@ -66,6 +66,11 @@ pub fn regrade_at(client: TestClient, site: Int, to_grade: Int, lines: [Kept]) -
   client.post("/regrades", body.finish())
 }
 
+pub fn rebook(client: TestClient, shipment_id: Int, site: Int, reason: Str = "wrong job") -> Reply {
+  body = json.object().put("site_id", site).put("reason", reason)
+  client.put("/shipments/{shipment_id}/site", body.finish())
+}
+
 pub fn scrap_batch(client: TestClient, batch_id: Int, blocks: Int) -> Reply {
   client.post("/batches/{batch_id}/scrap", json.object().put("blocks", blocks).finish())
 }

@@ -48,14 +48,40 @@ fn add_site(worker: Worker, edit tx: Tx, new: NewSite) -> Created<Site> {
 }
 
 // A line names the grade that the customer was promised, so weaker blocks can't go in its place.
-data Line is Json, Row { pallet_id: Int, grade_id: Int, blocks: Blocks }
+pub data Line is Json, Row { pallet_id: Int, grade_id: Int, blocks: Blocks }
 data SavedLine is Row { shipment_id: Int, line: Line }
 
+pub data Correction is Json, Row {
+  from_site_id: Int,
+  to_site_id: Int,
+  reason: Text,
+  recorded_at: Moment,
+  recorded_by: Int,
+}
+
+// A correction is never deleted, so a repeated reply can always show it.
+pub Correction is row_ids.Searchable { skip reason }
+
+data SavedCorrection is Row { shipment_id: Int, correction: Correction }
+
 data Header is Row { id: Int, site_id: Int, shipped_at: Moment }
-data Shipment is Json { id: Int, site_id: Int, shipped_at: Moment, lines: List<Line> }
+
+pub data Shipment is Json {
+  id: Int,
+  site_id: Int,
+  shipped_at: Moment,
+  lines: List<Line>,
+  corrections: List<Correction>? = none,  // oldest first, and left out if there are none
+}
 
 fn Header.with_lines(self, lines: [Line]) -> Shipment {
   Shipment { id: @id, site_id: @site_id, shipped_at: @shipped_at, lines }
+}
+
+pub fn find(edit tx: Tx, id: Int) -> Shipment {
+  header =
+    tx.find<Header>(access.shipments(), id) else fail error.not_found("there's no shipment {id}")
+  fill_in(edit tx, [header])[0]
 }
 
 data Filter is http.Query { site_id: Int? = none }
@@ -64,16 +90,25 @@ fn list_shipments(_: Worker, edit tx: Tx, filter: Filter, paging: Paging) -> Pag
   var rows = access.shipments()
   if filter.site_id is some(id) { rows = rows.where("site_id = {id}") }
   page = tx.page<Header>(rows, "id desc", paging.page())
-  ids = page.items.map(header => header.id)
+  Page { items: fill_in(edit tx, page.items), next: page.next }
+}
+
+// Reads each shipment's lines and corrections.
+fn fill_in(edit tx: Tx, headers: [Header]) -> List<Shipment> {
+  ids = headers.map(header => header.id)
   saved = tx.all<SavedLine>(
     "select * from {access.shipment_lines()} where shipment_id = any({ids}) order by id"
   )
 
-  items = page.items.map(header => {
-    header.with_lines(saved.filter(each => each.shipment_id == header.id).map(each => each.line))
-  })
+  corrected = tx.all<SavedCorrection>(
+    "select * from {access.corrections()} where shipment_id = any({ids}) order by id"
+  ).group_by(each => each.shipment_id)
 
-  Page { items, next: page.next }
+  headers.map(header => {
+    lines = saved.filter(each => each.shipment_id == header.id).map(each => each.line)
+    corrections = corrected.get(header.id).map(rows => rows.map(each => each.correction))
+    Shipment { ..header.with_lines(lines), corrections }
+  })
 }
 
 type Lines = List<Line> where 1 <= it.size <= 100

@@ -1,0 +1,48 @@
+// Putting right a shipment that was booked to the wrong site.
+import error
+import json { Json }
+import server/db { Tx }
+import server/http
+import server/verbs { Verbs }
+import ./access { Manager }
+import ./shipments { Line, Shipment, Site }
+import ./site_blocks { Named }
+import ./units { Name }
+
+pub fn add_routes(edit router: http.Router<access.Bearer>) {
+  router.change("PUT /shipments/:id/site", correct_site)
+}
+
+fn named(line: Line) -> Named {
+  Named { pallet_id: line.pallet_id, grade_id: line.grade_id, blocks: line.blocks }
+}
+
+data NewCorrection is Json { site_id: Int, reason: Name }
+
+// Nothing leaves the yard, so no status matters here.
+fn correct_site(manager: Manager, edit tx: Tx, id: Int, new: NewCorrection) -> Shipment {
+  shipment = shipments.find(edit tx, id)
+  to = shipments.find_site(edit tx, new.site_id)
+  if to.id.value == shipment.site_id {
+    fail error.conflict("shipment {id} already has site {to.id}", code: "same_site")
+  }
+
+  // Returns and regrades stay with the old site, and mustn't come to more than it was sent.
+  from = shipments.find_site(edit tx, shipment.site_id)
+  site_blocks.check_has(edit tx, from, shipment.lines.map(line => named(line)))
+
+  save_correction(manager, edit tx, shipment, to, new.reason)
+  shipments.find(edit tx, id)
+}
+
+fn save_correction(manager: Manager, edit tx: Tx, shipment: Shipment, to: Site, reason: Str) {
+  tx.execute("""
+    insert into {access.corrections_to_write(manager)}
+      (shipment_id, from_site_id, to_site_id, reason, recorded_by)
+    values ({shipment.id}, {shipment.site_id}, {to.id}, {reason}, {manager.worker.account_id})
+    """)
+
+  tx.must_change(
+    "update {access.shipments_to_correct(manager)} set site_id = {to.id} where id = {shipment.id}"
+  )
+}
