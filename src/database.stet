@@ -342,6 +342,8 @@ pub Migrations is db.Schema {
         """,
     ).ignorable(),
     db_rules.drop("shipment_is_final").ignorable(),
+    db_rules.on_update("correction_is_final", "correction", "false").ignorable(),
+    db_rules.on_delete("correction_is_kept", "correction", "false").ignorable(),
   ]
 }
 

@@ -3,7 +3,7 @@ import sql
 import server/scenarios
 import server/test_db
 import ./main
-import ./recall { Back, Kept, counts_of, give_back, lines_at, regrade_at }
+import ./recall { Back, Kept, counts_of, give_back, lines_at, rebook, regrade_at }
 import ./yard {
   crush, light, manager, open_site, post_batch, record_temperatures, send, test_keys, with_yard,
 }
@@ -211,25 +211,67 @@ test "the database refuses to rewrite a return or a regrade" {
   })
 }
 
+// These move shipment 1 from site 1 to site 2.
+const record_move: Sql = "insert into correction values (default, 1, 1, 2, 'a', now(), 1)"
+const make_move: Sql = "update shipment set site_id = 2 where id = 1"
+
+test "the database keeps every change of a shipment's site on record, and allows it no other" {
+  with_used_pallets(() => {
+    expect_broken("site_is_changed", [
+      "insert into correction values (default, 1, 1, 1, 'a', now(), 1)",
+    ])
+    expect_broken("shipment_is_only_corrected", [
+      record_move,
+      "update shipment set site_id = 2, shipped_at = '2027-02-20'",
+    ])
+
+    open_site("Dock")
+    expect_broken("shipment_is_only_corrected", [
+      "insert into correction values (default, 1, 3, 2, 'a', now(), 1)",
+      make_move,
+    ])
+
+    expect refusal([record_move, make_move]) is none
+    expect rebook(manager(), 1, site: 1).status() == 200
+    expect_broken("shipment_is_only_corrected", [make_move])
+    expect_broken("correction_is_final", ["update correction set reason = 'b'"])
+    expect_broken("correction_is_kept", ["delete from correction"])
+  })
+}
+
+const old_rows: Sql = """
+  insert into grade values (1, '7N', 7.3);
+  insert into curing_band values (15, 25);
+  insert into forecast (expected_celsius) values (15);
+  insert into cement_delivery values (1, 'Acme', 'A1', 28000, '2027-02-01');
+  insert into batch (made_on, made_grade_id, grade_id, cement_delivery_id)
+    values ('2027-02-10', 1, 1, 1);
+  insert into site (customer, name) values ('Byrne', 'Quay');
+  insert into shipment values (1, 1);
+  with sent as (insert into pallet values (1, 1, 'bay 1', 88, 38, 50))
+    insert into shipment_line values (1, 1, 1, 1, 50)
+  """
+
 const steps_before_returns = 29
 
 test "blocks that shipped before there were returns can come back" {
-  old_rows: Sql = """
-    insert into grade values (1, '7N', 7.3);
-    insert into curing_band values (15, 25);
-    insert into forecast (expected_celsius) values (15);
-    insert into cement_delivery values (1, 'Acme', 'A1', 28000, '2027-02-01');
-    insert into batch (made_on, made_grade_id, grade_id, cement_delivery_id)
-      values ('2027-02-10', 1, 1, 1);
-    insert into site values (1, 'Byrne', 'Quay');
-    insert into shipment values (1, 1);
-    with sent as (insert into pallet values (1, 1, 'bay 1', 88, 38, 50))
-      insert into shipment_line values (1, 1, 1, 1, 50)
-    """
-
   test_db.run(main.main, Migrations.steps[..steps_before_returns], inserts: [old_rows], () => {
     expect give_back(manager(), 1, [Back { sound: 12, broken: 3 }]).status() == 201
     expect counts_of(1) == `{"made":88,"in_stock":50,"shipped":35,"tested":0,"broken":3}`
     expect lines_at(1) == ["35 of pallet 1 as grade 1, curing"]
+  })
+}
+
+const steps_before_corrections = 42
+
+test "a shipment from before there were corrections looks the same, and can be corrected" {
+  test_db.run(main.main, Migrations.steps[..steps_before_corrections], inserts: [old_rows], () => {
+    lines = `"lines":[{"pallet_id":1,"grade_id":1,"blocks":50}]`
+    expect manager().get("/shipments").json_at("items.0").ends_with("{lines}}")
+
+    open_site("Mill")
+    expect rebook(manager(), 1, site: 2).int_at("corrections.size") == 1
+    expect lines_at(1).is_empty()
+    expect lines_at(2) == ["50 of pallet 1 as grade 1, curing"]
   })
 }
