@@ -1,4 +1,5 @@
 import keys
+import tasks
 import server/scenarios { Reply, anonymous, move_clock }
 import ./recall {
   Back, Kept, rebook, counts_of, enter_the_failure, give_back, held, in_doubt, lines_at, regrade_at,
@@ -178,5 +179,62 @@ test "a load that was regraded at the wrong site can be corrected once that's un
 
     expect regrade_at(manager(), 3, light, [Kept { blocks: 4 }]).status() == 201
     expect lines_at(3) == ["6 of pallet 1 as grade 1, held", "4 of pallet 1 as grade 2, ready"]
+  })
+}
+
+test "a correction and a return or a regrade that race can't both have the same blocks" {
+  is_return = each(true, false)
+  with_three_sites(yard => {
+    replies = simulate(only: [], () => {
+      tasks.map_index(2, i => {
+        if i == 0 { return rebook(manager(), 3, site: 3) }
+        if is_return { return give_back(yard.worker, 2, [Back { sound: 10 }]) }
+        regrade_at(manager(), 2, light, [Kept { blocks: 10 }])
+      })
+    })
+
+    if replies[0].status() == 200 {
+      expect replies[1].text_at("code") == "not_at_site"
+      expect lines_at(2).is_empty() and lines_at(3) == ["10 of pallet 1 as grade 1, ready"]
+    } else {
+      expect replies[0].text_at("code") == "not_at_site" and replies[1].status() == 201
+      expect lines_at(3).is_empty()
+    }
+  })
+}
+
+test "two corrections that race can't both have the last of a site's blocks" {
+  with_three_sites(yard => {
+    _ = give_back(yard.worker, 1, [Back { sound: 20 }])
+    statuses = simulate(only: [], () => {
+      tasks.map_index(2, i => rebook(manager(), 1 + i, site: 2 + i).status())
+    })
+
+    expect statuses.sorted() == [200, 409]
+    expect yard.worker.get("/sites/1/blocks").int_at("blocks")
+      == if statuses[0] == 200 { 0 } else { 10 }
+  })
+}
+
+test "corrections of one shipment that race are recorded one after the other" {
+  with_three_sites(_ => {
+    replies = simulate(only: [], () => tasks.map_index(2, i => rebook(manager(), 1, site: 2 + i)))
+    [first, last] = replies.sorted_by(reply => reply.int_at("corrections.size")) else panic("two")
+    (via, end) = (first.int_at("site_id"), last.int_at("site_id"))
+    expect moves(last) == [(1, via), (via, end)]
+    expect manager().get("/shipments").json_at("items.2") == last.body
+  })
+}
+
+test "a retry doesn't correct a shipment twice, even if a reply is lost" {
+  with_three_sites(_ => {
+    keyed = manager().with_header("idempotency-key", "k")
+    _ = simulate(only: [:lost_reply], () => rebook(keyed, 1, site: 2))
+    expect moves(rebook(keyed, 1, site: 2)) == [(1, 2)]
+
+    // Nor does a late one undo the next correction.
+    expect rebook(manager(), 1, site: 3).status() == 200
+    expect moves(rebook(keyed, 1, site: 2)) == [(1, 2)]
+    expect lines_at(3) == ["30 of pallet 1 as grade 1, ready"]
   })
 }
