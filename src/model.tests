@@ -4,7 +4,7 @@ import json { Json }
 import keys
 import time { Date }
 import server/scenarios { Reply, TestClient, move_clock }
-import ./recall { Back, Kept, give_back, regrade_at, scrap_batch }
+import ./recall { Back, Kept, give_back, rebook, regrade_at, scrap_batch }
 import ./yard { crush, manager, open_site, post_batch, set_grade, test_keys, with_yard }
 
 with scenarios, Keys, keys.KeyChecks = test_keys()
@@ -90,6 +90,7 @@ type Action =
   | take_back(Site, Pick, Pick?)
   | keep_as(Site, Grade, Pick, Pick?)
   | scrap(BatchId, is_miscounted: Bool)
+  | rebook(shipment: Nth, Site)
   | temperature(Day, Sky?)
   | set_table(Rates)
   | next_day
@@ -100,6 +101,15 @@ data Lot { id: Int, made: Made, grade: Grade, has_shipped: Bool = false }
 data Blocks is Json { made: Int, in_stock: Int, shipped: Int = 0, tested: Int = 0, broken: Int = 0 }
 data Pallet is Json { id: Int, batch_id: Int, blocks: Blocks }
 data Block { site: Int, pallet_id: Int, grade: Grade }
+data Moved is Json { from_site_id: Int, to_site_id: Int }
+
+data Shipment is Json {
+  id: Int,
+  site_id: Int,
+  lines: List<LineBody>,
+  corrections: List<Moved> = [],
+}
+
 data Result { batch_id: Int, mpa: F64, is_void: Bool = false }
 
 data Model {
@@ -108,6 +118,7 @@ data Model {
   last_batch_id: Int = 0,
   pallets: List<Pallet> = [],
   at_sites: List<Block> = [],  // one for each block
+  shipments: List<Shipment> = [],
   results: List<Result> = [],
   skies: Map<Int, Sky> = Map(),
   rates: Rates = :usual,
@@ -277,7 +288,10 @@ fn Model.ship(edit self, site: Int, lines: [Line]) {
   var after = copy self
   expected = after.load(site, lines)
   expect outcome(manager().post("/shipments", body), 201) == expected
-  if expected == "done" { self = after }
+  if expected != "done" { return }
+
+  self = after
+  @shipments.push(Shipment { id: @shipments.size + 1, site_id: site, lines: bodies })
 }
 
 // Returns the outcome of a shipment, and may leave a refused one half done.
@@ -385,6 +399,31 @@ fn Model.keep_as(edit self, site: Int, grade: Grade, lines: [Chosen]) {
   if refusals.is_empty() { self = after }
 }
 
+fn Model.rebook(edit self, nth: Int, site: Int) {
+  if @shipments.is_empty() {
+    expect rebook(manager(), 1, site).status() == 404
+    return
+  }
+
+  at = nth % @shipments.size
+  from_site_id = @shipments[at].site_id
+  lines = @shipments[at].lines.map(line => {
+    grade = Grade.all[line.grade_id - 1]
+    block = Block { site: from_site_id, pallet_id: line.pallet_id, grade }
+    Chosen { block, blocks: line.blocks, broken: 0 }
+  })
+
+  var after = copy self
+  refusals: List<Text> = if site == from_site_id { ["same_site"] } else { after.lift(lines) }
+  expect_outcome(rebook(manager(), at + 1, site), 200, refusals)
+  if not refusals.is_empty() { return }
+
+  self = after
+  for line in lines { @at_sites.grow_by(line.blocks, Block { ..line.block, site }) }
+  @shipments[at].site_id = site
+  @shipments[at].corrections.push(Moved { from_site_id, to_site_id: site })
+}
+
 fn Model.scrap(edit self, id: Int, is_miscounted: Bool) {
   lot = @find_lot(id) else {
     expect scrap_batch(manager(), id, 1).status() == 404
@@ -467,6 +506,7 @@ fn Model.act(edit self, action: Action) {
     :take_back(site, first, second) => @take_back(site, @choose(site, first, second))
     :keep_as(site, grade, first, second) => @keep_as(site, grade, @choose(site, first, second))
     :scrap(id, is_miscounted) => @scrap(id, is_miscounted)
+    :rebook(nth, site) => @rebook(nth, site)
     :temperature(day, some(sky)) => {
       reply = manager().put("/temperatures/{date(day)}", "\{\"celsius\":{sky.celsius}}")
       expect reply.status() == if day <= @today { 200 } else { 400 }
@@ -675,6 +715,8 @@ fn Model.compare(self) {
   expect listed.reversed() == @lots.map(lot => @show(lot))
   expect json.decode<List<Pallet>>(manager().get("/pallets").json_at("items")) == @pallets
   expect json.decode<Stock>(manager().get("/stock").body) == @stock()
+  shipments = json.decode<List<Shipment>>(manager().get("/shipments").json_at("items"))
+  expect shipments.reversed() == @shipments
   for site in 1..=site_names.size {
     expect json.decode<SiteBlocks>(manager().get("/sites/{site}/blocks").body) == @site_blocks(site)
   }
@@ -832,5 +874,42 @@ test "they agree as a recall brings blocks back, regrades them and scraps them" 
     :void(2),
     :keep_as(1, :heavy, Pick { ..one, nth: 12 }, none),
     :ship_all_ready(2, with_one_more: none),
+  ])
+}
+
+test "they agree as loads are corrected before and after returns and regrades" {
+  plain = Made { day: 23, grade: :standard, cement: 1, sample: none }
+  history: [MadeEarly; 8] = [
+    Made { ..plain, day: 22 },
+    Made { ..plain, sample: :fair },
+    Made { ..plain, day: 24, grade: :heavy, cement: 2, sample: :strong },
+    Made { ..plain, day: 24 },
+    Made { ..plain, day: 24, cement: 2 },
+    Made { ..plain, day: 24, grade: :heavy },
+    Made { ..plain, day: 24, grade: :light },
+    Made { ..plain, day: 24, grade: :light, cement: 2 },
+  ]
+
+  // Shipments 1 and 2 took a block each of pallets 1 and 3 to site 2, and 3 to 5 went to site 1.
+  one = Pick { nth: 0, share: :one }
+  set_time_limit(2m)
+  run_both(history, [
+    :rebook(0, 2),
+    :take_back(2, one, none),
+    :rebook(0, 1),
+    :rebook(2, 2),
+    :rebook(0, 1),
+    :rebook(2, 1),
+    :ship_all_ready(1, with_one_more: 1),
+    :test_one(3, :weak),
+    :regrade(1, :light),
+    :ship_all_ready(1, with_one_more: none),
+    :rebook(5, 2),
+    :rebook(6, 2),
+    :keep_as(2, :light, Pick { ..one, share: :all }, none),
+    :rebook(5, 1),
+    :void(2),
+    :rebook(6, 1),
+    :rebook(4, 2),
   ])
 }
