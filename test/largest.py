@@ -92,7 +92,30 @@ def check():
         "made": 600 * 100_000, "in_stock": in_stock, "shipped": shipped, "tested": 101, "broken": 0,
     }
 
+    check_corrections(singles)
     check_recall(singles, largest)
+
+
+def check_corrections(singles):
+    """Shipment 1 is the largest, and is held. It goes round eight more sites, and back to site 1."""
+    sites = [ok("POST", "/sites", {"customer": "Byrne", "name": str(i)})["id"] for i in range(8)]
+
+    def correct(site):
+        body = {"site_id": site, "reason": LONGEST_NAME}
+        return call("PUT", "/shipments/1/site", body, PORTS[site % 2])[0]
+
+    with ThreadPoolExecutor(8) as pool:
+        assert list(pool.map(correct, sites)) == [200] * 8
+
+    moved = ok("GET", "/shipments")["items"][-1]
+    assert moved["lines"] == shipment(singles, 100_000)["lines"]
+    visited = [each["to_site_id"] for each in moved["corrections"]]
+    assert sorted(visited) == sites and moved["site_id"] == visited[-1]
+    assert [each["from_site_id"] for each in moved["corrections"]] == [1] + visited[:-1]
+    assert [(site["id"], site["blocks"]) for site in ok("GET", "/holds")["sites"]] == [
+        (1, 90_000), (visited[-1], 100 * 100_000),
+    ]
+    assert correct(1) == 200
 
 
 def check_recall(singles, largest):
@@ -106,6 +129,9 @@ def check_recall(singles, largest):
         ok("POST", "/returns", {**record, "lines": lines})
     for path in ["/returns", "/regrades"]:
         assert [len(each["lines"]) for each in ok("GET", path)["items"]] == [100] * 100
+
+    status, refusal = call("PUT", "/shipments/1/site", {"site_id": 2, "reason": "too late"})
+    assert (status, json.loads(refusal)["code"]) == (409, "not_at_site")
 
     def unload_lorry(i):
         line = {"pallet_id": largest[1], "grade_id": 1, "sound": 40_000, "broken": 0}

@@ -155,11 +155,25 @@ def check_recall():
     assert report("/holds?failed_batch=1")["batch_ids"][-2:] == [BATCHES - 7, BATCHES - 3]
 
 
+def check_correction():
+    """The third shipment ever sent was all of pallet 3, to site 4."""
+    call("PUT", "/shipments/3/site", {"site_id": SITES + 1, "reason": "wrong job"})
+    dock = report(f"/sites/{SITES + 1}/blocks")
+    assert dock["blocks"] == 5000 + BLOCKS
+    assert dock["lines"][1] == {
+        "pallet_id": 3, "batch_id": 1, "grade_id": 1, "blocks": BLOCKS, "status": "held",
+    }
+    assert 3 not in [line["pallet_id"] for line in report("/sites/4/blocks")["lines"]]
+    listed = report(f"/shipments?site_id={SITES + 1}")["items"]
+    assert [each["id"] for each in listed] == [BATCHES * PALLETS + 1, 3]
+
+
 server = subprocess.Popen([os.environ["PROGRAM"]], env={**os.environ, "ADMIN_TOKEN": TOKEN})
 try:
     wait_until_up()
     check()
     check_recall()
+    check_correction()
 finally:
     server.terminate()
     server.wait()
