@@ -14,6 +14,9 @@ pub fn add_routes(edit router: http.Router<access.Bearer>) {
 }
 
 fn named(line: Line) -> Named {
+  claim result.pallet_id == line.pallet_id and result.grade_id == line.grade_id
+  claim result.blocks == line.blocks
+
   Named { pallet_id: line.pallet_id, grade_id: line.grade_id, blocks: line.blocks }
 }
 
@@ -21,6 +24,10 @@ data NewCorrection is Json { site_id: Int, reason: Name }
 
 // Nothing leaves the yard, so no status matters here.
 fn correct_site(manager: Manager, edit tx: Tx, id: Int, new: NewCorrection) -> Shipment {
+  claim never uses access.pallets_to_write
+  claim never uses access.batches_to_write
+  claim never uses access.batches_to_correct
+
   shipment = shipments.find(edit tx, id)
   to = shipments.find_site(edit tx, new.site_id)
   if to.id.value == shipment.site_id {
@@ -35,6 +42,7 @@ fn correct_site(manager: Manager, edit tx: Tx, id: Int, new: NewCorrection) -> S
   shipments.find(edit tx, id)
 }
 
+// main.stet has the rule that any caller of this has to keep.
 fn save_correction(manager: Manager, edit tx: Tx, shipment: Shipment, to: Site, reason: Str) {
   tx.execute("""
     insert into {access.corrections_to_write(manager)}
@@ -45,4 +53,16 @@ fn save_correction(manager: Manager, edit tx: Tx, shipment: Shipment, to: Site, 
   tx.must_change(
     "update {access.shipments_to_correct(manager)} set site_id = {to.id} where id = {shipment.id}"
   )
+}
+
+// ## What has to come before a correction is saved
+
+// The shipment is as it was read, and is leaving a site that has all of its blocks.
+pub spec fn was_checked(shipment: Shipment, to: Site) -> Bool {
+  to.id.value != shipment.site_id
+    and (any shipments.find(_, _) returned found { found == shipment })
+    and any shipments.find_site(_, id) returned from {
+      id == shipment.site_id
+        and site_blocks.was_seen_to_have(from, shipment.lines.map(line => named(line)))
+    }
 }

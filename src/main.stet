@@ -49,6 +49,16 @@ claim before regrades.save_regrade(_, _, site, _, grade, lines) inside db.change
 claim never uses access.return_lines_to_write except [site_returns.save_return]
 claim never uses access.regrade_lines_to_write except [regrades.save_regrade]
 
+// No route changes a shipment's site unless it has found, in the same transaction, that the old
+// site has all of the shipment's blocks.
+claim before corrections.save_correction(_, _, shipment, to, _) inside db.change {
+  corrections.was_checked(shipment, to)
+}
+
+claim never uses access.shipments_to_write except [shipments.save_shipment]
+claim never uses access.shipments_to_correct except [corrections.save_correction]
+claim never uses access.corrections_to_write except [corrections.save_correction]
+
 // No route saves a batch from more than three days ago, unless its caller is a manager.
 claim before batches.save_batch(caller, _, made_on, _, _) inside db.change {
   caller.role == :manager
