@@ -1,6 +1,6 @@
 # Blocks Still Curing
 
-An HTTP service on Postgres for one block yard. It releases concrete blocks for sale as they cure and pass strength tests, predicts when each batch can ship, and shows what a failed test puts on hold, in the yard and at customers' sites. It also lists shipped blocks that a later correction has put in doubt. To finish a recall, blocks can be returned, regraded at their site or scrapped. NOTES.md has the choices that the brief left open.
+An HTTP service on Postgres for one block yard. It releases concrete blocks for sale as they cure and pass strength tests, predicts when each batch can ship, and shows what a failed test puts on hold, in the yard and at customers' sites. It also lists shipped blocks that a later correction has put in doubt. To finish a recall, blocks can be returned, regraded at their site or scrapped, and a load that was booked to the wrong site can be corrected. NOTES.md has the choices that the brief left open.
 
 ## Running it
 With Postgres 14 or later installed:
@@ -58,6 +58,7 @@ A tester may do all that a worker may, and a manager all that a tester may. The 
 | | `PUT /batches/:id/grade` | Downgrades its stock |
 | | `POST /batches/:id/scrap` | Counts all of a held batch's stock as broken. `{"blocks": 86}` has to be exactly that stock |
 | | `POST /regrades` | Changes the grade that a site has blocks as |
+| | `PUT /shipments/:id/site` | `{"site_id": 2, "reason": "booked to the wrong job"}`. The whole shipment counts as sent there, and from then on shows its `corrections`. It's 409 `not_at_site` if returns or regrades have left the old site without its blocks |
 | | `POST /tests/:id/void`, `DELETE /batches/:id` | Corrects a mistake. A void takes `{"reason": "mistyped"}` |
 | | `GET` or `POST /accounts` | `{"name": "Ann", "role": "worker"}` |
 | | `POST /accounts/:id/token` | Returns a new token, and ends the last one. The admin's is changed only by setting `ADMIN_TOKEN` |
@@ -78,7 +79,7 @@ These are proved of the functions that decide, for any table, temperatures and r
 - Blocks are judged to be exactly one of fit to ship, held and in doubt, and a doubt's reason is `curing` exactly when they haven't cured enough. If no sample of their mix and cement is as strong as they were sold, they're held or in doubt.
 - A batch's nearest results give the same holds and cover as the whole history, and name the same batches.
 - Shipping, testing or breaking blocks moves just that many out of stock, and leaves the number made alone. A return moves just its sound blocks from shipped to stock, and its broken ones from shipped to broken.
-- The lines of a return or a regrade are found to be too many exactly when, together, they name more of some pallet and grade than the site's records add up to. So lines that aren't too many never leave a site with less than none.
+- The lines of a return, a regrade or a shipment that's being corrected are found to be too many exactly when, together, they name more of some pallet and grade than the site's records add up to. So lines that aren't too many never leave a site with less than none.
 
 This is proved of every route: a shipment is saved only if, in the same transaction, each line's blocks were taken from its pallet, and what was read of that pallet's batch showed it to be of the line's grade, cured, covered and not held. That proof would let two identical lines share one taking, which the database refuses. The compiler also checks that nothing else writes a shipment's lines, that a downgrade writes no pallet, where all the counts are kept, and that no route takes one of the library's signed-in callers, whose token wouldn't be checked again in its transaction.
 
@@ -86,18 +87,22 @@ So is this: a batch is saved only if the caller's role is manager, or its day is
 
 And this: a return or a regrade is saved only if, in the same transaction, what was read of the site's records showed it to have all that the lines name. Each line of a return was put back on its pallet, though two identical lines could share that, which the database refuses. A regrade's new grade is no line's own, and is the one that each line's batch was made to, or a weaker one. The compiler checks that nothing else writes their lines, that writing a regrade takes a manager, and that a regrade writes no pallet. It's also proved that scrapping takes blocks only as broken, and only once the batch has been read as held, with just the number given in stock.
 
+And this: a correction is saved only if, in the same transaction, what was read of the old site's records showed it to have all of the shipment's lines, and the new site is a different one. The compiler checks that it takes a manager, that nothing else writes a correction, that the only other code that writes a shipment is what adds one, and that a correction writes no shipment's line, no pallet and no batch.
+
 The database checks these at run time, whichever route or program writes:
 - Each pallet's blocks made equal those in stock, shipped, tested and broken. No count is negative, and the shipped count matches the shipments less the returns, and the tested count matches the tests.
 - A pallet's batch and its number made never change, and blocks come back into stock only with a return. A pallet is deleted only with its batch, and only if it's full. Another program could still add a pallet to a batch, and that would count as blocks made.
-- A shipment's site and its saved lines can't be changed, a result keeps its pallet and strengths and stays void once it's voided, and a batch keeps the day, grade and cement that it was made with. Another program could still add a line to a shipment, or change who tested a sample and when.
+- A shipment's site changes only if its latest correction records just that change, and a correction can't be changed or deleted. Another program could still add a correction that never happened, or move a shipment from a site that no longer has its blocks.
+- A shipment's time and its saved lines can't be changed, a result keeps its pallet and strengths and stays void once it's voided, and a batch keeps the day, grade and cement that it was made with. Another program could still add a line to a shipment, or change who tested a sample and when.
 - No site returns or regrades more of a pallet and grade than it has, no regrade is to a stronger grade than was made, and neither kind of record or its saved lines can be changed. Another program could still add a line to one, or put a return's broken blocks into stock.
 - Each batch is judged by its weakest result, is never sold as stronger than it was made, and ships as its current grade.
 
 The proofs stop at SQL, since they can't see what a statement reads or writes. So these are only tested:
 - That the queries find the right batch, table, temperatures and nearest results, and that the rows of a shipment, a return or a regrade have its lines. The query for the nearest results is tested against the very condition that their proof assumes.
 - That a site's records are all found, so that it has what it was sent less what came back, at the right grades. That scrapping empties every pallet of the batch, and that a batch that has ever shipped can't be removed.
+- That a correction records the right sites, reason, time and account, that the list of shipments and the reports follow it, and that it changes no batch's status.
 - That the report of holds has every held block, and with `failed_batch` just that failure's. Its query for the batches that a failure reaches is compared with the proved rule.
 - That the report of doubts finds every lot at a site, judges it at the grade that the site has it as, and lists and totals it. So that the two reports between them have every unfit block at a site, and none twice, is only tested.
-- That a valid shipment, return, regrade, scrapping or batch is accepted, that replies show what was decided, what day it is in the yard, the report of stock, who may do what, that a replaced token stops working, and that a name is only recorded once.
+- That a valid shipment, correction, return, regrade, scrapping or batch is accepted, that replies show what was decided, what day it is in the yard, the report of stock, who may do what, that a replaced token stops working, and that a name is only recorded once.
 
-The tests also compare the server with a plain model on generated histories, which have several pallets, lines and sites, changes of table and day, returns, regrades, and scrapped and removed batches. They compare the batches' statuses, dates and counts, what each site has, and the reports of holds, doubts and stock. Others try each route in each role, send the database writes that it must refuse, race requests, lose replies, and run the largest requests and the longest curing through two copies of the built program. One script, which needs `psql`, asks for the reports of holds, doubts and a site's blocks in a yard with ten years of shipments, returns and regrades from 8,000 batches.
+The tests also compare the server with a plain model on generated histories, which have several pallets, lines and sites, changes of table and day, returns, regrades, corrected sites, and scrapped and removed batches. They compare the batches' statuses, dates and counts, the list of shipments, what each site has, and the reports of holds, doubts and stock. Others try each route in each role, send the database writes that it must refuse, race requests, lose replies, and run the largest requests and the longest curing through two copies of the built program. One script, which needs `psql`, asks for the reports of holds, doubts and a site's blocks in a yard with ten years of shipments, returns and regrades from 8,000 batches.
