@@ -70,26 +70,41 @@ The reports of holds, of doubts and of a site's blocks have no pages. With 8,000
 A slip in a batch's day can't be caught if it's within those three days, so a worker's batch can count as up to three days older than it is. Nor can a slip of the manager's, of any size.
 
 ## What's proved, and what's tested
-These are proved of the functions that decide, for any table, temperatures and results that they're given:
+The proofs are about the decisions, and take the records as they were read. That the right records are read, and that what was decided is saved and shown, is left to the database's checks and the tests below.
+
+### Proved of the decisions
+These hold for any curing table, temperatures and results:
 - Blocks are `ready` exactly when they have cured enough, a passing test covers them, and no failure holds them.
 - `cured_on` is the first day on which the table's shares reach 100%, and a prediction comes true if the expected temperature does. `can_ship_on` is that day if the blocks are covered and not held, and otherwise there's none. It's today or earlier exactly when they're `ready`.
 - Leaving out temperatures never makes a batch more cured or `ready`, or either of those days earlier.
-- A failure holds each related batch back to the last passing one. A batch whose own sample is weaker than it's sold as is always held, a newly tested batch that's too weak never lifts a hold or gives cover, and a downgrade never adds a hold.
-- `held_by_batches` names just the nearest failures that hold a batch, and `covered_by_batch` the pass that covers it. Whether one given failure holds some blocks follows the same rule of holds.
-- Blocks are judged to be exactly one of fit to ship, held and in doubt, and a doubt's reason is `curing` exactly when they haven't cured enough. If no sample of their mix and cement is as strong as they were sold, they're held or in doubt.
-- A batch's nearest results give the same holds and cover as the whole history, and name the same batches.
-- Shipping, testing or breaking blocks moves just that many out of stock, and leaves the number made alone. A return moves just its sound blocks from shipped to stock, and its broken ones from shipped to broken.
-- The lines of a return, a regrade or a shipment that's being corrected are found to be too many exactly when, together, they name more of some pallet and grade than the site's records add up to. So lines that aren't too many never leave a site with less than none.
+- A failure holds each related batch back to the last passing one. Blocks are always held if their own batch's sample is weaker than they're sold as, and a downgrade never adds a hold.
+- Failing a batch's first test never lifts a hold or gives cover, with one exception. For downgraded blocks, a sample of the same mix is a pass if it reaches their lower grade.
+- `held_by_batches` names just the nearest failures that hold a batch, and `covered_by_batch` the pass that covers it.
+- The nearest tested batches are enough to work out a batch's status and those two fields.
+- Whether one given failure holds some blocks follows the same rule of holds, if every result is given. The report with `failed_batch` gives only some, and it isn't proved that they're enough.
+- Blocks are exactly one of fit to ship, held and in doubt, and a doubt's reason is `curing` exactly when they haven't cured enough. If no sample of their mix and cement is as strong as they were sold, they're held or in doubt.
+- A pallet's new counts are worked out rightly, and the number made stays the same. Shipping, testing or breaking blocks moves just that many out of stock. A return moves its sound blocks from shipped to stock, and its broken ones from shipped to broken.
+- A return, a regrade or a correction is found to name too many blocks exactly when its lines add up to more of some pallet and grade than the site's records show. So one that's accepted never leaves a site with less than none.
 
-This is proved of every route: a shipment is saved only if, in the same transaction, each line's blocks were taken from its pallet, and what was read of that pallet's batch showed it to be of the line's grade, cured, covered and not held. That proof would let two identical lines share one taking, which the database refuses. The compiler also checks that nothing else writes a shipment's lines, that a downgrade writes no pallet, where all the counts are kept, and that no route takes one of the library's signed-in callers, whose token wouldn't be checked again in its transaction.
+### Proved of every route
+Each of these goes by what was read in the transaction that saves it:
+- A shipment is saved only if each line's batch is of the line's grade, cured, covered and not held.
+- A batch is saved only if the manager records it, or it was made at most three days ago.
+- A return or a regrade is saved only if the site has all the blocks that it names.
+- A regrade is saved only if it changes each line's grade, to the one that its batch was made to or a weaker one.
+- A correction is saved only if the old site has all of the shipment's blocks, and the new site is a different one.
+- A shipment or a return is saved only after the step that changes a pallet's counts has run for each line. Two identical lines could share one run, but the database refuses that.
 
-So is this: a batch is saved only if the caller's role is manager, or its day is at most three before the day that was read as today in the same transaction. The compiler checks that the only other code that writes batches for a worker or a tester is what keeps a batch's weakest result.
+It's also proved that scrapping takes blocks only as broken, and only if the batch's status came out as `held` and the number given is its stock.
 
-And this: a return or a regrade is saved only if, in the same transaction, what was read of the site's records showed it to have all that the lines name. Each line of a return was put back on its pallet, though two identical lines could share that, which the database refuses. A regrade's new grade is no line's own, and is the one that each line's batch was made to, or a weaker one. The compiler checks that nothing else writes their lines, that writing a regrade takes a manager, and that a regrade writes no pallet. It's also proved that scrapping takes blocks only as broken, and only once the batch has been read as held, with just the number given in stock.
+The compiler checks that:
+- Nothing else writes a correction, or the lines of a shipment, a return or a regrade. A shipment is only written by adding or correcting it.
+- A regrade or a correction takes a manager. A worker or a tester writes a batch only by recording it, or by entering a result for it.
+- A downgrade, a regrade or a correction writes no pallet, where all the counts are kept. A correction writes no batch and no shipment's line either.
+- No route uses the server library's own sign-in alone, which wouldn't check the token again in the request's transaction.
 
-And this: a correction is saved only if, in the same transaction, what was read of the old site's records showed it to have all of the shipment's lines, and the new site is a different one. The compiler checks that it takes a manager, that nothing else writes a correction, that the only other code that writes a shipment is what adds one, and that a correction writes no shipment's line, no pallet and no batch.
-
-The database checks these at run time, whichever route or program writes:
+### Checked by the database
+These are checked at run time, whichever route or program writes:
 - Each pallet's blocks made equal those in stock, shipped, tested and broken. No count is negative, and the shipped count matches the shipments less the returns, and the tested count matches the tests.
 - A pallet's batch and its number made never change, and blocks come back into stock only with a return. A pallet is deleted only with its batch, and only if it's full. Another program could still add a pallet to a batch, and that would count as blocks made.
 - A shipment's site changes only if its latest correction records just that change, and a correction can't be changed or deleted. Another program could still add a correction that never happened, or move a shipment from a site that no longer has its blocks.
@@ -97,12 +112,15 @@ The database checks these at run time, whichever route or program writes:
 - No site returns or regrades more of a pallet and grade than it has, no regrade is to a stronger grade than was made, and neither kind of record or its saved lines can be changed. Another program could still add a line to one, or put a return's broken blocks into stock.
 - Each batch is judged by its weakest result, is never sold as stronger than it was made, and ships as its current grade.
 
-The proofs stop at SQL, since they can't see what a statement reads or writes. So these are only tested:
-- That the queries find the right batch, table, temperatures and nearest results, and that the rows of a shipment, a return or a regrade have its lines. The query for the nearest results is tested against the very condition that their proof assumes.
-- That a site's records are all found, so that it has what it was sent less what came back, at the right grades. That scrapping empties every pallet of the batch, and that a batch that has ever shipped can't be removed.
+### Only tested
+- That the right batch, table, temperatures, nearest results and shipment's lines are read, and that a shipment, a return or a regrade is saved with the lines that were checked.
+- That a breakage or a return saves the right counts on its pallet, such as how many are sound and how many broken.
+- That a site's records are all found, so that it has what it was sent less what came back, at the right grades.
+- That the `held` which scrapping goes by is the rule's answer for that batch, and that scrapping empties all of its pallets and no others. That a batch that has ever shipped can't be removed.
 - That a correction records the right sites, reason, time and account, that the list of shipments and the reports follow it, and that it changes no batch's status.
-- That the report of holds has every held block, and with `failed_batch` just that failure's. Its query for the batches that a failure reaches is compared with the proved rule.
-- That the report of doubts finds every lot at a site, judges it at the grade that the site has it as, and lists and totals it. So that the two reports between them have every unfit block at a site, and none twice, is only tested.
-- That a valid shipment, correction, return, regrade, scrapping or batch is accepted, that replies show what was decided, what day it is in the yard, the report of stock, who may do what, that a replaced token stops working, and that a name is only recorded once.
+- That the report of holds has every held block, and with `failed_batch` just that failure's. The second has a known bug: after a downgrade, it can also list blocks that only another failure holds (REVIEWS.md).
+- That the report of doubts finds every lot at a site, judges it at the grade that the site has it as, and lists and totals it. That the two reports between them have every unfit block at a site, and none twice.
+- That a valid shipment, correction, return, regrade, scrapping or batch is accepted, and that replies show what was decided.
+- What day it is in the yard, the report of stock, who may do what, that a replaced token stops working, and that a name is only recorded once.
 
 The tests also compare the server with a plain model on generated histories, which have several pallets, lines and sites, changes of table and day, returns, regrades, corrected sites, and scrapped and removed batches. They compare the batches' statuses, dates and counts, the list of shipments, what each site has, and the reports of holds, doubts and stock. Others try each route in each role, send the database writes that it must refuse, race requests, lose replies, and run the largest requests and the longest curing through two copies of the built program. One script, which needs `psql`, asks for the reports of holds, doubts and a site's blocks in a yard with ten years of shipments, returns and regrades from 8,000 batches.
