@@ -1,6 +1,10 @@
 import keys
 import server/scenarios
-import ./yard { crush, manager, post_batch, test_keys, with_yard }
+import ./recall { counts_of, held }
+import ./yard {
+  Yard, correct_result, crush, make_batch, manager, post_batch, send, statuses, test_keys,
+  with_warm_yard, with_yard,
+}
 
 with scenarios, Keys, keys.KeyChecks = test_keys()
 
@@ -31,5 +35,53 @@ test "only the manager voids a test, and its blocks stay gone" {
     expect manager().post("/tests/1/void", void).text_at("code") == "void"
     expect manager().post("/tests/2/void", void).status() == 404
     expect yard.worker.get("/pallets").int_at("items.0.blocks.in_stock") == 99
+  })
+}
+
+test "a mistyped pass can be corrected once its batch has no stock, and its blocks are recalled" {
+  with_warm_yard(yard => {
+    for days_ago in [9, 8, 7] { make_batch(days_ago) }
+    for (pallet_id, strength) in [(2, "51"), (3, "8.0")] {
+      _ = crush(yard.tester, pallet_id, strength)
+    }
+
+    for (pallet_id, blocks) in [(2, 87), (1, 50)] {
+      expect send(yard.worker, pallet_id, blocks).status() == 201
+    }
+
+    expect manager().post("/tests/1/void", `{"reason":"mistyped"}`).status() == 200
+    corrected = correct_result(manager(), 1, "5.1", "lab sheet")
+    expect corrected.status() == 201
+    expect corrected.int_at("pallet_id") == 2 and corrected.int_at("corrects") == 1
+    expect corrected.json_at("passed") == "false"
+
+    mistyped = yard.worker.get("/tests?batch_id=2&passed=true")
+    expect mistyped.json_at("items.0.strengths_mpa") == "[51.00]"
+    expect mistyped.text_at("items.0.void_reason") == "mistyped"
+    expect manager().get("/holds").json_at("batch_ids") == "[1,2]" and held() == (38, 137)
+    expect counts_of(2) == `{"made":88,"in_stock":0,"shipped":87,"tested":1,"broken":0}`
+  })
+}
+
+// Test 1 crushed three of batch 1's 88 blocks.
+fn with_mistyped_result(scene: fn(Yard)) {
+  with_warm_yard(yard => {
+    make_batch(days_ago: 8)
+    expect crush(yard.tester, 1, "81, 8.0, 8.0").status() == 201
+    scene(yard)
+  })
+}
+
+const three_tested = `{"made":88,"in_stock":85,"shipped":0,"tested":3,"broken":0}`
+
+test "a correction takes no blocks, and can itself be corrected" {
+  with_mistyped_result(yard => {
+    expect correct_result(manager(), 1, "6.1, 8.0, 8.0").status() == 201
+    expect yard.worker.get("/tests").text_at("items.1.void_reason") == "mistyped"
+    expect statuses() == "held" and counts_of(1) == three_tested
+
+    expect correct_result(manager(), 2, "8.1, 8.0, 8.0").int_at("corrects") == 2
+    expect statuses() == "ready" and counts_of(1) == three_tested
+    expect send(yard.worker, 1, 85).status() == 201
   })
 }

@@ -124,3 +124,39 @@ pub fn send(
 pub fn set_grade(client: TestClient, batch_id: Int, grade: Int) -> Reply {
   client.put("/batches/{batch_id}/grade", json.object().put("grade_id", grade).finish())
 }
+
+// Each of the last 15 days earned 25%. Grade 1 is 7N, which needs 7.3 MPa, and grade 2 is 3N, which
+// needs 3.6. Deliveries 1 and 2 came 20 days ago, and there's one site.
+pub fn with_warm_yard(scene: fn(Yard)) {
+  with_server(() => {
+    table = `{"expected_celsius":15,"bands":[{"from_celsius":15,"percent_per_day":25}]}`
+    expect manager().put("/curing-table", table).status() == 200
+    record_temperatures(14, 28, celsius: 16)
+    for grade in [`{"name":"7N","min_mpa":7.3}`, `{"name":"3N","min_mpa":3.6}`] {
+      expect manager().post("/grades", grade).status() == 201
+    }
+
+    delivery = `{"supplier":"Acme","docket":"?","kilograms":28000,"delivered_on":"2027-02-09"}`
+    for docket in ["A", "B"] {
+      expect manager().post("/cement-deliveries", delivery.replace("?", docket)).status() == 201
+    }
+
+    open_site("Quay")
+    scene(Yard { worker: add_person("ann", :worker), tester: add_person("tess", :tester) })
+  })
+}
+
+pub fn make_batch(days_ago: Int, grade: Int = standard, cement: Int = 1, pallets: [Int] = [88]) {
+  made_on = "2027-02-{(29 - days_ago).zero_pad(2)}"
+  expect post_batch(manager(), made_on, grade, cement, pallets).status() == 201
+}
+
+pub fn correct_result(
+  client: TestClient,
+  test_id: Int,
+  strengths: Str,
+  reason: Str = "mistyped",
+) -> Reply {
+  body = "\{\"strengths_mpa\":[{strengths}],\"reason\":{json.quote(reason)}}"
+  client.post("/tests/{test_id}/correction", body)
+}
