@@ -5,7 +5,9 @@ import keys
 import time { Date }
 import server/scenarios { Reply, TestClient, move_clock }
 import ./recall { Back, Kept, give_back, rebook, regrade_at, scrap_batch }
-import ./yard { crush, manager, open_site, post_batch, set_grade, test_keys, with_yard }
+import ./yard {
+  correct_result, crush, manager, open_site, post_batch, set_grade, test_keys, with_yard,
+}
 
 with scenarios, Keys, keys.KeyChecks = test_keys()
 
@@ -50,7 +52,7 @@ type MadeOn = Int where 22 <= it <= 27
 type Day = Int where 23 <= it <= 30
 type BatchId = Int where 1 <= it <= 8
 type PalletId = Int where 1 <= it <= 16  // Batch n has pallets 2n - 1 and 2n.
-type TestId = Int where 1 <= it <= 8
+type TestId = Int where 1 <= it <= 10
 type Site = Int where 1 <= it <= 2
 type Few = Int where 1 <= it <= 4
 
@@ -83,6 +85,7 @@ type Action =
   | remove(BatchId)
   | test_one(PalletId, Sample)
   | void(TestId)
+  | correct(TestId, Sample, is_miscounted: Bool)
   | ship(Site, Order, Order?)
   | ship_all_ready(Site, with_one_more: PalletId?)
   | break_some(PalletId, Few)
@@ -110,7 +113,13 @@ data Shipment is Json {
   corrections: List<Moved> = [],
 }
 
-data Result { batch_id: Int, mpa: F64, is_void: Bool = false }
+data Result is Json {
+  batch_id: Int,
+  pallet_id: Int,
+  strengths_mpa: List<F64>,
+  void_reason: Text? = none,
+  corrects: Int? = none,
+}
 
 data Model {
   clients: List<TestClient>,  // one for each Person
@@ -154,7 +163,9 @@ fn Model.walk(self, lot: Lot, is_forward: Bool, is_related: fn(Made) -> Bool) ->
 }
 
 fn Model.strengths(self, lot: Lot) -> List<F64> {
-  @results.filter(each => each.batch_id == lot.id and not each.is_void).map(each => each.mpa)
+  @results
+    .filter(each => each.batch_id == lot.id and each.void_reason is none)
+    .flat_map(each => each.strengths_mpa)
 }
 
 fn Model.first_tested(self, line: [Lot]) -> Lot? {
@@ -272,8 +283,26 @@ fn Model.test_one(edit self, pallet_id: Int, sample: Sample) {
   expected = @take_blocks(pallet_id, 1, blocks => blocks.tested += 1)
   expect outcome(crush(manager(), pallet_id, "{sample.mpa}"), 201) == expected
   if expected == "done" {
-    @results.push(Result { batch_id: (pallet_id + 1) / 2, mpa: sample.mpa })
+    @results.push(Result { batch_id: (pallet_id + 1) / 2, pallet_id, strengths_mpa: [sample.mpa] })
   }
+}
+
+// It leaves the pallets alone, whatever they have left.
+fn Model.correct(edit self, id: Int, sample: Sample, is_miscounted: Bool) {
+  strengths = if is_miscounted { "{sample.mpa}, 9" } else { "{sample.mpa}" }
+  given = outcome(correct_result(manager(), id, strengths, "lab sheet"), 201)
+  wrong = copy @results.get(id - 1) else {
+    expect given == "missing"
+    return
+  }
+
+  is_corrected = @results.any(other => other.corrects == id)
+  expect given
+    == if is_corrected { "corrected" } else if is_miscounted { "wrong_count" } else { "done" }
+  if given != "done" { return }
+
+  if wrong.void_reason is none { @results[id - 1].void_reason = "lab sheet" }
+  @results.push(Result { ..wrong, strengths_mpa: [sample.mpa], void_reason: none, corrects: id })
 }
 
 data LineBody is Json { pallet_id: Int, grade_id: Int, blocks: Int }
@@ -470,9 +499,10 @@ fn Model.act(edit self, action: Action) {
         return
       }
 
-      expect voided == if result.is_void { "void" } else { "done" }
-      result.is_void = true
+      expect voided == if result.void_reason is none { "done" } else { "void" }
+      if voided == "done" { result.void_reason = "mistyped" }
     }
+    :correct(id, sample, is_miscounted) => @correct(id, sample, is_miscounted)
     :ship(site, first, second) => {
       var lines: List<Line> = [first.line()]
       if second is some(order) { lines.push(order.line()) }
@@ -714,6 +744,7 @@ fn Model.compare(self) {
   listed = json.decode<List<ShownBatch>>(manager().get("/batches").json_at("items"))
   expect listed.reversed() == @lots.map(lot => @show(lot))
   expect json.decode<List<Pallet>>(manager().get("/pallets").json_at("items")) == @pallets
+  expect json.decode<List<Result>>(manager().get("/tests").json_at("items")).reversed() == @results
   expect json.decode<Stock>(manager().get("/stock").body) == @stock()
   shipments = json.decode<List<Shipment>>(manager().get("/shipments").json_at("items"))
   expect shipments.reversed() == @shipments
@@ -912,4 +943,26 @@ test "they agree as loads are corrected before and after returns and regrades" {
     :rebook(6, 1),
     :rebook(4, 2),
   ])
+}
+
+data Fix { id: TestId, sample: Sample, is_miscounted: Bool, is_voided_first: Bool }
+
+// Every batch is sampled, and the even ones' samples are from pallets that are then emptied.
+test "they agree as results are corrected, with or without stock" (
+  made: [MadeEarly; 8],
+  fixes: [Fix; 6],
+) {
+  var history = made
+  for i, each in made {
+    history[i] = Made { ..each, sample: each.sample else Sample.strong }
+  }
+
+  var actions: List<Action> = [2, 4, 6, 8].map(id => Action.break_some(2 * id, 3))
+  for fix in fixes {
+    if fix.is_voided_first { actions.push(:void(fix.id)) }
+    actions.push(:correct(fix.id, fix.sample, fix.is_miscounted))
+  }
+
+  set_time_limit(5m)
+  run_both(history, actions)
 }
