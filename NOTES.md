@@ -16,6 +16,8 @@
 10. A site has exactly what it was sent less what came back, and no block comes back twice, even when requests race.
 11. Only the manager changes a shipment's site, and every change stays on record.
 12. A correction of a shipment's site changes no shipment's lines, no pallet's counts and no batch's status.
+13. Only the manager corrects a result, the old one stays on record, and no block is counted as crushed twice, even when requests race.
+14. Correcting a result changes no pallet's counts.
 
 ## Other rules
 - A batch cures by whole days. The day that it's made doesn't count, and nor does today until it's over.
@@ -33,7 +35,9 @@
 - A pass covers its own batch, and the untested ones before it that have both the same grade and the same cement delivery, back to the last tested one. It never covers a later batch.
 - Batches are related if they share a cement delivery, or were made to the same grade. A failure reaches along each of the two separately.
 - A failure holds forward to the next passing batch, as well as back to the last.
-- A retest doesn't clear a failure, since a batch is as strong as the weakest sample ever crushed from it. The manager can downgrade the batch, or void the test.
+- A retest doesn't clear a failure, since a batch is as strong as the weakest sample ever crushed from it. The manager can downgrade the batch, or void or correct the test.
+- A test is corrected only once, even if its correction is later voided. The new test can itself be corrected or voided. A test that was already void keeps its first reason, and the correction's isn't stored.
+- A correction with no strengths, or over 100, gets 400, as a test would. Any other count that isn't the old test's is 409 `wrong_count`, unless it's `corrected`.
 - A batch that has passed its own tests is never held by another's failure.
 - `held_by_batches` names only the nearest tested batch on each side, by grade and by cement, where that one failed. Clearing it can show another failure behind it.
 - A downgrade applies to all of a batch's stock, and can be undone. Samples of the same mix then only have to reach the lower grade, and one that does counts as a pass for it. A failure of another mix with the same cement is still a failure.

@@ -59,6 +59,7 @@ A tester may do all that a worker may, and a manager all that a tester may. The 
 | | `POST /batches/:id/scrap` | Counts all of a held batch's stock as broken. `{"blocks": 86}` has to be exactly that stock |
 | | `POST /regrades` | Changes the grade that a site has blocks as |
 | | `PUT /shipments/:id/site` | `{"site_id": 2, "reason": "booked to the wrong job"}`. The whole shipment counts as sent there, and from then on shows its `corrections`. It's 409 `not_at_site` if returns or regrades have left the old site without its blocks |
+| | `POST /tests/:id/correction` | `{"strengths_mpa": [5.1], "reason": "mistyped"}`. Voids the test, and adds one of the same pallet that shows `corrects`. It takes no blocks, so it needs as many strengths as the old test had |
 | | `POST /tests/:id/void`, `DELETE /batches/:id` | Corrects a mistake. A void takes `{"reason": "mistyped"}` |
 | | `GET` or `POST /accounts` | `{"name": "Ann", "role": "worker"}` |
 | | `POST /accounts/:id/token` | Returns a new token, and ends the last one. The admin's is changed only by setting `ADMIN_TOKEN` |

@@ -184,7 +184,7 @@ pub type StrengthTests {}
 
 StrengthTests is tables.Shared {
   name = "strength_test"
-  fixed = ["pallet_id", "strengths_mpa", "weakest_mpa"]
+  fixed = ["pallet_id", "strengths_mpa", "weakest_mpa", "corrects"]
 }
 
 pub StrengthTests is row_ids.Table {
@@ -194,7 +194,7 @@ pub StrengthTests is row_ids.Table {
 
 pub fn strength_tests() -> sql.Rows<StrengthTests> { StrengthTests.rows().read_only() }
 pub fn strength_tests_to_write(_: Tester) -> Writable<StrengthTests> { StrengthTests.rows() }
-pub fn strength_tests_to_void(_: Manager) -> Writable<StrengthTests> { StrengthTests.rows() }
+pub fn strength_tests_to_correct(_: Manager) -> Writable<StrengthTests> { StrengthTests.rows() }
 
 pub type Sites {}
 Sites is tables.Shared { name = "site" }

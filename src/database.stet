@@ -344,6 +344,22 @@ pub Migrations is db.Schema {
     db_rules.drop("shipment_is_final").ignorable(),
     db_rules.on_update("correction_is_final", "correction", "false").ignorable(),
     db_rules.on_delete("correction_is_kept", "correction", "false").ignorable(),
+    db.step(
+      "add_test_corrects",
+      "alter table strength_test add column corrects bigint unique references strength_test",
+    ).ignorable(),
+
+    // A corrected result is about the blocks that its first test took.
+    db_rules.always(
+      "blocks_are_crushed_once",
+      "pallet",
+      """
+        tested = (
+          select coalesce(sum(cardinality(strengths_mpa)), 0)
+          from strength_test where pallet_id = pallet.id and corrects is null)
+        """,
+    ).ignorable(),
+    db_rules.drop("tested_blocks_add_up").ignorable(),
   ]
 }
 

@@ -62,7 +62,8 @@ fn set_up_shift(name: Str) -> Customer {
 
   // One held batch is scrapped, and another is left for the tests to try.
   failed = yard.post_batch(worker, "2027-02-27", yard.heavy, cement: 2, pallets: [3])
-  _ = yard.crush(tester, failed.int_at("pallets.0.id"), "1")
+  mistyped = yard.crush(tester, failed.int_at("pallets.0.id"), "11")
+  _ = yard.correct_result(manager(), mistyped.int_at("id"), "1")
   _ = recall.scrap_batch(manager(), failed.int_at("id"), 2)
   _ = yard.post_batch(worker, "2027-02-27", yard.heavy, cement: 2, pallets: [2])
 
@@ -70,6 +71,8 @@ fn set_up_shift(name: Str) -> Customer {
     people: [manager(), tester, worker],
     refused: [
       (worker, "POST /tests"),
+      (worker, "POST /tests/:id/correction"),
+      (tester, "POST /tests/:id/correction"),
       (worker, "/accounts/*"),
       (tester, "/accounts/*"),
       (worker, "POST /batches/:id/scrap"),
@@ -80,6 +83,7 @@ fn set_up_shift(name: Str) -> Customer {
     never_changes: [
       ([worker], "select * from strength_test"),
       ([worker, tester], "select * from strength_test where void_reason is not null"),
+      ([worker, tester], "select * from strength_test where corrects is not null"),
       ([worker, tester], "select * from batch where grade_id <> made_grade_id"),
       ([worker, tester], "select id, made_on from batch where made_on < '2027-02-26'"),
       ([worker, tester], "select * from grade"),

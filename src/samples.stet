@@ -15,6 +15,7 @@ pub fn add_routes(edit router: http.Router<access.Bearer>) {
   router.read("GET /tests", list_tests)
   router.change("POST /tests", add_test)
   router.change("POST /tests/:id/void", void_test)
+  router.change("POST /tests/:id/correction", correct_test)
 }
 
 pub data StrengthTest is Json, Row {
@@ -26,6 +27,7 @@ pub data StrengthTest is Json, Row {
   tested_by: Int,
   tested_at: Moment,
   void_reason: Text?,
+  corrects: Int?,  // the test whose result this replaces
 }
 
 fn all_tests() -> sql.Rows<StrengthTest> {
@@ -52,12 +54,15 @@ fn list_tests(_: Worker, filter: Filter, paging: Paging) -> Page<StrengthTest> {
 }
 
 type Strengths = List<Strength> where 1 <= it.size <= 100
+
+fn weakest(strengths: Strengths) -> Strength { strengths.min() else panic("a test has a sample") }
+
 data NewTest is Json { pallet_id: Int, strengths_mpa: Strengths }
 
 fn add_test(tester: Tester, edit tx: Tx, new: NewTest) -> Created<StrengthTest> {
   pallet =
     pallets.take_blocks(tester.worker, edit tx, new.pallet_id, :tested, new.strengths_mpa.size)
-  weakest_mpa = new.strengths_mpa.min() else panic("a test has a sample")
+  weakest_mpa = weakest(new.strengths_mpa)
   id = row.required(tx.execute_one<Int>("""
     insert into {access.strength_tests_to_write(tester)}
       (pallet_id, strengths_mpa, weakest_mpa, tested_by)
@@ -76,12 +81,44 @@ fn void_test(manager: Manager, edit tx: Tx, id: Int, void: Void) -> StrengthTest
   before = find(edit tx, id)
   if before.void_reason is not none { fail error.conflict("it's already void", code: "void") }
 
-  tx.must_change(
-    "update {access.strength_tests_to_void(manager)} set void_reason = {void.reason} where id = {id}"
-  )
-
+  save_void(manager, edit tx, id, void.reason)
   update_weakest(manager.worker, edit tx, before.batch_id)
   find(edit tx, id)
+}
+
+fn save_void(manager: Manager, edit tx: Tx, id: Int, reason: Str) {
+  tx.must_change(
+    "update {access.strength_tests_to_correct(manager)} set void_reason = {reason} where id = {id}"
+  )
+}
+
+data Correction is Json { strengths_mpa: Strengths, reason: Name }
+
+// The new result is of the blocks that the old test crushed, so its pallet needn't have any left.
+fn correct_test(manager: Manager, edit tx: Tx, id: Int, new: Correction) -> Created<StrengthTest> {
+  claim never uses access.pallets_to_write
+
+  wrong = find(edit tx, id)
+  if tx.one<Int>("select id from {access.strength_tests()} where corrects = {id}") is some(later) {
+    fail error.conflict("test {later} has already corrected it", code: "corrected")
+  }
+
+  crushed = wrong.strengths_mpa.size
+  if new.strengths_mpa.size != crushed {
+    fail error.conflict("the number of strengths has to be {crushed}", code: "wrong_count")
+  }
+
+  if wrong.void_reason is none { save_void(manager, edit tx, id, new.reason) }
+  new_id = row.required(tx.execute_one<Int>("""
+    insert into {access.strength_tests_to_correct(manager)}
+      (pallet_id, strengths_mpa, weakest_mpa, tested_by, corrects)
+    values ({wrong.pallet_id}, {new.strengths_mpa}::numeric[], {weakest(new.strengths_mpa)},
+      {manager.worker.account_id}, {id})
+    returning id
+    """))
+
+  update_weakest(manager.worker, edit tx, wrong.batch_id)
+  Created(find(edit tx, new_id))
 }
 
 // A batch keeps its weakest result, so that an index can find the nearest batch that has one.

@@ -1,9 +1,10 @@
 import keys
-import server/scenarios
+import tasks
+import server/scenarios { anonymous, move_clock }
 import ./recall { counts_of, held }
 import ./yard {
-  Yard, correct_result, crush, make_batch, manager, post_batch, send, statuses, test_keys,
-  with_warm_yard, with_yard,
+  Yard, add_person, correct_result, crush, make_batch, manager, post_batch, send, statuses,
+  test_keys, with_warm_yard, with_yard,
 }
 
 with scenarios, Keys, keys.KeyChecks = test_keys()
@@ -83,5 +84,104 @@ test "a correction takes no blocks, and can itself be corrected" {
     expect correct_result(manager(), 2, "8.1, 8.0, 8.0").int_at("corrects") == 2
     expect statuses() == "ready" and counts_of(1) == three_tested
     expect send(yard.worker, 1, 85).status() == 201
+  })
+}
+
+test "a correction is the manager's own test, and only it shows what it corrects" {
+  with_mistyped_result(yard => {
+    first = yard.worker.get("/tests").json_at("items.0")
+    expect not first.contains("corrects")
+
+    move_clock(1h)
+    corrected = correct_result(add_person("meg", :manager), 1, "8.1, 8, 8", "lab sheet")
+    expect corrected.body
+      == `{"id":2,"batch_id":1,"pallet_id":1,"strengths_mpa":[8.10,8.00,8.00],"passed":true,`
+        + `"tested_by":4,"tested_at":`
+        + corrected.json_at("tested_at")
+        + `,"corrects":1}`
+    expect corrected.text_at("tested_at").starts_with("2027-03-01T10:")
+
+    voided = first.replace("}", `,"void_reason":"lab sheet"}`)
+    expect yard.worker.get("/tests").json_at("items") == "[{corrected.body},{voided}]"
+
+    expect manager().post("/tests/2/void", `{"reason":"faulty press"}`).int_at("corrects") == 1
+    expect statuses() == "awaiting_test" and counts_of(1) == three_tested
+    expect correct_result(manager(), 1, "8, 8, 8").text_at("code") == "corrected"
+  })
+}
+
+test "a correction needs the manager, a test, as many strengths and a reason" {
+  with_mistyped_result(yard => {
+    before = manager().get("/tests").body
+    expect correct_result(anonymous(), 1, "8.1, 8, 8").status() == 401
+    for client in [yard.worker, yard.tester] {
+      expect correct_result(client, 1, "8.1, 8, 8").status() == 403
+    }
+
+    for strengths in ["8.1, 8", "8.1, 8, 8, 8"] {
+      refused = correct_result(manager(), 1, strengths)
+      expect refused.status() == 409 and refused.text_at("code") == "wrong_count"
+    }
+
+    for strengths in ["", "501, 8, 8"] {
+      expect correct_result(manager(), 1, strengths).status() == 400
+    }
+
+    for reason in ["", " mistyped", "a".repeat(101)[..]] {
+      expect correct_result(manager(), 1, "8.1, 8, 8", reason).status() == 400
+    }
+
+    expect correct_result(manager(), 99, "8.1, 8, 8").status() == 404
+    expect manager().get("/tests").body == before
+  })
+}
+
+// A test that's already void isn't written again, so then the corrections share no row.
+test "of corrections that race, just one is saved" {
+  is_void = each(false, true)
+  with_mistyped_result(_ => {
+    if is_void { _ = manager().post("/tests/1/void", `{"reason":"mistyped"}`) }
+    replies = simulate(only: [], () => {
+      tasks.map_index(6, i => correct_result(manager(), 1, "8.{i}, 8, 8"))
+    })
+
+    expect replies.count(reply => reply.status() == 201) == 1
+    expect replies.all(reply => reply.status() == 201 or reply.text_at("code") == "corrected")
+    for strengths in ["8.1, 8, 8", "8.1"] {
+      refused = correct_result(manager(), 1, strengths)
+      expect refused.status() == 409 and refused.text_at("code") == "corrected"
+    }
+
+    expect manager().get("/tests").int_at("items.size") == 2 and counts_of(1) == three_tested
+  })
+}
+
+test "a test that's voided just as it's corrected keeps the first reason" {
+  with_mistyped_result(_ => {
+    replies = simulate(only: [], () => {
+      tasks.map_index(2, i => {
+        if i == 0 {
+          return correct_result(manager(), 1, "6.1, 8, 8", "lab sheet")
+        }
+
+        manager().post("/tests/1/void", `{"reason":"mistyped"}`)
+      })
+    })
+
+    is_voided_first = replies[1].status() == 200
+    expect replies[0].status() == 201
+    expect is_voided_first or replies[1].text_at("code") == "void"
+    expect manager().get("/tests").text_at("items.1.void_reason")
+      == if is_voided_first { "mistyped" } else { "lab sheet" }
+    expect statuses() == "held"
+  })
+}
+
+test "a retry gets its first correction, even if a reply is lost" {
+  with_mistyped_result(_ => {
+    keyed = manager().with_header("idempotency-key", "k")
+    _ = simulate(only: [:lost_reply], () => correct_result(keyed, 1, "8.1, 8, 8"))
+    expect correct_result(keyed, 1, "8.1, 8, 8").int_at("corrects") == 1
+    expect manager().get("/tests").int_at("items.size") == 2
   })
 }
