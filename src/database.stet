@@ -360,6 +360,24 @@ pub Migrations is db.Schema {
         """,
     ).ignorable(),
     db_rules.drop("tested_blocks_add_up").ignorable(),
+
+    // Otherwise a result could count without any block having been crushed for it.
+    db_rules.on_insert(
+      "result_replaces_a_void_one",
+      "strength_test",
+      """
+        new.corrects is null or exists (
+          select 1 from strength_test t
+          where t.id = new.corrects and t.id < new.id and t.void_reason is not null
+            and t.pallet_id = new.pallet_id
+            and cardinality(t.strengths_mpa) = cardinality(new.strengths_mpa))
+        """,
+    ).ignorable(),
+    db_rules.on_update(
+      "result_keeps_what_it_corrects",
+      "strength_test",
+      "new.corrects is not distinct from old.corrects",
+    ).ignorable(),
   ]
 }
 

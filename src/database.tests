@@ -5,7 +5,8 @@ import server/test_db
 import ./main
 import ./recall { Back, Kept, counts_of, give_back, lines_at, rebook, regrade_at }
 import ./yard {
-  crush, light, manager, open_site, post_batch, record_temperatures, send, test_keys, with_yard,
+  correct_result, crush, light, manager, open_site, post_batch, record_temperatures, send,
+  test_keys, with_yard,
 }
 
 with scenarios, Keys, keys.KeyChecks = test_keys()
@@ -239,6 +240,39 @@ test "the database keeps every change of a shipment's site on record, and allows
   })
 }
 
+// This is for test 1, which crushed one block of pallet 1, and has the same result.
+const correct_first: Sql = "insert into strength_test values (2, 1, array[8], 8, 1, now(), null, 1)"
+
+test "the database only takes a correction of a void test, once, and of the same blocks" {
+  with_used_pallets(() => {
+    expect_broken("result_replaces_a_void_one", [correct_first])
+
+    expect manager().post("/tests/1/void", `{"reason":"mistyped"}`).status() == 200
+    expect_broken("result_replaces_a_void_one", [
+      "insert into strength_test values (2, 1, array[8, 8], 8, 1, now(), 'a', 1)",
+    ])
+    expect_broken("result_replaces_a_void_one", [
+      "insert into strength_test values (2, 2, array[8], 8, 1, now(), 'a', 1)",
+    ])
+    expect_broken("result_replaces_a_void_one", [
+      "insert into strength_test values (2, 1, array[8], 8, 1, now(), 'a', 2)",
+    ])
+
+    counts_again: Sql = "update batch set weakest_mpa = 8 where id = 1"
+    crush_one: Sql = "update pallet set in_stock = in_stock - 1, tested = 2 where id = 1"
+    expect_broken("blocks_are_crushed_once", [correct_first, counts_again, crush_one])
+    expect refusal([correct_first, counts_again]) is none
+
+    expect_broken("strength_test_corrects_key", [
+      "insert into strength_test values (3, 1, array[8], 8, 1, now(), null, 1)",
+    ])
+    expect_broken("result_keeps_what_it_corrects", [
+      "update strength_test set corrects = null where id = 2",
+      crush_one,
+    ])
+  })
+}
+
 const old_rows: Sql = """
   insert into grade values (1, '7N', 7.3);
   insert into curing_band values (15, 25);
@@ -273,5 +307,27 @@ test "a shipment from before there were corrections looks the same, and can be c
     expect rebook(manager(), 1, site: 2).int_at("corrections.size") == 1
     expect lines_at(1).is_empty()
     expect lines_at(2) == ["50 of pallet 1 as grade 1, curing"]
+  })
+}
+
+const old_void_test: Sql = """
+  with crushed as (update pallet set in_stock = 0, tested = 38)
+    insert into strength_test
+      values (default, 1, array_fill(51, array[38]), 51, 1, now(), 'mistyped')
+  """
+
+const steps_before_corrected_results = 47
+
+test "a test that was voided before results could be corrected can be, and keeps its reason" {
+  steps = Migrations.steps[..steps_before_corrected_results]
+  test_db.run(main.main, steps, inserts: [old_rows, old_void_test], () => {
+    before = manager().get("/tests").json_at("items.0")
+    expect before.ends_with(`"void_reason":"mistyped"}`)
+
+    strengths = List.filled(38, "5.1").join(", ")
+    expect correct_result(manager(), 1, strengths, "lab sheet").int_at("corrects") == 1
+    expect manager().get("/tests").json_at("items.1") == before
+    expect counts_of(1) == `{"made":88,"in_stock":0,"shipped":50,"tested":38,"broken":0}`
+    expect lines_at(1) == ["50 of pallet 1 as grade 1, held"]
   })
 }
