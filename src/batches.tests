@@ -8,6 +8,7 @@ import ./recall {
 import ./yard {
   add_grades_and_cement, add_person, curing_table, crush, heavy, light, manager, open_site, send,
   set_grade, standard, post_batch, record_temperatures, statuses, test_keys, with_server, with_yard,
+  make_batch, with_warm_yard,
 }
 
 with scenarios, Keys, keys.KeyChecks = test_keys()
@@ -216,6 +217,40 @@ test "the manager can remove a mistaken batch, until any of its blocks have gone
     expect manager().delete("/batches/1").status() == 204
     expect manager().delete("/batches/1").status() == 404
     expect manager().get("/stock").int_at("blocks.made") == 100
+  })
+}
+
+test "a held batch can't be removed while its day has a later one, even after a downgrade" {
+  with_warm_yard(yard => {
+    for (days_ago, blocks) in [(9, 88), (9, 880), (9, 88), (8, 88)] {
+      make_batch(days_ago, pallets: [blocks])
+    }
+
+    for (pallet_id, strength) in [(1, "5.0"), (3, "8.0"), (4, "8.0")] {
+      _ = crush(yard.tester, pallet_id, strength)
+    }
+
+    refused = manager().delete("/batches/2")
+    expect refused.status() == 409 and refused.text_at("code") == "held"
+    expect manager().delete("/batches/1").text_at("code") == "in_use"
+
+    expect set_grade(manager(), 2, light).text_at("status") == "ready"
+    expect manager().delete("/batches/2").text_at("code") == "held"
+
+    _ = manager().post("/tests/1/void", `{"reason":"mistyped"}`)
+    expect manager().delete("/batches/2").status() == 204
+  })
+}
+
+test "a held batch that's the last of its day can be removed, and is held when recorded again" {
+  with_warm_yard(yard => {
+    for _ in 0..2 { make_batch(days_ago: 9) }
+    _ = crush(yard.tester, 1, "5.0")
+    expect statuses() == "held held"
+    expect manager().delete("/batches/2").status() == 204
+
+    make_batch(days_ago: 9)
+    expect statuses() == "held held"
   })
 }
 
