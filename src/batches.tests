@@ -1,6 +1,8 @@
 import keys
 import tasks
 import server/scenarios { wait }
+import ./history { History }
+import ./quality_rules
 import ./recall {
   Back, Kept, counts_of, enter_the_failure, give_back, held, in_doubt, regrade_at, scrap_batch,
   with_sixty_shipped,
@@ -10,6 +12,7 @@ import ./yard {
   set_grade, standard, post_batch, record_temperatures, statuses, test_keys, with_server, with_yard,
   make_batch, with_warm_yard,
 }
+import ./quality
 
 with scenarios, Keys, keys.KeyChecks = test_keys()
 
@@ -252,6 +255,26 @@ test "a held batch that's the last of its day can be removed, and is held when r
     make_batch(days_ago: 9)
     expect statuses() == "held held"
   })
+}
+
+// Only untested batches can be removed, so the results stay as they were.
+test "no held batch is released by removing it and recording it again" (seed: u64) {
+  set_time_limit(5m)
+  var sent = History {}, redone = List<(quality.Goods, Text)>()
+  with_yard(_ => {
+    sent = history.record(seed)
+    for goods in sent.batches {
+      batch = goods.batch
+      if manager().delete("/batches/{batch.id}").status() != 204 { continue }
+      again =
+        post_batch(manager(), "{batch.made_on}", batch.made_grade_id, batch.cement_delivery_id)
+      redone.push((goods, manager().get("/batches/{again.int_at("id")}").text_at("status")))
+    }
+  })
+
+  claim every (goods, status) in redone {
+    if quality_rules.is_held(goods, sent.results) { status == "held" }
+  }
 }
 
 test "a batch that's removed just as its sample fails can't take the result with it" {
