@@ -55,6 +55,6 @@
 - A line of a return or a regrade names the grade that the site now has the blocks as. The lines together can't name more than the site has of a pallet and grade, and a request is saved whole or not at all.
 - Only a held batch can be scrapped, and the manager has to give its exact stock, all of which then counts as broken. Its results go on counting for other batches.
 - A held pallet can be moved, and an empty one can't.
-- A breakage, a cement delivery and a grade can't be changed once recorded. A batch can be removed only while all of its blocks are in stock, and none has ever shipped.
+- A breakage, a cement delivery and a grade can't be changed once recorded. A batch can be removed only while all of its blocks are in stock, and none has ever shipped, or it's 409 `in_use`. After that, it's 409 `held` if a failure holds it at the grade that it was made to, unless it's the last batch of its day, of any grade or cement.
 - One request can have up to 500 pallets of 100,000 blocks, 100 lines of a shipment, a return or a regrade, 100 samples or 200 bands.
 - No other program writes to the database.

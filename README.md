@@ -60,7 +60,8 @@ A tester may do all that a worker may, and a manager all that a tester may. The 
 | | `POST /regrades` | Changes the grade that a site has blocks as |
 | | `PUT /shipments/:id/site` | `{"site_id": 2, "reason": "booked to the wrong job"}`. The whole shipment counts as sent there, and from then on shows its `corrections`. It's 409 `not_at_site` if returns or regrades have left the old site without its blocks |
 | | `POST /tests/:id/correction` | `{"strengths_mpa": [5.1], "reason": "mistyped"}`. Voids the test, and adds one of the same pallet that shows `corrects`. It takes no blocks, so it needs as many strengths as the old test had |
-| | `POST /tests/:id/void`, `DELETE /batches/:id` | Corrects a mistake. A void takes `{"reason": "mistyped"}` |
+| | `POST /tests/:id/void` | `{"reason": "faulty press"}`. The result no longer counts, and its blocks stay gone |
+| | `DELETE /batches/:id` | Removes a mistaken batch, unless any of its blocks have left the stock. A batch that's recorded again counts as its day's last. So it's 409 `held` if a failure holds the batch at the grade that it was made to, unless it's already the last of its day |
 | | `GET` or `POST /accounts` | `{"name": "Ann", "role": "worker"}` |
 | | `POST /accounts/:id/token` | Returns a new token, and ends the last one. The admin's is changed only by setting `ADMIN_TOKEN` |
 

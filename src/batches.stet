@@ -13,6 +13,7 @@ import ./cement { Delivery }
 import ./counts { Counts }
 import ./grades { Grade }
 import ./pallets { Pallet }
+import ./quality { Goods, Origin }
 import ./release { Standing, Status }
 import ./site_blocks
 import ./standings { Batch }
@@ -198,12 +199,17 @@ fn scrap(manager: Manager, edit tx: Tx, id: Int, wanted: Scrap) -> BatchView {
 // This is for a batch that was recorded wrongly. Once a block has left its stock, it has to stay,
 // even if the block comes back.
 fn remove_batch(manager: Manager, edit tx: Tx, id: Int) {
-  blocks = standings.find_batch(edit tx, id).blocks
+  batch = standings.find_batch(edit tx, id)
   has_shipped = tx.one<Int>(
     "select 1 from {site_blocks.changes()} c where c.batch_id = {id} limit 1"
   ) is not none
-  if blocks.in_stock != blocks.made or has_shipped {
+  if batch.blocks.in_stock != batch.blocks.made or has_shipped {
     fail error.conflict("some of its blocks have left the stock", code: "in_use")
+  }
+
+  // Recorded again, it would be its day's last, and a pass could then lie between it and a failure.
+  if is_held_as_made(edit tx, batch.origin) and not is_last_of_day(edit tx, batch.origin) {
+    fail error.conflict("a failed test holds batch {id} at the grade that was made", code: "held")
   }
 
   tx.execute("""
@@ -212,4 +218,17 @@ fn remove_batch(manager: Manager, edit tx: Tx, id: Int) {
     """)
   tx.execute("delete from {access.pallets_to_write(manager.worker)} where batch_id = {id}")
   tx.must_change("delete from {access.batches_to_correct(manager)} where id = {id}")
+}
+
+fn is_last_of_day(edit tx: Tx, batch: Origin) -> Bool {
+  tx.one<Int>(
+    "select id from {access.batches()} where made_on = {batch.made_on} and id > {batch.id} limit 1"
+  ) is none
+}
+
+// A batch that's recorded again has lost any downgrade.
+fn is_held_as_made(edit tx: Tx, batch: Origin) -> Bool {
+  goods = Goods { batch, sold_mpa: grades.find(edit tx, batch.made_grade_id).min_mpa }
+  nearest = standings.nearest_results(edit tx, [batch.id])
+  not quality.judge(goods, nearest.to(batch)).held_by.is_empty()
 }

@@ -211,7 +211,7 @@ test "a downgrade can't raise a grade, or release what's too weak or untested" {
 
 test "the manager can remove a mistaken batch, until any of its blocks have gone" {
   with_yard(yard => {
-    for _ in 0..2 { _ = post_batch(manager(), "2027-02-10") }
+    for day in [10, 11] { _ = post_batch(manager(), "2027-02-{day}") }
     _ = yard.worker.post("/pallets/1/moves", `{"to":"kiln"}`)
     _ = crush(yard.tester, 2, "5")
 
@@ -254,6 +254,16 @@ test "a held batch that's the last of its day can be removed, and is held when r
 
     make_batch(days_ago: 9)
     expect statuses() == "held held"
+  })
+}
+
+test "a held batch isn't its day's last if any later one is recorded, related or not" {
+  with_warm_yard(yard => {
+    for _ in 0..2 { make_batch(days_ago: 9) }
+    make_batch(days_ago: 9, light, cement: 2)
+    _ = crush(yard.tester, 1, "5.0")
+    expect manager().delete("/batches/2").text_at("code") == "held"
+    for id in [3, 2] { expect manager().delete("/batches/{id}").status() == 204 }
   })
 }
 

@@ -485,8 +485,10 @@ fn Model.act(edit self, action: Action) {
       }
 
       is_unused = @blocks_of(lot).in_stock == @blocks_of(lot).made and not lot.has_shipped
-      expect removed == if is_unused { "done" } else { "in_use" }
-      if is_unused {
+      is_last = @lots.last_where(other => other.made.day == lot.made.day)?.id == id
+      must_stay = @is_held(lot, lot.made.grade) and not is_last
+      expect removed == if not is_unused { "in_use" } else if must_stay { "held" } else { "done" }
+      if removed == "done" {
         @lots.retain(other => other.id != id)
         @pallets.retain(pallet => pallet.batch_id != id)
       }

@@ -139,6 +139,18 @@ pub proof fn a_failure_releases_nothing(goods: Goods, results: [Tested], failure
   claim if is_covered(goods, results + [failure]) { is_covered(goods, results) }
 }
 
+// This is why a held batch may be removed if it's the last of its day. Recorded again with a new
+// id, it has the same place among the tested batches.
+pub proof fn the_last_of_a_day_stays_held(goods: Goods, results: [Tested], new_id: Int) {
+  require new_id > goods.batch.id
+  require every tested in results {
+    tested.batch.made_on != goods.batch.made_on or tested.batch.id < goods.batch.id
+  }
+
+  spec again = Goods { ..goods, batch: Origin { ..goods.batch, id: new_id } }
+  claim is_held(again, results) == is_held(goods, results)
+}
+
 // ## Judging on the nearest results
 
 // If any failure reaches the batch, the nearest result on the way to it is a failure too.
