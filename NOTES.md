@@ -47,6 +47,7 @@
 - In the report of doubts, a lot is all that one site has of one batch as one grade. Sites are in order of id, and lots in order of batch and then grade. A site with no lot in doubt is left out.
 - With `failed_batch`, the report of holds has the blocks that this failure holds at the grade that they're sold as, even if a nearer failure holds them too.
 - A shipment's line has to name its batch's current grade, and a shipment goes whole or not at all.
+- The order of a request's lines makes no difference to whether it's accepted or how long it takes. They show in the order sent.
 - Returns and regrades are final, and so is a shipment, apart from its site. A shipment still shows what was sent after its blocks have come back.
 - A corrected shipment counts wholly as sent to its new site, at the grades that it was shipped as, whatever its age or its blocks' status. It keeps its time and its place in the list, and can be corrected again, even back. Naming the site that it already has is 409 `same_site`.
 - A correction moves no return or regrade. The old site has to have as many of each pallet and grade as the shipment's lines add up to, whichever loads they came on, or it's 409 `not_at_site`.

@@ -183,6 +183,7 @@ fn scrap(manager: Manager, edit tx: Tx, id: Int, wanted: Scrap) -> BatchView {
     "select * from {access.pallets()} where batch_id = {id} and in_stock > 0 order by id"
   )
 
+  pallets.lock(manager.worker, edit tx, stocked.map(pallet => pallet.id.value))
   for pallet in stocked {
     _ = pallets.take_blocks(
       manager.worker,
@@ -212,10 +213,11 @@ fn remove_batch(manager: Manager, edit tx: Tx, id: Int) {
     fail error.conflict("a failed test holds batch {id} at the grade that was made", code: "held")
   }
 
-  tx.execute("""
-    delete from {access.pallet_moves_to_write(manager.worker)}
-    where pallet_id in (select p.id from {access.pallets()} p where p.batch_id = {id})
-    """)
+  pallet_ids = tx.all<Int>("select id from {access.pallets()} where batch_id = {id}")
+  pallets.lock(manager.worker, edit tx, pallet_ids)
+  tx.execute(
+    "delete from {access.pallet_moves_to_write(manager.worker)} where pallet_id = any({pallet_ids})"
+  )
   tx.execute("delete from {access.pallets_to_write(manager.worker)} where batch_id = {id}")
   tx.must_change("delete from {access.batches_to_correct(manager)} where id = {id}")
 }

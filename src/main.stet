@@ -71,6 +71,7 @@ claim never uses access.batches_to_write except [batches.save_batch, samples.upd
 claim never uses access.pallets_to_write except [
   batches.add_batch,
   batches.remove_batch,
+  pallets.lock,
   pallets.take_blocks,
   pallets.put_back,
   pallets.move_pallet,

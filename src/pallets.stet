@@ -33,6 +33,13 @@ pub fn find(edit tx: Tx, id: Int) -> Pallet {
   tx.find<Pallet>(access.pallets(), id) else fail error.not_found("there's no pallet {id}")
 }
 
+// Call this before changing several pallets. Requests that took them in different orders would each
+// wait for the other.
+pub fn lock(worker: Worker, edit tx: Tx, ids: [Int]) {
+  rows = access.pallets_to_write(worker)
+  _ = tx.all<Int>("select id from {rows} where id = any({ids}) order by id for no key update")
+}
+
 // This is the only way that blocks leave the stock. Returns the pallet as it's left.
 pub fn take_blocks(worker: Worker, edit tx: Tx, id: Int, fate: Fate, blocks: Size) -> Pallet {
   pallet = find(edit tx, id)

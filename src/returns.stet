@@ -66,6 +66,7 @@ data NewReturn is Json { site_id: Int, reason: Name, lines: Lines }
 // No status matters here. Sound blocks join their batch's stock, and are judged with it.
 fn take_back(worker: Worker, edit tx: Tx, new: NewReturn) -> Created<Return> {
   site = shipments.find_site(edit tx, new.site_id)
+  pallets.lock(worker, edit tx, new.lines.map(line => line.pallet_id))
   site_blocks.check_has(edit tx, site, new.lines.map(line => line.named()))
   for line in new.lines {
     pallets.put_back(worker, edit tx, line.pallet_id, line.sound, line.broken)

@@ -117,6 +117,7 @@ data NewShipment is Json { site_id: Int, lines: Lines }
 // If any line is refused, the transaction is rolled back, and nothing ships.
 fn ship(worker: Worker, edit tx: Tx, new: NewShipment) -> Created<Shipment> {
   site = find_site(edit tx, new.site_id)
+  pallets.lock(worker, edit tx, new.lines.map(line => line.pallet_id))
   var promises = Set<(Int, Int)>()
   for at, line in new.lines {
     invariant every done in new.lines[..at] { was_promised(done, promises) }
