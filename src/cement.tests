@@ -1,6 +1,6 @@
 import keys
 import server/scenarios
-import ./yard { add_person, test_keys, with_server }
+import ./yard { add_person, manager, test_keys, with_server }
 
 with scenarios, Keys, keys.KeyChecks = test_keys()
 
@@ -26,5 +26,19 @@ test "a docket isn't recorded again just because it's typed in other capitals" {
     delivery = `{"supplier":"Acme","docket":"A1","kilograms":28000,"delivered_on":"2027-02-01"}`
     expect ann.post("/cement-deliveries", delivery).status() == 201
     expect ann.post("/cement-deliveries", delivery.replace("A1", "a1")).status() == 409
+  })
+}
+
+test "a docket isn't recorded again in Turkish capitals" {
+  with_server(() => {
+    delivery = `{"supplier":"?","docket":"1","kilograms":28000,"delivered_on":"2027-02-01"}`
+    added = manager().post("/cement-deliveries", delivery.replace("?", "Çimsa"))
+    expect added.text_at("supplier") == "Çimsa"
+    for supplier in ["ÇİMSA", "ÇIMSA"] {
+      refused = manager().post("/cement-deliveries", delivery.replace("?", supplier))
+      expect refused.status() == 409 and refused.text_at("code") == "docket_taken"
+    }
+
+    expect manager().post("/cement-deliveries", delivery.replace("?", "Cimsa")).status() == 201
   })
 }

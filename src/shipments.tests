@@ -73,6 +73,16 @@ test "a customer's site is recorded once" {
   })
 }
 
+test "a site isn't recorded again in capitals that are spelled differently" {
+  with_yard(yard => {
+    for (name, capitals) in [("Işık", "IŞIK"), ("Weiß", "WEISS")] {
+      open_site(name)
+      refused = yard.worker.post("/sites", "\{\"customer\":\"Byrne\",\"name\":\"{capitals}\"}")
+      expect refused.status() == 409 and refused.text_at("code") == "name_taken"
+    }
+  })
+}
+
 test "two lorries can't be loaded with the same blocks" {
   with_stock(yard => {
     expect tasks.map_index(2, _ => send(yard.worker, 1, 60).status()).sorted() == [201, 409]
