@@ -28,7 +28,7 @@
 - No batch can be recorded until there's a curing table.
 - A recorded day has to be from 2000 up to today, and a batch can't be older than its cement.
 - A worker or a tester may record a batch made today or on one of the three days before, by the yard's calendar. For an earlier day they get 403 `too_old`, and nothing is saved.
-- A supplier's docket, a grade's name and a customer's site are each recorded once, whatever capitals they're typed in. Any other difference in spelling makes a separate record.
+- A supplier's docket, a grade's name and a customer's site are each recorded once, whatever capitals they're typed in, and `i`, `I`, `ı` and `İ` are one letter. Any other difference in spelling makes a separate record.
 - A batch has one cement delivery. If the silo changes over, record two batches.
 - Batches of one day count as made in the order that they were recorded.
 - A test passes only if every sample reaches the grade's strength. Its blocks come from a pallet's stock.

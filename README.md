@@ -67,6 +67,8 @@ A tester may do all that a worker may, and a manager all that a tester may. The 
 
 Every filter is optional. A list has up to 100 `items`, and its `next` goes in `?after=` to get more. A refusal has an `error`, and often a `code`. A write that's repeated with the same `Idempotency-Key` header is only done once. A write that keeps colliding with others gets 503, saves nothing, and can be sent again.
 
+A supplier's docket, a grade's name and a customer's site are each recorded once, whatever capitals they're typed in. When those names are compared, `i`, `I`, `ı` and `İ` count as one letter, however the dot is encoded. Other accents still count, so `Çimsa` matches `ÇİMSA` but not `Cimsa`. Names show as they were typed, and records that were saved before they counted as matching stay as they are.
+
 The reports of holds, of doubts and of a site's blocks have no pages. With 8,000 batches and 350,000 lots at sites, the report of doubts took under a second, or about 4 s and 22 MB when every lot was in doubt. The report of holds took 0.1 s for one failure, or 5 s and 27 MB when every lot was held. A site with 5,000 pallets took 0.6 s.
 
 A slip in a batch's day can't be caught if it's within those three days, so a worker's batch can count as up to three days older than it is. Nor can a slip of the manager's, of any size.

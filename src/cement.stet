@@ -10,7 +10,7 @@ import server/row_ids { Id }
 import server/verbs { Verbs }
 import ./access { CementDeliveries, Worker }
 import ./calendar
-import ./units { Name, Paging, is_same_name }
+import ./units { Name, Paging, name_key }
 
 pub fn add_routes(edit router: http.Router<access.Bearer>) {
   router.read("GET /cement-deliveries", list_deliveries)
@@ -35,8 +35,9 @@ data NewDelivery is Json { supplier: Name, docket: Name, kilograms: Kilograms, d
 // If one delivery were recorded twice, a failure would only reach some of its batches.
 fn add_delivery(worker: Worker, edit tx: Tx, new: NewDelivery) -> Created<Delivery> {
   calendar.check_has_begun(new.delivered_on)
+  (supplier, docket) = (name_key(new.supplier), name_key(new.docket))
   is_taken = tx.all<Delivery>("select * from {access.cement_deliveries()}").any(other => {
-    is_same_name(other.docket, new.docket) and is_same_name(other.supplier, new.supplier)
+    name_key(other.docket) == docket and name_key(other.supplier) == supplier
   })
 
   if is_taken {

@@ -310,6 +310,21 @@ test "a shipment from before there were corrections looks the same, and can be c
   })
 }
 
+const twice_recorded: Sql = """
+  insert into cement_delivery (supplier, docket, kilograms, delivered_on)
+    values ('Çimsa', '1', 28000, '2027-02-01'), ('ÇİMSA', '1', 28000, '2027-02-01')
+  """
+
+test "records from before i and İ were one letter stay as they are" {
+  test_db.run(main.main, Migrations.steps, inserts: [twice_recorded], () => {
+    delivery = `{"supplier":"çımsa","docket":"1","kilograms":9,"delivered_on":"2027-02-01"}`
+    expect manager().post("/cement-deliveries", delivery).text_at("code") == "docket_taken"
+
+    listed = manager().get("/cement-deliveries")
+    expect [0, 1].map(i => listed.text_at("items.{i}.supplier")) == ["ÇİMSA", "Çimsa"]
+  })
+}
+
 const old_void_test: Sql = """
   with crushed as (update pallet set in_stock = 0, tested = 38)
     insert into strength_test

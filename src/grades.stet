@@ -8,7 +8,7 @@ import server/row
 import server/row_ids { Id }
 import server/verbs { Verbs }
 import ./access { Grades, Manager, Worker }
-import ./units { Name, Paging, Strength, is_same_name }
+import ./units { Name, Paging, Strength, name_key }
 
 pub fn add_routes(edit router: http.Router<access.Bearer>) {
   router.read("GET /grades", list_grades)
@@ -36,7 +36,8 @@ type MinStrength = Strength where it > 0
 data NewGrade is Json { name: Name, min_mpa: MinStrength }
 
 fn add_grade(manager: Manager, edit tx: Tx, new: NewGrade) -> Created<Grade> {
-  if tx.all<Text>("select name from {access.grades()}").any(name => is_same_name(name, new.name)) {
+  key = name_key(new.name)
+  if tx.all<Text>("select name from {access.grades()}").any(name => name_key(name) == key) {
     fail error.conflict("a grade already has that name", code: "name_taken")
   }
 

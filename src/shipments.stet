@@ -11,7 +11,7 @@ import ./access { Sites, Worker }
 import ./pallets
 import ./quality { Goods }
 import ./standings
-import ./units { Blocks, Name, Paging, is_same_name }
+import ./units { Blocks, Name, Paging, name_key }
 
 pub fn add_routes(edit router: http.Router<access.Bearer>) {
   router.read("GET /sites", list_sites)
@@ -33,8 +33,9 @@ fn list_sites(_: Worker, paging: Paging) -> Page<Site> {
 data NewSite is Json { customer: Name, name: Name }
 
 fn add_site(worker: Worker, edit tx: Tx, new: NewSite) -> Created<Site> {
+  (customer, name) = (name_key(new.customer), name_key(new.name))
   is_taken = tx.all<Site>("select * from {access.sites()}").any(other => {
-    is_same_name(other.name, new.name) and is_same_name(other.customer, new.customer)
+    name_key(other.name) == name and name_key(other.customer) == customer
   })
 
   if is_taken {

@@ -9,9 +9,25 @@ pub type Name = Text
   where 1 <= it.char_count() <= 100 and unicode.trim(it) == it,
     "must be 1 to 100 characters, with no space at either end"
 
-// People type one name in different capitals, and devices encode its accents differently.
-pub fn is_same_name(one: Str, other: Str) -> Bool {
-  unicode.name_key(one) == unicode.name_key(other)
+const dot_above = '\u{307}'
+
+// Names are the same if their keys are. People type one name in different capitals, and devices
+// encode its accents differently. Turkish pairs i with İ and ı with I, so all four are one letter.
+pub fn name_key(name: Str) -> Text {
+  folded = unicode.name_key(name)
+  if not folded.contains("ı") and not folded.contains("\u{307}") { return folded }
+
+  var key = ""
+  for c in unicode.nfd(folded).replace("ı", "i").chars {
+    if c != dot_above or not is_dot_of_i(after: key) { key.push_char(c) }
+  }
+
+  unicode.nfc(key)
+}
+
+// Unicode puts any marks that are below a letter between it and its dot.
+fn is_dot_of_i(after: Str) -> Bool {
+  after.cut_last('i').1 is some(marks) and unicode.nfd("{dot_above}{marks}") == "{marks}{dot_above}"
 }
 
 // Crushing strength, in megapascals. A sample that crumbles has none.

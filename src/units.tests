@@ -51,6 +51,8 @@ test "two spellings that arrive together aren't both recorded" {
   })
 }
 
+fn is_same_name(one: Str, other: Str) -> Bool { name_key(one) == name_key(other) }
+
 // Each row has the ways to type one letter, which a reader would tell from every other row's.
 const letters: List<List<Text>> = [
   ["i", "I", "\u{131}", "\u{130}", "I\u{307}", "i\u{307}", "\u{131}\u{307}"],
