@@ -7,7 +7,7 @@ import ./history { History }
 import ./quality_rules
 import ./yard {
   Yard, crush, heavy, light, manager, open_site, post_batch, record_temperatures, send, set_grade,
-  test_keys, with_yard,
+  make_batch, standard, test_keys, with_warm_yard, with_yard,
 }
 
 with scenarios, Keys, keys.KeyChecks = test_keys()
@@ -86,6 +86,33 @@ test "a failure's report leaves out downgraded blocks that only another failure 
     _ = set_grade(manager(), 2, light)
     expect manager().get("/holds?failed_batch=3").json_at("batch_ids") == "[1,2,3]"
     expect manager().get("/holds?failed_batch=1").json_at("batch_ids") == "[1,3]"
+  })
+}
+
+fn held_in_yard(path: Str) -> (Text, Int) {
+  report = manager().get(path)
+  (report.json_at("batch_ids"), report.int_at("in_yard"))
+}
+
+// Batch 2's pass stops batch 4's failure by cement, and batch 3's sample stops it by grade.
+test "a failure's report stops at a pass of another mix with the same cement" {
+  with_warm_yard(yard => {
+    for at, (days_ago, grade, cement, strength) in [
+      (12, standard, 1, "2.0"),
+      (11, light, 1, "8.0"),
+      (10, standard, 2, "5.0"),
+      (8, standard, 1, "2.0"),
+    ] {
+      make_batch(days_ago, grade, cement)
+      _ = crush(yard.tester, at + 1, strength)
+    }
+
+    _ = set_grade(manager(), 1, light)
+    expect held_in_yard("/holds?failed_batch=4") == ("[3,4]", 174)
+    expect held_in_yard("/holds") == ("[1,3,4]", 261)
+
+    make_batch(days_ago: 9, light)
+    expect held_in_yard("/holds?failed_batch=4") == ("[3,4,5]", 262)
   })
 }
 
