@@ -4,6 +4,7 @@ import server/db
 import server/scenarios
 import server/test_db
 import ./history { History }
+import ./quality { Tested }
 import ./quality_rules
 import ./yard {
   Yard, crush, heavy, light, manager, open_site, post_batch, record_temperatures, send, set_grade,
@@ -154,6 +155,25 @@ test "the query for suspects picks just the batches that the proved rule holds" 
       suspects.has(goods.batch.id) == any failure in sent.results {
         failure.batch.id == id and quality_rules.holds(failure, goods, sent.results)
       }
+    }
+  }
+}
+
+test "one failure's report has just the stock that the proved rule says it holds" (seed: u64) {
+  set_time_limit(5m)
+  is_bad_spell = each(true, false)
+  var sent = History {}, reports = List<(Tested, List<Int>)>()
+  with_yard(_ => {
+    sent = history.record(seed, is_bad_spell)
+    for tested in sent.results {
+      report = manager().get("/holds?failed_batch={tested.batch.id}")
+      reports.push((tested, json.decode<List<Int>>(report.json_at("batch_ids"))))
+    }
+  })
+
+  claim every (tested, listed) in reports {
+    every goods in sent.stock {
+      listed.has(goods.batch.id) == quality_rules.holds(tested, goods, sent.results)
     }
   }
 }
