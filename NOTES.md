@@ -18,6 +18,7 @@
 12. A correction of a shipment's site changes no shipment's lines, no pallet's counts and no batch's status.
 13. Only the manager corrects a result, the old one stays on record, and no block is counted as crushed twice, even when requests race.
 14. Correcting a result changes no pallet's counts.
+15. One failure's report has exactly the blocks that this failure holds.
 
 ## Other rules
 - A batch cures by whole days. The day that it's made doesn't count, and nor does today until it's over.

@@ -85,7 +85,7 @@ These hold for any curing table, temperatures and results:
 - Failing a batch's first test never lifts a hold or gives cover, with one exception. For downgraded blocks, a sample of the same mix is a pass if it reaches their lower grade.
 - `held_by_batches` names just the nearest failures that hold a batch, and `covered_by_batch` the pass that covers it.
 - The nearest tested batches are enough to work out a batch's status and those two fields.
-- Whether one given failure holds some blocks follows the same rule of holds, if every result is given. The report with `failed_batch` gives only some, and it isn't proved that they're enough.
+- Whether one given failure holds some blocks follows the same rule of holds, and the results that are related to that failure, from the days between it and the blocks, are enough to tell.
 - Blocks are exactly one of fit to ship, held and in doubt, and a doubt's reason is `curing` exactly when they haven't cured enough. If no sample of their mix and cement is as strong as they were sold, they're held or in doubt.
 - A pallet's new counts are worked out rightly, and the number made stays the same. Shipping, testing or breaking blocks moves just that many out of stock. A return moves its sound blocks from shipped to stock, and its broken ones from shipped to broken.
 - A return, a regrade or a correction is found to name too many blocks exactly when its lines add up to more of some pallet and grade than the site's records show. So one that's accepted never leaves a site with less than none.
@@ -122,7 +122,7 @@ These are checked at run time, whichever route or program writes:
 - That a site's records are all found, so that it has what it was sent less what came back, at the right grades.
 - That the `held` which scrapping goes by is the rule's answer for that batch, and that scrapping empties all of its pallets and no others. That a batch that has ever shipped can't be removed.
 - That a correction records the right sites, reason, time and account, that the list of shipments and the reports follow it, and that it changes no batch's status.
-- That the report of holds has every held block, and with `failed_batch` just that failure's. The second has a known bug: after a downgrade, it can also list blocks that only another failure holds (REVIEWS.md).
+- That the report of holds has every held block, and with `failed_batch` just that failure's.
 - That the report of doubts finds every lot at a site, judges it at the grade that the site has it as, and lists and totals it. That the two reports between them have every unfit block at a site, and none twice.
 - That a valid shipment, correction, return, regrade, scrapping or batch is accepted, and that replies show what was decided.
 - What day it is in the yard, the report of stock, who may do what, that a replaced token stops working, and that a name is only recorded once.

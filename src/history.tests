@@ -8,8 +8,8 @@ import ./yard { crush, light, manager, post_batch, set_grade, standard }
 // These are the strengths of grades 1, 2 and 3.
 const grade_mpa: [Strength; 3] = [7, 3.5, 10]
 
-// This is taken from what was sent, and not from the server. Each of `batches` has the grade that it
-// was made to, and each of `stock` has the one that it's sold as.
+// This is taken from what was sent, and not from the server. Each of `batches` has the grade that
+// it was made to, and each of `stock` has the one that it's sold as.
 pub data History { batches: List<Goods> = [], stock: List<Goods> = [], results: List<Tested> = [] }
 
 // Records batches out of the order of their days, samples some, and downgrades some.
@@ -32,7 +32,10 @@ pub fn record(seed: u64, is_bad_spell: Bool = false) -> History {
 
     is_downgraded = rng.below(if is_bad_spell { 2 } else { 4 }) == 0
     if is_downgraded { expect set_grade(manager(), id, light).status() == 200 }
-    history.stock.push(Goods { batch, sold_mpa: if is_downgraded { grade_mpa[light - 1] } else { made_mpa } })
+    history.stock.push(Goods {
+      batch,
+      sold_mpa: if is_downgraded { grade_mpa[light - 1] } else { made_mpa },
+    })
 
     if rng.below(100) < tested_percent {
       // It's just too weak, just strong enough, or a little stronger.

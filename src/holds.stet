@@ -5,7 +5,7 @@ import server/db { Tx }
 import server/http
 import server/verbs { Verbs }
 import ./access { Worker }
-import ./quality { Goods }
+import ./quality { Goods, Origin, Tested }
 import ./site_blocks
 import ./standings { Nearest }
 
@@ -34,8 +34,12 @@ pub data AtSite is Row { site_id: Int, customer: Text, site_name: Text, lot: Lot
 data Filter is http.Query { failed_batch: Int? = none }
 
 fn show_holds(_: Worker, edit tx: Tx, filter: Filter) -> Report {
-  if filter.failed_batch is some(id) { _ = standings.find_batch(edit tx, id) }
   suspects = suspect_batches(edit tx, filter.failed_batch)
+  around_failure = match filter.failed_batch {
+    some(id) => results_around(edit tx, standings.find_batch(edit tx, id).origin, suspects)
+    none => []
+  }
+
   nearest = standings.nearest_results(edit tx, suspects)
 
   var pallets = List<HeldPallet>(), sites = Map<Int, HeldAtSite>(), batch_ids = Set<Int>()
@@ -43,7 +47,7 @@ fn show_holds(_: Worker, edit tx: Tx, filter: Filter) -> Report {
     var yard_rows = lots_in_yard(edit tx, some_ids), site_rows = lots_at_sites(edit tx, some_ids)
     if filter.failed_batch is some(id) {
       all_goods = yard_rows.map(row => row.lot.goods) + site_rows.map(row => row.lot.goods)
-      held = held_by_failure(id, Set.of(all_goods), nearest)
+      held = held_by_failure(id, Set.of(all_goods), around_failure)
       yard_rows.retain(row => held.has(row.lot.goods))
       site_rows.retain(row => held.has(row.lot.goods))
     }
@@ -71,10 +75,25 @@ fn show_holds(_: Worker, edit tx: Tx, filter: Filter) -> Report {
   }
 }
 
-// A downgrade can take a failure's suspects out of its reach. Their nearest results are enough to
-// tell, since they include each tested suspect, and the passes that the suspects lie between.
-fn held_by_failure(failed_batch: Int, suspects: Set<Goods>, nearest: Nearest) -> Set<Goods> {
-  results = nearest.all()
+// Returns the results that are related to a failure, from the day of its first suspect to that of
+// its last. No other can stop it from reaching one, by `results_in_between_are_enough`.
+fn results_around(edit tx: Tx, failed: Origin, suspects: [Int]) -> List<Tested> {
+  tx.all<Tested>("""
+    select b.*, g.min_mpa as made_mpa
+    from {access.batches()} b
+      join {access.grades()} g on g.id = b.made_grade_id
+      join (
+        select min(x.made_on) as first_day, max(x.made_on) as last_day
+        from {access.batches()} x where x.id = any({suspects})) span
+        on b.made_on between span.first_day and span.last_day
+    where b.weakest_mpa is not null
+      and (b.made_grade_id = {failed.made_grade_id}
+        or b.cement_delivery_id = {failed.cement_delivery_id})
+    """)
+}
+
+// A downgrade can take a failure's suspects out of its reach.
+fn held_by_failure(failed_batch: Int, suspects: Set<Goods>, results: [Tested]) -> Set<Goods> {
   failure = results.first_where(tested => tested.batch.id == failed_batch) else return Set()
   var held = Set<Goods>()
   for goods in suspects {

@@ -4,7 +4,6 @@ import server/db
 import server/scenarios
 import server/test_db
 import ./history { History }
-import ./quality { Tested }
 import ./quality_rules
 import ./yard {
   Yard, crush, heavy, light, manager, open_site, post_batch, record_temperatures, send, set_grade,

@@ -241,3 +241,22 @@ pub proof fn a_downgrade_adds_no_hold(
     holds(failure, Goods { ..goods, sold_mpa: made_mpa }, results)
   }
 }
+
+// This is why the report of one failure only has to read the results that are related to it, from
+// the days between it and the goods.
+pub proof fn results_in_between_are_enough(
+  failure: Tested,
+  goods: Goods,
+  around: [Tested],
+  all: [Tested],
+) {
+  require every tested in around { all.has(tested) }
+  require every tested in all {
+    (start, day, end) = (goods.batch.made_on, tested.batch.made_on, failure.batch.made_on)
+    if is_related(tested.batch, failure.batch) and (start <= day <= end or end <= day <= start) {
+      around.has(tested)
+    }
+  }
+
+  claim holds(failure, goods, around) == holds(failure, goods, all)
+}

@@ -116,11 +116,6 @@ pub fn Nearest.to(self, batch: Origin) -> [Tested] {
   @by_batch.get(batch.id) else panic("its results were asked for")
 }
 
-// Each result that's nearest to any of the batches, once.
-pub fn Nearest.all(self) -> List<Tested> {
-  Set.of(@by_batch.values().flat_map(near => near)).keys()
-}
-
 data Neighbor is Row { near_id: Int, tested: Tested }
 
 // For each batch, finds the nearest tested one on each side along each link, and the first from it
