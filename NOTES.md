@@ -1,8 +1,5 @@
 # Notes
 
-## Open questions
-- **What should a correction do when some of the load has already been returned or regraded at the wrong site?** The ticket lets any shipment be corrected. But a return or a regrade names a site and not a shipment, and is final, so moving the load could leave its old site with less than none, and let the same blocks come back twice (rule 10). For now, just those corrections get 409 `not_at_site`. The manager can regrade the blocks back, correct the load, and regrade them at the right site. There's no such way round a return, so that load stays at the wrong site in the reports.
-
 ## Rules that must always hold
 1. No block ships before its batch has cured enough and is covered by a passing test.
 2. A failed test holds every related batch back to the last passing one, and nothing that's held ships.

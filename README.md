@@ -71,6 +71,8 @@ A supplier's docket, a grade's name and a customer's site are each recorded once
 
 The reports of holds, of doubts and of a site's blocks have no pages. With 8,000 batches and 350,000 lots at sites, the report of doubts took under a second, or about 4 s and 22 MB when every lot was in doubt. The report of holds took 0.1 s for one failure, or 5 s and 27 MB when every lot was held. A site with 5,000 pallets took 0.6 s.
 
+A load can't be corrected once its old site no longer has it, since a return or a regrade names a site and not a shipment. The manager can regrade the blocks back, correct the load, and regrade them at the right site. There's no such way round a return, so that load stays at the wrong site in the reports.
+
 A slip in a batch's day can't be caught if it's within those three days, so a worker's batch can count as up to three days older than it is. Nor can a slip of the manager's, of any size.
 
 ## What's proved, and what's tested
