@@ -24,7 +24,8 @@ def call(method, path, body=None, port=PORTS[0]):
     )
     try:
         with urllib.request.urlopen(request, timeout=60) as reply:
-            return reply.status, json.loads(reply.read()) if path != "/healthz" else None
+            has_json = path != "/healthz" and reply.status != 204
+            return reply.status, json.loads(reply.read()) if has_json else None
     except urllib.error.HTTPError as refusal:
         return refusal.code, refusal.read()
 
@@ -148,6 +149,53 @@ def check_recall(singles, largest):
     }
 
 
+def check_crossed_loads():
+    """Ten of the largest loads go at once, and come back, and each starts at another pallet."""
+    grade = ok("POST", "/grades", {"name": "crossed", "min_mpa": 7})["id"]
+    delivery = {"supplier": "Acme", "docket": "B1", "kilograms": 1, "delivered_on": "2000-01-01"}
+    batch = {
+        "made_on": "2000-01-01", "grade_id": grade, "pallets": [{"blocks": 100, "location": "a"}] * 500,
+        "cement_delivery_id": ok("POST", "/cement-deliveries", delivery)["id"],
+    }
+    unused, used = ok("POST", "/batches", batch), ok("POST", "/batches", batch)
+    pallet_ids = [pallet["id"] for pallet in used["pallets"]]
+    test = ok("POST", "/tests", {"pallet_id": pallet_ids[-1], "strengths_mpa": [500] * 100})
+
+    def send(i, path, record, blocks):
+        ids = pallet_ids[10 * i:100] + pallet_ids[:10 * i]
+        lines = [{"pallet_id": each, "grade_id": grade, **blocks} for each in ids]
+        status, reply = call("POST", path, {"site_id": 1, "lines": lines, **record}, PORTS[i % 2])
+        assert status == 201 and reply["lines"] == lines, (status, reply)
+
+    with ThreadPoolExecutor(10) as pool:
+        list(pool.map(lambda i: send(i, "/shipments", {}, {"blocks": 2}), range(10)))
+        list(pool.map(lambda i: send(i, "/returns", {"reason": "a"}, {"sound": 1, "broken": 0}), range(10)))
+
+    check_corrected_result(test["id"], used["id"], unused["id"])
+
+
+def check_corrected_result(test_id, used, unused):
+    """The test crushed all 100 of its pallet, and covers the unused batch, of the same day."""
+    def correct(i):
+        body = {"strengths_mpa": [5] * 100, "reason": LONGEST_NAME}
+        return call("POST", f"/tests/{test_id}/correction", body, PORTS[i % 2])
+
+    with ThreadPoolExecutor(8) as pool:
+        replies = sorted(pool.map(correct, range(8)), key=lambda reply: reply[0])
+    assert [status for status, _ in replies] == [201] + [409] * 7, replies
+    assert {json.loads(refusal)["code"] for _, refusal in replies[1:]} == {"corrected"}
+    assert ok("GET", f"/batches/{used}")["blocks"] == {
+        "made": 50_000, "in_stock": 48_900, "shipped": 1000, "tested": 100, "broken": 0,
+    }
+    holds = ok("GET", f"/holds?failed_batch={used}")
+    assert (holds["in_yard"], holds["at_sites"]) == (98_900, 1000)
+
+    status, refusal = call("DELETE", f"/batches/{unused}")
+    assert (status, json.loads(refusal)["code"]) == (409, "held")
+    ok("POST", f"/tests/{replies[0][1]['id']}/void", {"reason": "faulty press"})
+    assert call("DELETE", f"/batches/{unused}")[0] == 204
+
+
 def check_longest_curing():
     """Every day since 2000 was too cold, so each batch has all of them to look up in the table."""
     first = datetime.date(2000, 1, 1)
@@ -165,7 +213,7 @@ def check_longest_curing():
     for _ in range(500):
         ok("POST", "/batches", batch)
 
-    assert ok("GET", "/stock")["in_stock"][1]["curing"] == 500
+    assert [each["curing"] for each in ok("GET", "/stock")["in_stock"] if each["grade_id"] == slow] == [500]
     assert [batch["status"] for batch in ok("GET", "/batches")["items"]] == ["curing"] * 100
 
 
@@ -177,6 +225,7 @@ try:
     for port in PORTS:
         wait_until_up(port)
     check()
+    check_crossed_loads()
     check_longest_curing()
 finally:
     for server in servers:

@@ -155,6 +155,14 @@ def check_recall():
     assert report("/holds?failed_batch=1")["batch_ids"][-2:] == [BATCHES - 7, BATCHES - 3]
 
 
+def check_corrected_results():
+    """Every tenth delivery's four void tests are corrected to failures, which each reach all years."""
+    for first in range(1, BATCHES // 10, 40):
+        for test_id in range(first, first + 4):
+            call("POST", f"/tests/{test_id}/correction", {"strengths_mpa": [5], "reason": "lab sheet"})
+    assert report("/holds?failed_batch=37")["batch_ids"] == sorted({*range(1, 41), *range(1, BATCHES, 4)})
+
+
 def check_correction():
     """The third shipment ever sent was all of pallet 3, to site 4."""
     call("PUT", "/shipments/3/site", {"site_id": SITES + 1, "reason": "wrong job"})
@@ -173,6 +181,7 @@ try:
     wait_until_up()
     check()
     check_recall()
+    check_corrected_results()
     check_correction()
 finally:
     server.terminate()
