@@ -48,7 +48,7 @@
 - The order of a request's lines makes no difference to whether it's accepted or how long it takes. They show in the order sent.
 - Returns and regrades are final, and so is a shipment, apart from its site. A shipment still shows what was sent after its blocks have come back.
 - A corrected shipment counts wholly as sent to its new site, at the grades that it was shipped as, whatever its age or its blocks' status. It keeps its time and its place in the list, and can be corrected again, even back. Naming the site that it already has is 409 `same_site`.
-- A correction moves no return or regrade. The old site has to have as many of each pallet and grade as the shipment's lines add up to, whichever loads they came on, or it's 409 `not_at_site`.
+- Correcting a shipment's site moves no return or regrade. The old site has to have as many of each pallet and grade as the shipment's lines add up to, whichever loads they came on, or it's 409 `not_at_site`.
 - Blocks can be returned whatever their status, and come off their pallet's `shipped`. Broken ones, which include those dumped at the site, count as broken. Sound ones go back into that pallet's stock, at its location, even if it was empty, and take their batch's present grade and status.
 - A regrade is to the grade that the batch was made to, or a weaker one than that, and never to the grade that the blocks already have. It changes no count and no other blocks, and clears nothing by itself: the blocks are judged afresh at the new grade.
 - A line of a return or a regrade names the grade that the site now has the blocks as. The lines together can't name more than the site has of a pallet and grade, and a request is saved whole or not at all.
