@@ -3,14 +3,15 @@ import tasks
 import server/scenarios { wait }
 import ./history { History }
 import ./quality_rules
-import ./recall {
-  Back, Kept, counts_of, enter_the_failure, give_back, held, in_doubt, regrade_at, scrap_batch,
-  with_sixty_shipped,
+import ./lookups { counts_of, held, in_doubt, statuses }
+import ./requests {
+  Back, Kept, crush, give_back, post_batch, post_breakage, post_move, put_temperature, regrade_at,
+  scrap_batch, send, set_grade, void_result,
 }
 import ./yard {
-  add_grades_and_cement, add_person, curing_table, crush, heavy, light, manager, open_site, send,
-  set_grade, standard, post_batch, record_temperatures, statuses, test_keys, with_server, with_yard,
-  make_batch, with_warm_yard,
+  add_grades_and_cement, add_person, curing_table, enter_the_failure, heavy, light, make_batch,
+  manager, open_site, record_temperatures, standard, test_keys, with_server, with_sixty_shipped,
+  with_warm_yard, with_yard,
 }
 import ./quality
 
@@ -101,7 +102,7 @@ test "a batch is ready once it's both cured and covered, on the day that was pre
 
     _ = crush(yard.tester, 2, "8")
     expect yard.worker.get("/batches/1").text_at("can_ship_on") == "2027-03-02"
-    _ = yard.worker.put("/temperatures/2027-03-01", `{"celsius":15}`)
+    _ = put_temperature(yard.worker, "2027-03-01", celsius: 15)
     expect statuses() == "curing curing"
 
     wait(15h)
@@ -135,7 +136,7 @@ test "a failure holds back to the last pass, and only voiding it clears its own 
     for pallet_id in [3, 5] { _ = crush(yard.tester, pallet_id, "8") }
     expect statuses() == "ready ready ready held held"
 
-    _ = manager().post("/tests/{failure}/void", `{"reason":"the press was faulty"}`)
+    _ = void_result(manager(), failure)
     expect statuses() == "ready ready ready ready ready"
   })
 }
@@ -166,7 +167,7 @@ test "batches are listed newest first, a page at a time" {
     expect yard.worker.get("/batches").int_at("items.size") == 0
     expect yard.worker.get("/batches/1").status() == 404
     for day in 10..13 { _ = post_batch(manager(), "2027-02-{day}") }
-    _ = yard.worker.post("/pallets/2/breakages", `{"blocks":100}`)
+    _ = post_breakage(yard.worker, 2, blocks: 100)
 
     first = yard.worker.get("/batches?in_stock=true&limit=1")
     second = yard.worker.get("/batches?in_stock=true&after={first.text_at("next")}")
@@ -180,7 +181,7 @@ test "a downgrade releases blocks at a strength that the tests reached, and chan
     record_temperatures(12, 15, celsius: 20)
     for day in [10, 11] { _ = post_batch(manager(), "2027-02-{day}") }
     _ = crush(yard.tester, 2, "5")
-    _ = yard.worker.post("/pallets/2/breakages", `{"blocks":4}`)
+    _ = post_breakage(yard.worker, 2, blocks: 4)
     before = yard.worker.get("/batches/2").json_at("blocks")
 
     expect set_grade(yard.tester, 2, light).status() == 403
@@ -212,7 +213,7 @@ test "a downgrade can't raise a grade, or release what's too weak or untested" {
 test "the manager can remove a mistaken batch, until any of its blocks have gone" {
   with_yard(yard => {
     for day in [10, 11] { _ = post_batch(manager(), "2027-02-{day}") }
-    _ = yard.worker.post("/pallets/1/moves", `{"to":"kiln"}`)
+    _ = post_move(yard.worker, 1, to: "kiln")
     _ = crush(yard.tester, 2, "5")
 
     expect yard.tester.delete("/batches/1").status() == 403
@@ -240,7 +241,7 @@ test "a held batch can't be removed while its day has a later one, even after a 
     expect set_grade(manager(), 2, light).text_at("status") == "ready"
     expect manager().delete("/batches/2").text_at("code") == "held"
 
-    _ = manager().post("/tests/1/void", `{"reason":"mistyped"}`)
+    _ = void_result(manager(), 1)
     expect manager().delete("/batches/2").status() == 204
   })
 }

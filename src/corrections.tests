@@ -1,11 +1,14 @@
 import keys
 import tasks
 import server/scenarios { Reply, anonymous, move_clock }
-import ./recall {
-  Back, Kept, rebook, counts_of, enter_the_failure, give_back, held, in_doubt, lines_at, regrade_at,
+import ./lookups { counts_of, held, in_doubt, lines_at }
+import ./requests {
+  Back, Kept, Sent, give_back, rebook, regrade_at, send_load, set_grade, void_result,
+}
+import ./yard {
+  Yard, add_person, enter_the_failure, light, manager, open_site, standard, test_keys,
   with_sixty_shipped,
 }
-import ./yard { Yard, add_person, light, manager, open_site, set_grade, standard, test_keys }
 
 with scenarios, Keys, keys.KeyChecks = test_keys()
 
@@ -73,7 +76,7 @@ test "the report of holds follows a correction" {
 
 test "the report of doubts follows a correction, however old the shipment is" {
   with_three_sites(_ => {
-    _ = manager().post("/tests/1/void", `{"reason":"wrong batch"}`)
+    _ = void_result(manager(), 1)
     move_clock(24h * 400)
     expect rebook(manager(), 1, site: 3).status() == 200
     expect in_doubt() == 60
@@ -100,14 +103,7 @@ test "corrected blocks keep the grade that they were shipped as" {
 
 test "all of a shipment's lines move, and can be moved back" {
   with_three_sites(yard => {
-    _ = yard.worker.post(
-      "/shipments",
-      """
-        \{"site_id": 1, "lines": [
-          \{"pallet_id": 1, "grade_id": 1, "blocks": 5}, \{"pallet_id": 2, "grade_id": 1, "blocks": 7}]}
-        """,
-    )
-
+    _ = send_load(yard.worker, 1, [Sent { blocks: 5 }, Sent { pallet_id: 2, blocks: 7 }])
     expect rebook(manager(), 4, site: 3).status() == 200
     expect lines_at(3) == ["5 of pallet 1 as grade 1, ready", "7 of pallet 2 as grade 1, ready"]
     expect lines_at(1) == ["50 of pallet 1 as grade 1, ready"]
@@ -160,8 +156,8 @@ test "blocks that have come back can't be moved to another site, and come back a
 
 test "the old site needs what a shipment's lines of one pallet add up to" {
   with_three_sites(yard => {
-    line = `{"pallet_id":2,"grade_id":1,"blocks":5}`
-    _ = yard.worker.post("/shipments", "\{\"site_id\":3,\"lines\":[{line},{line}]}")
+    line = Sent { pallet_id: 2, blocks: 5 }
+    _ = send_load(yard.worker, 3, [line, line])
     _ = give_back(yard.worker, 3, [Back { pallet_id: 2, sound: 1 }])
     expect rebook(manager(), 4, site: 1).text_at("code") == "not_at_site"
   })

@@ -3,11 +3,12 @@ import sql
 import server/scenarios
 import server/test_db
 import ./main
-import ./recall { Back, Kept, counts_of, give_back, lines_at, rebook, regrade_at }
-import ./yard {
-  correct_result, crush, light, manager, open_site, post_batch, record_temperatures, send,
-  test_keys, with_yard,
+import ./lookups { counts_of, lines_at }
+import ./requests {
+  Back, Kept, correct_result, crush, give_back, post_batch, post_breakage, post_delivery, rebook,
+  regrade_at, send, void_result,
 }
+import ./yard { light, manager, open_site, record_temperatures, test_keys, with_yard }
 
 with scenarios, Keys, keys.KeyChecks = test_keys()
 
@@ -62,9 +63,7 @@ fn with_used_pallets(scene: fn()) {
     for _ in 0..2 { _ = post_batch(manager(), "2027-02-10", pallets: [50, 50]) }
     _ = crush(yard.tester, 1, "8")
     expect send(yard.worker, 1, 10).status() == 201
-    for id in [1, 2] {
-      _ = yard.worker.post("/pallets/{id}/breakages", `{"blocks":3}`)
-    }
+    for id in [1, 2] { _ = post_breakage(yard.worker, id, blocks: 3) }
 
     scene()
   })
@@ -132,7 +131,7 @@ test "the database refuses to rewrite a result, or what a batch was made from" {
       "update batch set weakest_mpa = case when id = 3 then 8 end",
     ])
 
-    expect manager().post("/tests/1/void", `{"reason":"mistyped"}`).status() == 200
+    expect void_result(manager(), 1).status() == 200
     expect_broken("result_is_only_voided", [
       "update strength_test set void_reason = null",
       "update batch set weakest_mpa = 8 where id = 1",
@@ -247,7 +246,7 @@ test "the database only takes a correction of a void test, once, and of the same
   with_used_pallets(() => {
     expect_broken("result_replaces_a_void_one", [correct_first])
 
-    expect manager().post("/tests/1/void", `{"reason":"mistyped"}`).status() == 200
+    expect void_result(manager(), 1).status() == 200
     expect_broken("result_replaces_a_void_one", [
       "insert into strength_test values (2, 1, array[8, 8], 8, 1, now(), 'a', 1)",
     ])
@@ -317,8 +316,7 @@ const twice_recorded: Sql = """
 
 test "records from before i and İ were one letter stay as they are" {
   test_db.run(main.main, Migrations.steps, inserts: [twice_recorded], () => {
-    delivery = `{"supplier":"çımsa","docket":"1","kilograms":9,"delivered_on":"2027-02-01"}`
-    expect manager().post("/cement-deliveries", delivery).text_at("code") == "docket_taken"
+    expect post_delivery(manager(), "1", "çımsa").text_at("code") == "docket_taken"
 
     listed = manager().get("/cement-deliveries")
     expect [0, 1].map(i => listed.text_at("items.{i}.supplier")) == ["ÇİMSA", "Çimsa"]

@@ -1,9 +1,9 @@
 import keys
 import tasks
 import server/scenarios { anonymous, wait }
+import ./requests { crush, post_batch, put_temperature, send, set_grade, void_result }
 import ./yard {
-  add_person, crush, curing_table, light, manager, post_batch, record_temperatures, send, set_grade,
-  test_keys, with_server,
+  add_person, curing_table, light, manager, record_temperatures, test_keys, with_server,
 }
 
 with scenarios, Keys, keys.KeyChecks = test_keys()
@@ -50,9 +50,7 @@ fn the_fifty(reason: Str) -> Text {
     + `"}]}]}`
 }
 
-fn void_the_pass() {
-  expect manager().post("/tests/1/void", `{"reason":"wrong batch"}`).status() == 200
-}
+fn void_the_pass() { expect void_result(manager(), 1).status() == 200 }
 
 test "blocks are in doubt from when their pass is voided until they have another" {
   with_fifty_shipped(() => {
@@ -99,7 +97,7 @@ test "a corrected temperature puts blocks in doubt until they have cured" {
     expect manager().get("/batches/1").json_at("cured_percent") == "85.00"
     expect report() == the_fifty("curing")
 
-    expect manager().put("/temperatures/2027-03-01", `{"celsius":16}`).status() == 200
+    expect put_temperature(manager(), "2027-03-01", celsius: 16).status() == 200
     expect report() == the_fifty("curing")
     wait(15h)
     expect report() == no_doubts
@@ -188,7 +186,7 @@ test "blocks that ship just as their pass is voided are either stopped or report
       tasks.map_index(3, i => {
         match i {
           0 => send(manager(), 1, 10)
-          1 => manager().post("/tests/1/void", `{"reason":"wrong batch"}`)
+          1 => void_result(manager(), 1)
           else => manager().get("/in-doubt")
         }
       })

@@ -3,7 +3,8 @@ import random
 import time { Date }
 import ./quality { Goods, Origin, Tested }
 import ./units { Strength }
-import ./yard { crush, light, manager, post_batch, set_grade, standard }
+import ./requests { crush, post_batch, set_grade }
+import ./yard { light, manager, standard }
 
 // These are the strengths of grades 1, 2 and 3.
 const grade_mpa: [Strength; 3] = [7, 3.5, 10]

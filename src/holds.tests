@@ -5,9 +5,10 @@ import server/scenarios
 import server/test_db
 import ./history { History }
 import ./quality_rules
+import ./requests { crush, post_batch, post_move, send, set_grade }
 import ./yard {
-  Yard, crush, heavy, light, manager, open_site, post_batch, record_temperatures, send, set_grade,
-  make_batch, standard, test_keys, with_warm_yard, with_yard,
+  Yard, heavy, light, make_batch, manager, open_site, record_temperatures, standard, test_keys,
+  with_warm_yard, with_yard,
 }
 
 with scenarios, Keys, keys.KeyChecks = test_keys()
@@ -34,7 +35,7 @@ const nothing_held = `{"in_yard":0,"at_sites":0,"batch_ids":[],"pallets":[],"sit
 
 test "the report has the held blocks on each pallet and at each site" {
   with_late_failure(yard => {
-    _ = yard.worker.post("/pallets/2/moves", `{"to":"quarantine"}`)
+    _ = post_move(yard.worker, 2, to: "quarantine")
     report = manager().get("/holds")
     expect report.int_at("in_yard") == 50 + 98 and report.int_at("at_sites") == 50
     expect report.json_at("batch_ids") == "[2,3]"

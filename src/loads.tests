@@ -3,9 +3,11 @@ import json
 import keys
 import tasks
 import server/scenarios { Reply, checkpoint }
-import ./recall { Back, Kept, counts_of, give_back, regrade_at, scrap_batch }
-import ./shipments { Line }
-import ./yard { crush, light, make_batch, manager, test_keys, with_warm_yard }
+import ./lookups { counts_of }
+import ./requests {
+  Back, Kept, Sent, crush, give_back, post_move, regrade_at, scrap_batch, send_load,
+}
+import ./yard { light, make_batch, manager, test_keys, with_warm_yard }
 
 with scenarios, Keys, keys.KeyChecks = test_keys()
 
@@ -18,10 +20,6 @@ fn with_ten_pallets(scene: fn()) {
   })
 }
 
-fn ship(lines: [Line]) -> Reply {
-  manager().post("/shipments", json.object().put("site_id", 1).put("lines", lines).finish())
-}
-
 // A deadlock stalls its requests for a second of real time, which a scene's clock doesn't count.
 fn send_together(count: Size, send: fn(Int) -> Reply) -> List<Reply> {
   since = checkpoint()
@@ -32,10 +30,10 @@ fn send_together(count: Size, send: fn(Int) -> Reply) -> List<Reply> {
 
 test "ten loads that each start at another pallet all go at once, and all come back" {
   orders = List.filled_by(10, first => List.filled_by(10, i => (first + i) % 10 + 1))
-  loads = orders.map(ids => ids.map(pallet_id => Line { pallet_id, grade_id: 1, blocks: 2 }))
+  loads = orders.map(ids => ids.map(pallet_id => Sent { pallet_id, blocks: 2 }))
   backs = orders.map(ids => ids.map(pallet_id => Back { pallet_id, sound: 1 }))
   with_ten_pallets(() => {
-    for i, reply in send_together(10, i => ship(loads[i])) {
+    for i, reply in send_together(10, i => send_load(manager(), 1, loads[i])) {
       expect reply.status() == 201 and reply.json_at("lines") == json.encode(loads[i])
       expect manager().get("/shipments").contains(reply.body)
     }
@@ -57,12 +55,12 @@ fn with_three_batches(scene: fn()) {
   with_warm_yard(_ => {
     for days_ago in [9, 8, 7] { make_batch(days_ago, pallets: [88; 3]) }
     for pallet_id in [6, 9] { _ = crush(manager(), pallet_id, "8.0") }
-    sent = ship(List.filled_by(6, i => Line { pallet_id: 4 + i, grade_id: 1, blocks: 20 }))
-    expect sent.status() == 201
+    lines = List.filled_by(6, i => Sent { pallet_id: 4 + i, blocks: 20 })
+    expect send_load(manager(), 1, lines).status() == 201
     _ = crush(manager(), 9, "5.0")
 
     // Postgres now stores this pallet after the others.
-    _ = manager().post("/pallets/1/moves", `{"to":"gate"}`)
+    _ = post_move(manager(), 1, to: "gate")
     scene()
   })
 }
@@ -85,7 +83,8 @@ fn Request.send(self) -> Reply {
   var ids = List.filled_by(3, i => 3 * @kind.batch - 2 + (@first + i) % 3)
   if @is_reversed { ids.reverse() }
   match @kind {
-    :ship | :ship_unused => ship(ids.map(pallet_id => Line { pallet_id, grade_id: 1, blocks: 1 }))
+    :ship | :ship_unused =>
+      send_load(manager(), 1, ids.map(pallet_id => Sent { pallet_id, blocks: 1 }))
     :take_back | :take_back_held => {
       give_back(manager(), 1, ids.map(pallet_id => Back { pallet_id, broken: 1 }))
     }

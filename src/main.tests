@@ -3,8 +3,14 @@ import server/access_test { Customer }
 import server/request_search
 import server/scenarios { anonymous }
 import server/test_db
-import ./recall
-import ./yard { add_person, manager, test_keys, with_server }
+import ./requests {
+  Back, Kept, correct_result, crush, give_back, post_batch, post_grade, post_move, rebook,
+  regrade_at, scrap_batch, send, set_grade,
+}
+import ./yard {
+  add_person, curing_table, heavy, light, manager, open_site, record_temperatures, test_keys,
+  with_server, with_yard,
+}
 
 with scenarios, Keys, KeyChecks = test_keys()
 
@@ -20,12 +26,11 @@ test "only the manager hands out tokens, and a new token ends the last one" {
 
 test "the manager adds grades, each with its own name and some strength" {
   with_server(() => {
-    grade = `{"name":"7N","min_mpa":7.3}`
-    expect add_person("tess", :tester).post("/grades", grade).status() == 403
-    expect manager().post("/grades", grade).body == `{"id":1,"name":"7N","min_mpa":7.30}`
-    expect manager().post("/grades", grade).text_at("code") == "name_taken"
-    expect manager().post("/grades", `{"name":"0N","min_mpa":0}`).status() == 400
-    expect manager().post("/grades", `{"name":" ","min_mpa":1}`).status() == 400
+    expect post_grade(add_person("tess", :tester), "7N", "7.3").status() == 403
+    expect post_grade(manager(), "7N", "7.3").body == `{"id":1,"name":"7N","min_mpa":7.30}`
+    expect post_grade(manager(), "7N", "7.3").text_at("code") == "name_taken"
+    expect post_grade(manager(), "0N", "0").status() == 400
+    expect post_grade(manager(), " ", "1").status() == 400
     expect manager().get("/grades").int_at("items.size") == 1
   })
 }
@@ -38,8 +43,8 @@ test "the manager can look up whose account is whose" {
 }
 
 fn with_one_yard(scene: fn()) {
-  yard.with_yard(_ => {
-    yard.record_temperatures(11, 14, celsius: 20)
+  with_yard(_ => {
+    record_temperatures(11, 14, celsius: 20)
     scene()
   })
 }
@@ -47,25 +52,25 @@ fn with_one_yard(scene: fn()) {
 // Everyone shares the one yard, so each "customer" is just a shift, with some work of its own.
 fn set_up_shift(name: Str) -> Customer {
   (worker, tester) = (add_person("{name} worker", :worker), add_person("{name} tester", :tester))
-  _ = manager().put("/curing-table", yard.curing_table)
-  yard.open_site(name)
-  pallet_id = yard.post_batch(manager(), "2027-02-10", pallets: [9]).int_at("pallets.0.id")
-  _ = yard.crush(tester, pallet_id, "8")
-  _ = yard.send(worker, pallet_id, 2)
-  shipment_id = yard.send(worker, pallet_id, 4).int_at("id")
-  yard.open_site("{name} annex")
-  for site in [2, 1] { _ = recall.rebook(manager(), shipment_id, site) }
-  _ = recall.give_back(worker, 1, [recall.Back { pallet_id, sound: 1 }])
-  _ = recall.regrade_at(manager(), 1, yard.light, [recall.Kept { pallet_id, blocks: 1 }])
-  _ = worker.post("/pallets/{pallet_id}/moves", `{"to":"gate"}`)
-  _ = yard.set_grade(manager(), yard.post_batch(worker, "2027-02-26").int_at("id"), yard.light)
+  _ = manager().put("/curing-table", curing_table)
+  open_site(name)
+  pallet_id = post_batch(manager(), "2027-02-10", pallets: [9]).int_at("pallets.0.id")
+  _ = crush(tester, pallet_id, "8")
+  _ = send(worker, pallet_id, 2)
+  shipment_id = send(worker, pallet_id, 4).int_at("id")
+  open_site("{name} annex")
+  for site in [2, 1] { _ = rebook(manager(), shipment_id, site) }
+  _ = give_back(worker, 1, [Back { pallet_id, sound: 1 }])
+  _ = regrade_at(manager(), 1, light, [Kept { pallet_id, blocks: 1 }])
+  _ = post_move(worker, pallet_id, to: "gate")
+  _ = set_grade(manager(), post_batch(worker, "2027-02-26").int_at("id"), light)
 
   // One held batch is scrapped, and another is left for the tests to try.
-  failed = yard.post_batch(worker, "2027-02-27", yard.heavy, cement: 2, pallets: [3])
-  mistyped = yard.crush(tester, failed.int_at("pallets.0.id"), "11")
-  _ = yard.correct_result(manager(), mistyped.int_at("id"), "1")
-  _ = recall.scrap_batch(manager(), failed.int_at("id"), 2)
-  _ = yard.post_batch(worker, "2027-02-27", yard.heavy, cement: 2, pallets: [2])
+  failed = post_batch(worker, "2027-02-27", heavy, cement: 2, pallets: [3])
+  mistyped = crush(tester, failed.int_at("pallets.0.id"), "11")
+  _ = correct_result(manager(), mistyped.int_at("id"), "1")
+  _ = scrap_batch(manager(), failed.int_at("id"), 2)
+  _ = post_batch(worker, "2027-02-27", heavy, cement: 2, pallets: [2])
 
   Customer {
     people: [manager(), tester, worker],

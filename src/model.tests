@@ -4,10 +4,11 @@ import json { Json }
 import keys
 import time { Date }
 import server/scenarios { Reply, TestClient, move_clock }
-import ./recall { Back, Kept, give_back, rebook, regrade_at, scrap_batch }
-import ./yard {
-  correct_result, crush, manager, open_site, post_batch, set_grade, test_keys, with_yard,
+import ./requests {
+  Back, Kept, correct_result, crush, give_back, post_batch, rebook, regrade_at, scrap_batch,
+  set_grade, void_result,
 }
+import ./yard { manager, open_site, test_keys, with_yard }
 
 with scenarios, Keys, keys.KeyChecks = test_keys()
 
@@ -495,7 +496,7 @@ fn Model.act(edit self, action: Action) {
     }
     :test_one(pallet_id, sample) => @test_one(pallet_id, sample)
     :void(id) => {
-      voided = outcome(manager().post("/tests/{id}/void", `{"reason":"mistyped"}`), 200)
+      voided = outcome(void_result(manager(), id, "mistyped"), 200)
       edit result = @results.get(id - 1) else {
         expect voided == "missing"
         return

@@ -1,16 +1,17 @@
 import keys
 import tasks
 import server/scenarios
-import ./yard { manager, post_batch, test_keys, with_yard }
+import ./requests { post_batch, post_breakage, post_move }
+import ./yard { manager, test_keys, with_yard }
 
 with scenarios, Keys, keys.KeyChecks = test_keys()
 
 test "a pallet's moves are kept, newest first" {
   with_yard(yard => {
     _ = post_batch(manager(), "2027-02-20")
-    expect yard.worker.post("/pallets/1/moves", `{"to":"kiln"}`).text_at("location") == "kiln"
-    expect yard.worker.post("/pallets/1/moves", `{"to":"gate"}`).int_at("blocks.in_stock") == 100
-    expect yard.worker.post("/pallets/2/moves", `{"to":"gate"}`).status() == 404
+    expect post_move(yard.worker, 1, to: "kiln").text_at("location") == "kiln"
+    expect post_move(yard.worker, 1, to: "gate").int_at("blocks.in_stock") == 100
+    expect post_move(yard.worker, 2, to: "gate").status() == 404
     expect yard.worker.get("/pallets?location=gate").int_at("items.size") == 1
 
     moves = yard.worker.get("/pallets/1/moves")
@@ -23,13 +24,12 @@ test "a pallet's moves are kept, newest first" {
 test "broken blocks leave the stock, until the pallet is empty" {
   with_yard(yard => {
     _ = post_batch(manager(), "2027-02-20")
-    expect yard.worker.post("/pallets/1/breakages", `{"blocks":3}`).json_at("blocks")
+    expect post_breakage(yard.worker, 1, blocks: 3).json_at("blocks")
       == `{"made":100,"in_stock":97,"shipped":0,"tested":0,"broken":3}`
-    expect yard.worker.post("/pallets/1/breakages", `{"blocks":-3}`).status() == 400
-    expect yard.worker.post("/pallets/1/breakages", `{"blocks":98}`).text_at("code")
-      == "too_few_blocks"
-    expect yard.worker.post("/pallets/1/breakages", `{"blocks":97}`).status() == 200
-    expect yard.worker.post("/pallets/1/moves", `{"to":"gate"}`).text_at("code") == "empty"
+    expect post_breakage(yard.worker, 1, blocks: -3).status() == 400
+    expect post_breakage(yard.worker, 1, blocks: 98).text_at("code") == "too_few_blocks"
+    expect post_breakage(yard.worker, 1, blocks: 97).status() == 200
+    expect post_move(yard.worker, 1, to: "gate").text_at("code") == "empty"
     expect yard.worker.get("/pallets?in_stock=true").int_at("items.size") == 0
   })
 }
@@ -37,9 +37,7 @@ test "broken blocks leave the stock, until the pallet is empty" {
 test "workers who take from one pallet at once can't take more than it has" {
   with_yard(yard => {
     _ = post_batch(manager(), "2027-02-20")
-    statuses = tasks.map_index(3, _ => {
-      yard.worker.post("/pallets/1/breakages", `{"blocks":40}`).status()
-    })
+    statuses = tasks.map_index(3, _ => { post_breakage(yard.worker, 1, blocks: 40).status() })
 
     expect statuses.sorted() == [200, 200, 409]
     expect yard.worker.get("/pallets").int_at("items.0.blocks.in_stock") == 20

@@ -1,11 +1,11 @@
 import keys
 import tasks
 import server/scenarios
-import ./recall {
-  Back, Kept, counts_of, enter_the_failure, give_back, held, in_doubt, lines_at, regrade_at,
-  with_sixty_shipped,
+import ./lookups { counts_of, held, in_doubt, lines_at }
+import ./requests {
+  Back, Kept, crush, give_back, post_grade, regrade_at, send, set_grade, void_result,
 }
-import ./yard { crush, heavy, light, manager, send, set_grade, standard, test_keys }
+import ./yard { enter_the_failure, heavy, light, manager, standard, test_keys, with_sixty_shipped }
 
 with scenarios, Keys, keys.KeyChecks = test_keys()
 
@@ -38,7 +38,7 @@ test "only the manager regrades, to no more than was made, and can undo it" {
   with_sixty_shipped(yard => {
     enter_the_failure()
     expect regrade_at(yard.tester, 1, light, [twenty]).status() == 403
-    _ = manager().post("/grades", `{"name":"7N fair faced","min_mpa":7.3}`)
+    _ = post_grade(manager(), "7N fair faced", "7.3")
     for (grade, code) in [
       (heavy, "not_a_lower_grade"),
       (4, "not_a_lower_grade"),
@@ -87,7 +87,7 @@ test "a regrade is saved whole or not at all" {
 test "a regrade clears no doubt, though testing blocks that came back can" {
   with_sixty_shipped(yard => {
     _ = send(yard.worker, 1, 28, site: 2)
-    _ = manager().post("/tests/1/void", `{"reason":"wrong batch"}`)
+    _ = void_result(manager(), 1)
     expect regrade_at(manager(), 2, light, [Kept { blocks: 10 }]).status() == 201
     expect in_doubt() == 88
     expect manager().get("/in-doubt").json_at("sites.1.lots")

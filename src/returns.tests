@@ -1,10 +1,9 @@
 import keys
 import tasks
 import server/scenarios { anonymous }
-import ./recall {
-  Back, counts_of, enter_the_failure, held, in_doubt, lines_at, give_back, with_sixty_shipped,
-}
-import ./yard { crush, light, manager, send, set_grade, test_keys }
+import ./lookups { counts_of, held, in_doubt, lines_at }
+import ./requests { Back, crush, give_back, post_move, send, set_grade, void_result }
+import ./yard { enter_the_failure, light, manager, test_keys, with_sixty_shipped }
 
 with scenarios, Keys, keys.KeyChecks = test_keys()
 
@@ -142,9 +141,9 @@ test "sound blocks take their batch's present grade" {
 
 test "blocks in doubt can come back to an empty pallet, and be moved and tested there" {
   with_sixty_shipped(yard => {
-    _ = yard.worker.post("/pallets/1/moves", `{"to":"gate"}`)
+    _ = post_move(yard.worker, 1, to: "gate")
     _ = send(yard.worker, 1, 28, site: 2)
-    _ = manager().post("/tests/1/void", `{"reason":"wrong batch"}`)
+    _ = void_result(manager(), 1)
     expect in_doubt() == 88
 
     _ = give_back(yard.worker, 1, [Back { sound: 3 }])
@@ -153,7 +152,7 @@ test "blocks in doubt can come back to an empty pallet, and be moved and tested 
     expect manager().get("/in-doubt").int_at("sites.size") == 1
 
     expect yard.worker.get("/pallets?location=gate&in_stock=true").int_at("items.size") == 1
-    expect yard.worker.post("/pallets/1/moves", `{"to":"lab"}`).status() == 200
+    expect post_move(yard.worker, 1, to: "lab").status() == 200
     expect crush(yard.tester, 1, "8.0, 8.0, 8.0").status() == 201
     expect in_doubt() == 0
   })

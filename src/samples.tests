@@ -1,11 +1,9 @@
 import keys
 import tasks
 import server/scenarios { anonymous, move_clock }
-import ./recall { counts_of, held }
-import ./yard {
-  Yard, add_person, correct_result, crush, make_batch, manager, post_batch, send, statuses,
-  test_keys, with_warm_yard, with_yard,
-}
+import ./lookups { counts_of, held, statuses }
+import ./requests { correct_result, crush, post_batch, send, void_result }
+import ./yard { Yard, add_person, make_batch, manager, test_keys, with_warm_yard, with_yard }
 
 with scenarios, Keys, keys.KeyChecks = test_keys()
 
@@ -30,11 +28,10 @@ test "only the manager voids a test, and its blocks stay gone" {
   with_yard(yard => {
     _ = post_batch(manager(), "2027-02-20")
     _ = crush(yard.tester, 1, "0.8")
-    void = `{"reason":"mistyped"}`
-    expect yard.tester.post("/tests/1/void", void).status() == 403
-    expect manager().post("/tests/1/void", void).text_at("void_reason") == "mistyped"
-    expect manager().post("/tests/1/void", void).text_at("code") == "void"
-    expect manager().post("/tests/2/void", void).status() == 404
+    expect void_result(yard.tester, 1).status() == 403
+    expect void_result(manager(), 1, "mistyped").text_at("void_reason") == "mistyped"
+    expect void_result(manager(), 1).text_at("code") == "void"
+    expect void_result(manager(), 2).status() == 404
     expect yard.worker.get("/pallets").int_at("items.0.blocks.in_stock") == 99
   })
 }
@@ -50,7 +47,7 @@ test "a mistyped pass can be corrected once its batch has no stock, and its bloc
       expect send(yard.worker, pallet_id, blocks).status() == 201
     }
 
-    expect manager().post("/tests/1/void", `{"reason":"mistyped"}`).status() == 200
+    expect void_result(manager(), 1, "mistyped").status() == 200
     corrected = correct_result(manager(), 1, "5.1", "lab sheet")
     expect corrected.status() == 201
     expect corrected.int_at("pallet_id") == 2 and corrected.int_at("corrects") == 1
@@ -104,7 +101,7 @@ test "a correction is the manager's own test, and only it shows what it corrects
     voided = first.replace("}", `,"void_reason":"lab sheet"}`)
     expect yard.worker.get("/tests").json_at("items") == "[{corrected.body},{voided}]"
 
-    expect manager().post("/tests/2/void", `{"reason":"faulty press"}`).int_at("corrects") == 1
+    expect void_result(manager(), 2, "faulty press").int_at("corrects") == 1
     expect statuses() == "awaiting_test" and counts_of(1) == three_tested
     expect correct_result(manager(), 1, "8, 8, 8").text_at("code") == "corrected"
   })
@@ -140,7 +137,7 @@ test "a correction needs the manager, a test, as many strengths and a reason" {
 test "of corrections that race, just one is saved" {
   is_void = each(false, true)
   with_mistyped_result(_ => {
-    if is_void { _ = manager().post("/tests/1/void", `{"reason":"mistyped"}`) }
+    if is_void { _ = void_result(manager(), 1, "mistyped") }
     replies = simulate(only: [], () => {
       tasks.map_index(6, i => correct_result(manager(), 1, "8.{i}, 8, 8"))
     })
@@ -164,7 +161,7 @@ test "a test that's voided just as it's corrected keeps the first reason" {
           return correct_result(manager(), 1, "6.1, 8, 8", "lab sheet")
         }
 
-        manager().post("/tests/1/void", `{"reason":"mistyped"}`)
+        void_result(manager(), 1, "mistyped")
       })
     })
 

@@ -1,10 +1,8 @@
 import keys
 import tasks
 import server/scenarios
-import ./yard {
-  Yard, open_site, crush, heavy, manager, post_batch, record_temperatures, send, test_keys,
-  with_yard,
-}
+import ./requests { Sent, crush, post_batch, post_site, send, send_load }
+import ./yard { Yard, heavy, manager, open_site, record_temperatures, test_keys, with_yard }
 
 with scenarios, Keys, keys.KeyChecks = test_keys()
 
@@ -46,19 +44,17 @@ test "a shipment needs a site, the right grade and enough blocks" {
   })
 }
 
-fn sixty_and(pallet_id: Int, blocks: Int) -> Text {
-  first = Line { pallet_id: 1, grade_id: 1, blocks: 60 }
-  second = Line { pallet_id, grade_id: 1, blocks }
-  json.encode(NewShipment { site_id: 1, lines: [first, second] })
+fn sixty_and(pallet_id: Int, blocks: Int) -> List<Sent> {
+  [Sent { blocks: 60 }, Sent { pallet_id, blocks }]
 }
 
 test "a shipment goes whole or not at all" {
   with_stock(yard => {
-    expect yard.worker.post("/shipments", sixty_and(2, 1)).text_at("code") == "awaiting_test"
-    expect yard.worker.post("/shipments", sixty_and(1, 40)).text_at("code") == "too_few_blocks"
+    expect send_load(yard.worker, 1, sixty_and(2, 1)).text_at("code") == "awaiting_test"
+    expect send_load(yard.worker, 1, sixty_and(1, 40)).text_at("code") == "too_few_blocks"
     expect shipped(yard) == 0
 
-    sent = yard.worker.post("/shipments", sixty_and(1, 39))
+    sent = send_load(yard.worker, 1, sixty_and(1, 39))
     expect shipped(yard) == 99
     expect yard.worker.get("/shipments?site_id=1").json_at("items") == "[{sent.body}]"
     expect yard.worker.get("/shipments?site_id=2").int_at("items.size") == 0
@@ -68,7 +64,7 @@ test "a shipment goes whole or not at all" {
 test "a customer's site is recorded once" {
   with_yard(yard => {
     open_site("Quay")
-    expect yard.worker.post("/sites", `{"customer":"Byrne","name":"Quay"}`).status() == 409
+    expect post_site(yard.worker, "Quay").status() == 409
     expect yard.worker.get("/sites").int_at("items.size") == 1
   })
 }
@@ -77,7 +73,7 @@ test "a site isn't recorded again in capitals that are spelled differently" {
   with_yard(yard => {
     for (name, capitals) in [("Işık", "IŞIK"), ("Weiß", "WEISS")] {
       open_site(name)
-      refused = yard.worker.post("/sites", "\{\"customer\":\"Byrne\",\"name\":\"{capitals}\"}")
+      refused = post_site(yard.worker, capitals)
       expect refused.status() == 409 and refused.text_at("code") == "name_taken"
     }
   })

@@ -1,7 +1,8 @@
 import keys
 import server/scenarios { anonymous }
-import ./recall { enter_the_failure, lines_at, with_sixty_shipped }
-import ./yard { light, manager, open_site, send, set_grade, test_keys }
+import ./lookups { lines_at }
+import ./requests { put_temperature, send, set_grade, void_result }
+import ./yard { enter_the_failure, light, manager, open_site, test_keys, with_sixty_shipped }
 
 with scenarios, Keys, keys.KeyChecks = test_keys()
 
@@ -37,12 +38,12 @@ test "a site's lines are in order of pallet and grade, and each is judged at its
 
 test "a site's blocks can go back to awaiting a test, or to curing" {
   with_sixty_shipped(yard => {
-    _ = manager().post("/tests/1/void", `{"reason":"wrong batch"}`)
+    _ = void_result(manager(), 1)
     expect lines_at(1) == ["50 of pallet 1 as grade 1, awaiting_test"]
 
     // Any worker may set any past day's temperature.
     for day in 22..=25 {
-      expect yard.worker.put("/temperatures/2027-02-{day}", `{"celsius":6}`).status() == 200
+      expect put_temperature(yard.worker, "2027-02-{day}", celsius: 6).status() == 200
     }
 
     expect lines_at(1) == ["50 of pallet 1 as grade 1, curing"]

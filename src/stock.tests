@@ -1,9 +1,7 @@
 import keys
 import server/scenarios
-import ./yard {
-  crush, light, manager, open_site, post_batch, record_temperatures, send, set_grade, test_keys,
-  with_yard,
-}
+import ./requests { crush, post_batch, post_breakage, send, set_grade }
+import ./yard { light, manager, open_site, record_temperatures, test_keys, with_yard }
 
 with scenarios, Keys, keys.KeyChecks = test_keys()
 
@@ -17,7 +15,7 @@ test "the stock is split by grade and status, and a downgrade leaves the totals 
     _ = crush(yard.tester, 1, "5")
     _ = crush(yard.tester, 2, "8, 8")
     _ = send(yard.worker, 2, 30)
-    _ = yard.worker.post("/pallets/3/breakages", `{"blocks":4}`)
+    _ = post_breakage(yard.worker, 3, blocks: 4)
 
     totals = `{"made":500,"in_stock":463,"shipped":30,"tested":3,"broken":4}`
     before = manager().get("/stock")

@@ -1,4 +1,4 @@
-// What the scenes share: the server, its people, and a helper for each everyday request.
+// What the scenes share: the server, its people, and the yard that they start in.
 import json
 import keys { FakeKeys }
 import server/db { Schema }
@@ -7,6 +7,7 @@ import server/test_db
 import ./access { Role }
 import ./database
 import ./main
+import ./requests { crush, post_batch, post_site, put_temperature, send }
 
 const admin_token: Str = "the admin's token for tests"
 
@@ -65,65 +66,14 @@ pub fn with_yard(scene: fn(Yard)) {
   })
 }
 
-data NewPallet is json.Json { blocks: Int, location: Text }
-
-pub fn post_batch(
-  client: TestClient,
-  made_on: Str,
-  grade: Int = standard,
-  cement: Int = 1,
-  pallets: [Int] = [100],
-) -> Reply {
-  body = json.object()
-    .put("made_on", made_on)
-    .put("grade_id", grade)
-    .put("cement_delivery_id", cement)
-    .put("pallets", pallets.map(blocks => NewPallet { blocks, location: "bay 1" }))
-
-  client.post("/batches", body.finish())
-}
-
-// `strengths` is a list such as "7.5, 8".
-pub fn crush(client: TestClient, pallet_id: Int, strengths: Str) -> Reply {
-  client.post("/tests", "\{\"pallet_id\":{pallet_id},\"strengths_mpa\":[{strengths}]}")
-}
-
 // These are days of February 2027.
 pub fn record_temperatures(first: Int, last: Int, celsius: Int) {
   for day in first..=last {
-    path = "/temperatures/2027-02-{day.zero_pad(2)}"
-    expect manager().put(path, "\{\"celsius\":{celsius}}").status() == 200
+    expect put_temperature(manager(), "2027-02-{day.zero_pad(2)}", celsius).status() == 200
   }
 }
 
-// Each batch's status, in the order that they were recorded.
-pub fn statuses() -> Text {
-  listed = manager().get("/batches")
-  List
-    .filled_by(listed.int_at("items.size"), i => listed.text_at("items.{i}.status"))
-    .reversed()
-    .join(" ")
-}
-
-pub fn open_site(name: Str) {
-  body = json.object().put("customer", "Byrne").put("name", name).finish()
-  expect manager().post("/sites", body).status() == 201
-}
-
-pub fn send(
-  client: TestClient,
-  pallet_id: Int,
-  blocks: Int,
-  site: Int = 1,
-  grade: Int = standard,
-) -> Reply {
-  line = json.object().put("pallet_id", pallet_id).put("grade_id", grade).put("blocks", blocks)
-  client.post("/shipments", "\{\"site_id\":{site},\"lines\":[{line.finish()}]}")
-}
-
-pub fn set_grade(client: TestClient, batch_id: Int, grade: Int) -> Reply {
-  client.put("/batches/{batch_id}/grade", json.object().put("grade_id", grade).finish())
-}
+pub fn open_site(name: Str) { expect post_site(manager(), name).status() == 201 }
 
 // Each of the last 15 days earned 25%. Grade 1 is 7N, which needs 7.3 MPa, and grade 2 is 3N, which
 // needs 3.6. Deliveries 1 and 2 came 20 days ago, and there's one site.
@@ -151,12 +101,33 @@ pub fn make_batch(days_ago: Int, grade: Int = standard, cement: Int = 1, pallets
   expect post_batch(manager(), made_on, grade, cement, pallets).status() == 201
 }
 
-pub fn correct_result(
-  client: TestClient,
-  test_id: Int,
-  strengths: Str,
-  reason: Str = "mistyped",
-) -> Reply {
-  body = "\{\"strengths_mpa\":[{strengths}],\"reason\":{json.quote(reason)}}"
-  client.post("/tests/{test_id}/correction", body)
+// Batches 1 and 2 were 88 blocks of 7N each, on pallets 1 and 2, and test 1, from pallet 2, covers
+// both. From pallet 1, site 1 has been sent 30 and 20, and site 2 has been sent 10.
+pub fn with_sixty_shipped(scene: fn(Yard)) {
+  with_server(() => {
+    table = `{"expected_celsius":15,"bands":[{"from_celsius":15,"percent_per_day":25}]}`
+    expect manager().put("/curing-table", table).status() == 200
+    record_temperatures(19, 28, celsius: 16)
+    for (name, min_mpa) in [("7N", "7.3"), ("3N", "3.6"), ("10N", "10.4")] {
+      grade = "\{\"name\":\"{name}\",\"min_mpa\":{min_mpa}}"
+      expect manager().post("/grades", grade).status() == 201
+    }
+
+    delivery = `{"supplier":"Acme","docket":"A1","kilograms":28000,"delivered_on":"2027-02-09"}`
+    expect manager().post("/cement-deliveries", delivery).status() == 201
+    for day in [21, 22] {
+      expect post_batch(manager(), "2027-02-{day}", pallets: [88]).status() == 201
+    }
+
+    expect crush(manager(), 2, "8.0").status() == 201
+    for name in ["Quay", "Mill"] { open_site(name) }
+    for (site, blocks) in [(1, 30), (1, 20), (2, 10)] {
+      expect send(manager(), 1, blocks, site).status() == 201
+    }
+
+    scene(Yard { worker: add_person("ann", :worker), tester: add_person("tess", :tester) })
+  })
 }
+
+// This holds both batches as 7N, but not as 3N.
+pub fn enter_the_failure() { expect crush(manager(), 2, "5.0").status() == 201 }
