@@ -3,6 +3,7 @@ import tasks
 import server/scenarios { wait }
 import ./history { History }
 import ./quality_rules
+import ./quality
 import ./lookups { counts_of, held, in_doubt, statuses }
 import ./requests {
   Back, Kept, crush, give_back, post_batch, post_breakage, post_move, put_temperature, regrade_at,
@@ -10,10 +11,9 @@ import ./requests {
 }
 import ./yard {
   add_grades_and_cement, add_person, curing_table, enter_the_failure, heavy, light, make_batch,
-  manager, open_site, record_temperatures, standard, test_keys, with_server, with_sixty_shipped,
+  manager, record_temperatures, standard, test_keys, with_server, with_sixty_shipped,
   with_warm_yard, with_yard,
 }
-import ./quality
 
 with scenarios, Keys, keys.KeyChecks = test_keys()
 
@@ -37,8 +37,8 @@ test "a batch needs blocks, a grade, and cement that had already come" {
     expect post_batch(manager(), "2027-02-20", grade: 9).status() == 404
     expect post_batch(manager(), "2027-02-20", cement: 9).status() == 404
     expect post_batch(yard.worker, "2027-03-02").text_at("code") == "bad_day"
-    expect post_batch(manager(), "2027-01-31").text_at("code") == "cement_came_later"
-    expect post_batch(manager(), "2027-02-01").status() == 201
+    expect post_batch(manager(), "2027-02-08").text_at("code") == "cement_came_later"
+    expect post_batch(manager(), "2027-02-09").status() == 201
   })
 }
 
@@ -50,7 +50,7 @@ test "only the manager records a batch from more than three days ago" {
       }
 
       before = client.get("/stock").body
-      for made_on in ["2027-02-25", "2027-02-01"] {
+      for made_on in ["2027-02-25", "2027-02-09"] {
         refused = post_batch(client, made_on)
         expect refused.status() == 403 and refused.text_at("code") == "too_old"
       }
@@ -177,7 +177,6 @@ test "batches are listed newest first, a page at a time" {
 
 test "a downgrade releases blocks at a strength that the tests reached, and changes no count" {
   with_yard(yard => {
-    open_site("Quay")
     record_temperatures(12, 15, celsius: 20)
     for day in [10, 11] { _ = post_batch(manager(), "2027-02-{day}") }
     _ = crush(yard.tester, 2, "5")
@@ -205,7 +204,7 @@ test "a downgrade can't raise a grade, or release what's too weak or untested" {
     expect set_grade(manager(), 9, light).status() == 404
     expect set_grade(manager(), 1, light).text_at("status") == "awaiting_test"
 
-    _ = crush(yard.tester, 1, "3.49")
+    _ = crush(yard.tester, 1, "3.59")
     expect statuses() == "held"
   })
 }
@@ -305,7 +304,6 @@ test "a batch that's removed just as its sample fails can't take the result with
 
 test "blocks that ship just as they're downgraded don't go as the old grade afterward" {
   with_yard(yard => {
-    open_site("Quay")
     record_temperatures(11, 14, celsius: 20)
     _ = post_batch(manager(), "2027-02-10")
     _ = crush(yard.tester, 1, "8")

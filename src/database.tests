@@ -35,7 +35,6 @@ fn expect_broken(rule: Str, statements: [Sql]) {
 
 test "the database itself refuses to lose a block or a result" {
   with_yard(yard => {
-    open_site("Quay")
     record_temperatures(11, 14, celsius: 20)
     _ = post_batch(manager(), "2027-02-10")
     _ = crush(yard.tester, 1, "8")
@@ -57,7 +56,6 @@ test "the database itself refuses to lose a block or a result" {
 // has had 3 broken. Batch 3 has pallets 4 and 5, which are full.
 fn with_used_pallets(scene: fn()) {
   with_yard(yard => {
-    for name in ["Quay", "Mill"] { open_site(name) }
     record_temperatures(11, 14, celsius: 20)
     _ = post_batch(manager(), "2027-02-10")
     for _ in 0..2 { _ = post_batch(manager(), "2027-02-10", pallets: [50, 50]) }

@@ -1,32 +1,19 @@
 import keys
 import tasks
 import server/scenarios { anonymous, wait }
-import ./requests { crush, post_batch, put_temperature, send, set_grade, void_result }
+import ./requests { crush, post_batch, post_grade, put_temperature, send, set_grade, void_result }
 import ./yard {
-  add_person, curing_table, light, manager, record_temperatures, test_keys, with_server,
+  add_person, curing_table, light, manager, record_temperatures, test_keys, with_yard,
 }
 
 with scenarios, Keys, keys.KeyChecks = test_keys()
 
 const six_days_ago = "2027-02-23"
 
-fn add(path: Str, body: Str) { expect manager().post(path, body).status() == 201 }
-
-fn add_delivery(docket: Str) {
-  body = `{"supplier":"Acme","docket":"?","kilograms":28000,"delivered_on":"2027-02-09"}`
-  add("/cement-deliveries", body.replace("?", docket))
-}
-
 // Batches 1 and 2 have just cured, and test 1, from batch 2, covers both. Site 1 has had 50 blocks
 // of batch 1, in two shipments.
 fn with_fifty_shipped(scene: fn()) {
-  with_server(() => {
-    expect manager().put("/curing-table", curing_table).status() == 200
-    add("/grades", `{"name":"7N","min_mpa":7.3}`)
-    add("/grades", `{"name":"3N","min_mpa":3.6}`)
-    add("/sites", `{"customer":"Byrne","name":"Quay Road"}`)
-    add("/sites", `{"customer":"Adams","name":"Mill Lane"}`)
-    add_delivery("A1")
+  with_yard(_ => {
     record_temperatures(25, 28, celsius: 16)
     for made_on in [six_days_ago, "2027-02-24"] {
       expect post_batch(manager(), made_on, pallets: [88]).status() == 201
@@ -44,7 +31,7 @@ fn report() -> Text { manager().get("/in-doubt").body }
 const no_doubts = `{"blocks":0,"sites":[]}`
 
 fn the_fifty(reason: Str) -> Text {
-  `{"blocks":50,"sites":[{"id":1,"customer":"Byrne","name":"Quay Road","blocks":50,`
+  `{"blocks":50,"sites":[{"id":1,"customer":"Byrne","name":"Quay","blocks":50,`
     + `"lots":[{"batch_id":1,"grade_id":1,"blocks":50,"reason":"`
     + reason
     + `"}]}]}`
@@ -83,9 +70,9 @@ test "each site has its own lots, even of a batch with no stock left" {
 
     void_the_pass()
     expect report()
-      == `{"blocks":98,"sites":[{"id":1,"customer":"Byrne","name":"Quay Road","blocks":50,"lots":[`
+      == `{"blocks":98,"sites":[{"id":1,"customer":"Byrne","name":"Quay","blocks":50,"lots":[`
         + `{"batch_id":1,"grade_id":1,"blocks":50,"reason":"awaiting_test"}]},`
-        + `{"id":2,"customer":"Adams","name":"Mill Lane","blocks":48,"lots":[`
+        + `{"id":2,"customer":"Adams","name":"Mill","blocks":48,"lots":[`
         + `{"batch_id":1,"grade_id":1,"blocks":38,"reason":"awaiting_test"},`
         + `{"batch_id":2,"grade_id":1,"blocks":10,"reason":"awaiting_test"}]}]}`
   })
@@ -149,7 +136,6 @@ test "held blocks aren't in doubt, even if they're downgraded or haven't cured" 
 
 test "a later result can take away cover, at the grade that the blocks were shipped as" {
   with_fifty_shipped(() => {
-    add_delivery("A2")
     for (grade, cement, strength) in [(1, 2, "8.0"), (2, 1, "4.0"), (1, 1, "5.0")] {
       added = post_batch(manager(), six_days_ago, grade, cement)
       expect crush(manager(), added.int_at("pallets.0.id"), strength).status() == 201
@@ -166,8 +152,8 @@ test "a later result can take away cover, at the grade that the blocks were ship
 
 test "a batch has a lot for each grade that it went as, even if two are as strong" {
   with_fifty_shipped(() => {
-    add("/grades", `{"name":"3N fair faced","min_mpa":3.6}`)
-    for grade in [3, 2] {
+    expect post_grade(manager(), "3N fair faced", "3.6").int_at("id") == 4
+    for grade in [4, light] {
       _ = set_grade(manager(), 1, grade)
       expect send(manager(), 1, grade, grade: grade).status() == 201
     }
@@ -176,7 +162,7 @@ test "a batch has a lot for each grade that it went as, even if two are as stron
     expect manager().get("/in-doubt").json_at("sites.0.lots")
       == `[{"batch_id":1,"grade_id":1,"blocks":50,"reason":"awaiting_test"},`
         + `{"batch_id":1,"grade_id":2,"blocks":2,"reason":"awaiting_test"},`
-        + `{"batch_id":1,"grade_id":3,"blocks":3,"reason":"awaiting_test"}]`
+        + `{"batch_id":1,"grade_id":4,"blocks":4,"reason":"awaiting_test"}]`
   })
 }
 

@@ -7,7 +7,7 @@ import ./requests { crush, post_batch, set_grade }
 import ./yard { light, manager, standard }
 
 // These are the strengths of grades 1, 2 and 3.
-const grade_mpa: [Strength; 3] = [7, 3.5, 10]
+const grade_mpa: [Strength; 3] = [7.3, 3.6, 10.4]
 
 // This is taken from what was sent, and not from the server. Each of `batches` has the grade that
 // it was made to, and each of `stock` has the one that it's sold as.

@@ -7,8 +7,8 @@ import ./history { History }
 import ./quality_rules
 import ./requests { crush, post_batch, post_move, send, set_grade }
 import ./yard {
-  Yard, heavy, light, make_batch, manager, open_site, record_temperatures, standard, test_keys,
-  with_warm_yard, with_yard,
+  Yard, heavy, light, make_batch, manager, record_temperatures, standard, test_keys, with_warm_yard,
+  with_yard,
 }
 
 with scenarios, Keys, keys.KeyChecks = test_keys()
@@ -17,7 +17,6 @@ with scenarios, Keys, keys.KeyChecks = test_keys()
 // 3 was crushed, and only reached 5 MPa.
 fn with_late_failure(scene: fn(Yard)) {
   with_yard(yard => {
-    for name in ["Quay", "Mill"] { open_site(name) }
     record_temperatures(11, 14, celsius: 20)
     for _ in 0..3 { _ = post_batch(manager(), "2027-02-10") }
     for pallet_id in [1, 3] { _ = crush(yard.tester, pallet_id, "8") }

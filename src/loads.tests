@@ -5,7 +5,7 @@ import tasks
 import server/scenarios { Reply, checkpoint }
 import ./lookups { counts_of }
 import ./requests {
-  Back, Kept, Sent, crush, give_back, post_move, regrade_at, scrap_batch, send_load,
+  Back, Kept, Sent, crush, give_back, post_move, regrade_at, scrap_batch, send, send_load,
 }
 import ./yard { light, make_batch, manager, test_keys, with_warm_yard }
 

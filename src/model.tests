@@ -8,20 +8,20 @@ import ./requests {
   Back, Kept, correct_result, crush, give_back, post_batch, rebook, regrade_at, scrap_batch,
   set_grade, void_result,
 }
-import ./yard { manager, open_site, test_keys, with_yard }
+import ./yard { manager, test_keys, with_yard }
 
 with scenarios, Keys, keys.KeyChecks = test_keys()
 
 table Grade | id: Int | mpa: F64 {
-  standard  | 1       | 7.0
-  light     | 2       | 3.5
-  heavy     | 3       | 10.0
+  standard  | 1       | 7.3
+  light     | 2       | 3.6
+  heavy     | 3       | 10.4
 }
 
 table Sample | mpa: F64 {
-  strong     | 10.0
-  fair       | 7.0
-  weak       | 3.5
+  strong     | 10.4
+  fair       | 7.3
+  weak       | 3.6
   crumbled   | 0.0
 }
 
@@ -768,7 +768,6 @@ fn Model.compare(self) {
 
 fn run_both(history: [MadeEarly; 8], actions: [Action]) {
   with_yard(yard => {
-    for name in site_names { open_site(name) }
     var model = Model { clients: [yard.worker, yard.tester, manager()] }
     for day in 23..=28 { model.act(:temperature(day, :warm)) }
     for at, made in history {

@@ -11,8 +11,8 @@ test "a test passes only if every sample reaches the grade, and it uses up its b
   with_yard(yard => {
     _ = post_batch(manager(), "2027-02-20", pallets: [6])
     expect crush(yard.worker, 1, "7").status() == 403
-    expect crush(yard.tester, 1, "7, 9.5").json_at("passed") == "true"
-    expect crush(yard.tester, 1, "20, 6.99, 20").json_at("passed") == "false"
+    expect crush(yard.tester, 1, "7.3, 9.5").json_at("passed") == "true"
+    expect crush(yard.tester, 1, "20, 7.29, 20").json_at("passed") == "false"
     expect crush(yard.tester, 1, "8, 8").text_at("code") == "too_few_blocks"
     expect crush(yard.tester, 1, "").status() == 400
     expect crush(yard.tester, 2, "8").status() == 404
@@ -20,7 +20,7 @@ test "a test passes only if every sample reaches the grade, and it uses up its b
 
     failed = yard.worker.get("/tests?passed=false&batch_id=1")
     expect failed.int_at("items.size") == 1 and failed.int_at("items.0.tested_by") == 3
-    expect failed.json_at("items.0.strengths_mpa") == "[20.00,6.99,20.00]"
+    expect failed.json_at("items.0.strengths_mpa") == "[20.00,7.29,20.00]"
   })
 }
 

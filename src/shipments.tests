@@ -9,7 +9,6 @@ with scenarios, Keys, keys.KeyChecks = test_keys()
 // Pallet 1 is ready, with 99 blocks left. Pallet 2 has cured, but no test covers it.
 fn with_stock(scene: fn(Yard)) {
   with_yard(yard => {
-    open_site("Quay")
     record_temperatures(12, 15, celsius: 20)
     for day in [10, 11] { _ = post_batch(manager(), "2027-02-{day}") }
     _ = crush(yard.tester, 1, "8")
@@ -36,7 +35,7 @@ test "blocks ship only when they're cured, covered and not held" {
 
 test "a shipment needs a site, the right grade and enough blocks" {
   with_stock(yard => {
-    expect send(yard.worker, 1, 10, site: 2).status() == 404
+    expect send(yard.worker, 1, 10, site: 3).status() == 404
     expect send(yard.worker, 1, 10, grade: heavy).text_at("code") == "wrong_grade"
     expect send(yard.worker, 1, 100).text_at("code") == "too_few_blocks"
     expect send(yard.worker, 1, 0).status() == 400
@@ -63,9 +62,9 @@ test "a shipment goes whole or not at all" {
 
 test "a customer's site is recorded once" {
   with_yard(yard => {
-    open_site("Quay")
-    expect post_site(yard.worker, "Quay").status() == 409
-    expect yard.worker.get("/sites").int_at("items.size") == 1
+    open_site("Dock")
+    expect post_site(yard.worker, "Dock").status() == 409
+    expect yard.worker.get("/sites").int_at("items.size") == 3
   })
 }
 

@@ -42,8 +42,8 @@ test "a site's blocks can go back to awaiting a test, or to curing" {
     expect lines_at(1) == ["50 of pallet 1 as grade 1, awaiting_test"]
 
     // Any worker may set any past day's temperature.
-    for day in 22..=25 {
-      expect put_temperature(yard.worker, "2027-02-{day}", celsius: 6).status() == 200
+    for day in 21..=25 {
+      expect put_temperature(yard.worker, "2027-02-{day}", celsius: 4).status() == 200
     }
 
     expect lines_at(1) == ["50 of pallet 1 as grade 1, curing"]

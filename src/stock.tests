@@ -1,7 +1,7 @@
 import keys
 import server/scenarios
 import ./requests { crush, post_batch, post_breakage, send, set_grade }
-import ./yard { light, manager, open_site, record_temperatures, test_keys, with_yard }
+import ./yard { light, manager, record_temperatures, test_keys, with_yard }
 
 with scenarios, Keys, keys.KeyChecks = test_keys()
 
@@ -9,7 +9,6 @@ test "the stock is split by grade and status, and a downgrade leaves the totals 
   with_yard(yard => {
     expect manager().get("/stock").int_at("blocks.made") == 0
 
-    open_site("Quay")
     record_temperatures(11, 14, celsius: 20)
     for day in [10, 10, 10, 10, 20] { _ = post_batch(manager(), "2027-02-{day}") }
     _ = crush(yard.tester, 1, "5")

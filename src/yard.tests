@@ -7,7 +7,7 @@ import server/test_db
 import ./access { Role }
 import ./database
 import ./main
-import ./requests { crush, post_batch, post_site, put_temperature, send }
+import ./requests { crush, post_batch, post_delivery, post_grade, post_site, put_temperature, send }
 
 const admin_token: Str = "the admin's token for tests"
 
@@ -32,21 +32,24 @@ pub fn add_person(name: Str, role: Role) -> TestClient {
   with_token(name, manager().post("/accounts/{id}/token", "").text_at("token"))
 }
 
-// The ids of the grades that every yard starts with, which need 7, 3.5 and 10 MPa.
+// ## The yard. Each stage of it adds to the one before.
+
+// The ids of its grades.
 pub const standard = 1
 pub const light = 2
 pub const heavy = 3
 
-// The deliveries are numbered 1 and 2, and came on 2027-02-01.
+// The deliveries are numbered 1 and 2, and came 20 days ago, on 2027-02-09.
 pub fn add_grades_and_cement() {
-  for (name, min_mpa) in [("standard", "7"), ("light", "3.5"), ("heavy", "10")] {
-    expect manager().post("/grades", "\{\"name\":\"{name}\",\"min_mpa\":{min_mpa}}").status() == 201
+  for (id, name, min_mpa) in [
+    (standard, "7N", "7.3"),
+    (light, "3N", "3.6"),
+    (heavy, "10N", "10.4"),
+  ] {
+    expect post_grade(manager(), name, min_mpa).int_at("id") == id
   }
 
-  delivery = `{"supplier":"Acme","docket":"A1","kilograms":28000,"delivered_on":"2027-02-01"}`
-  for docket in ["A1", "A2"] {
-    expect manager().post("/cement-deliveries", delivery.replace("A1", docket)).status() == 201
-  }
+  for docket in ["A1", "A2"] { expect post_delivery(manager(), docket).status() == 201 }
 }
 
 // Blocks take ten days from 5 °C, and four from 15 °C.
@@ -57,14 +60,46 @@ pub const curing_table = """
 
 pub data Yard { worker: TestClient, tester: TestClient }
 
-// Runs a scene on 2027-03-01, in a yard that's ready to make its first batch.
+// Runs a scene on 2027-03-01, in a yard that's ready to make its first batch. It has two sites.
 pub fn with_yard(scene: fn(Yard)) {
   with_server(() => {
     add_grades_and_cement()
     expect manager().put("/curing-table", curing_table).status() == 200
+    open_site("Quay", customer: "Byrne")
+    open_site("Mill", customer: "Adams")
     scene(Yard { worker: add_person("ann", :worker), tester: add_person("tess", :tester) })
   })
 }
+
+// Each of the last 15 days earned 25%.
+pub fn with_warm_yard(scene: fn(Yard)) {
+  with_yard(yard => {
+    record_temperatures(14, 28, celsius: 16)
+    scene(yard)
+  })
+}
+
+// Batches 1 and 2 are 88 blocks of 7N each, on pallets 1 and 2. Test 1, from pallet 2, covers both.
+pub fn with_two_ready(scene: fn(Yard)) {
+  with_warm_yard(yard => {
+    for days_ago in [9, 8] { make_batch(days_ago) }
+    expect crush(manager(), 2, "8.0").status() == 201
+    scene(yard)
+  })
+}
+
+// From pallet 1, site 1 has been sent 30 and 20, and site 2 has been sent 10.
+pub fn with_sixty_shipped(scene: fn(Yard)) {
+  with_two_ready(yard => {
+    for (site, blocks) in [(1, 30), (1, 20), (2, 10)] {
+      expect send(manager(), 1, blocks, site).status() == 201
+    }
+
+    scene(yard)
+  })
+}
+
+// ## Steps that have to succeed
 
 // These are days of February 2027.
 pub fn record_temperatures(first: Int, last: Int, celsius: Int) {
@@ -73,27 +108,8 @@ pub fn record_temperatures(first: Int, last: Int, celsius: Int) {
   }
 }
 
-pub fn open_site(name: Str) { expect post_site(manager(), name).status() == 201 }
-
-// Each of the last 15 days earned 25%. Grade 1 is 7N, which needs 7.3 MPa, and grade 2 is 3N, which
-// needs 3.6. Deliveries 1 and 2 came 20 days ago, and there's one site.
-pub fn with_warm_yard(scene: fn(Yard)) {
-  with_server(() => {
-    table = `{"expected_celsius":15,"bands":[{"from_celsius":15,"percent_per_day":25}]}`
-    expect manager().put("/curing-table", table).status() == 200
-    record_temperatures(14, 28, celsius: 16)
-    for grade in [`{"name":"7N","min_mpa":7.3}`, `{"name":"3N","min_mpa":3.6}`] {
-      expect manager().post("/grades", grade).status() == 201
-    }
-
-    delivery = `{"supplier":"Acme","docket":"?","kilograms":28000,"delivered_on":"2027-02-09"}`
-    for docket in ["A", "B"] {
-      expect manager().post("/cement-deliveries", delivery.replace("?", docket)).status() == 201
-    }
-
-    open_site("Quay")
-    scene(Yard { worker: add_person("ann", :worker), tester: add_person("tess", :tester) })
-  })
+pub fn open_site(name: Str, customer: Str = "Byrne") {
+  expect post_site(manager(), name, customer).status() == 201
 }
 
 pub fn make_batch(days_ago: Int, grade: Int = standard, cement: Int = 1, pallets: [Int] = [88]) {
@@ -101,33 +117,5 @@ pub fn make_batch(days_ago: Int, grade: Int = standard, cement: Int = 1, pallets
   expect post_batch(manager(), made_on, grade, cement, pallets).status() == 201
 }
 
-// Batches 1 and 2 were 88 blocks of 7N each, on pallets 1 and 2, and test 1, from pallet 2, covers
-// both. From pallet 1, site 1 has been sent 30 and 20, and site 2 has been sent 10.
-pub fn with_sixty_shipped(scene: fn(Yard)) {
-  with_server(() => {
-    table = `{"expected_celsius":15,"bands":[{"from_celsius":15,"percent_per_day":25}]}`
-    expect manager().put("/curing-table", table).status() == 200
-    record_temperatures(19, 28, celsius: 16)
-    for (name, min_mpa) in [("7N", "7.3"), ("3N", "3.6"), ("10N", "10.4")] {
-      grade = "\{\"name\":\"{name}\",\"min_mpa\":{min_mpa}}"
-      expect manager().post("/grades", grade).status() == 201
-    }
-
-    delivery = `{"supplier":"Acme","docket":"A1","kilograms":28000,"delivered_on":"2027-02-09"}`
-    expect manager().post("/cement-deliveries", delivery).status() == 201
-    for day in [21, 22] {
-      expect post_batch(manager(), "2027-02-{day}", pallets: [88]).status() == 201
-    }
-
-    expect crush(manager(), 2, "8.0").status() == 201
-    for name in ["Quay", "Mill"] { open_site(name) }
-    for (site, blocks) in [(1, 30), (1, 20), (2, 10)] {
-      expect send(manager(), 1, blocks, site).status() == 201
-    }
-
-    scene(Yard { worker: add_person("ann", :worker), tester: add_person("tess", :tester) })
-  })
-}
-
-// This holds both batches as 7N, but not as 3N.
+// This holds batches 1 and 2 as 7N, but not as 3N.
 pub fn enter_the_failure() { expect crush(manager(), 2, "5.0").status() == 201 }
