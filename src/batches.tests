@@ -6,13 +6,13 @@ import ./quality_rules
 import ./quality
 import ./lookups { counts_of, held, in_doubt, statuses }
 import ./requests {
-  Back, Kept, crush, give_back, post_batch, post_breakage, post_move, put_temperature, regrade_at,
-  scrap_batch, send, set_grade, void_result,
+  Back, Kept, crush, give_back, post_batch, post_breakage, post_grade, post_move, put_temperature,
+  regrade_at, scrap_batch, send, set_grade, void_result,
 }
 import ./yard {
   add_grades_and_cement, add_person, curing_table, enter_the_failure, heavy, light, make_batch,
   manager, record_temperatures, standard, test_keys, with_server, with_sixty_shipped,
-  with_warm_yard, with_yard,
+  with_two_ready, with_warm_yard, with_yard,
 }
 
 with scenarios, Keys, keys.KeyChecks = test_keys()
@@ -63,6 +63,22 @@ test "only the manager records a batch from more than three days ago" {
         expect post_batch(client, made_on).status() == 201
       }
     }
+  })
+}
+
+test "a batch's day is checked before its grade, and its grade before its cement" {
+  with_two_ready(yard => {
+    (tomorrow, three_weeks_ago) = ("2027-03-02", "2027-02-08")
+    for (client, made_on, grade, status, code) in [
+      (yard.worker, tomorrow, 99, 400, "bad_day"),
+      (yard.worker, three_weeks_ago, 99, 403, "too_old"),
+      (manager(), three_weeks_ago, standard, 409, "cement_came_later"),
+    ] {
+      refused = post_batch(client, made_on, grade)
+      expect refused.status() == status and refused.text_at("code") == code
+    }
+
+    expect post_batch(manager(), three_weeks_ago, grade: 99).status() == 404
   })
 }
 
@@ -206,6 +222,18 @@ test "a downgrade can't raise a grade, or release what's too weak or untested" {
 
     _ = crush(yard.tester, 1, "3.59")
     expect statuses() == "held"
+  })
+}
+
+test "a batch can't be sold as another grade that's just as strong, but may keep its own" {
+  with_two_ready(_ => {
+    as_strong = post_grade(manager(), "7N fair faced", "7.3").int_at("id")
+    before = manager().get("/batches/1").body
+    refused = set_grade(manager(), 1, as_strong)
+    expect refused.status() == 409 and refused.text_at("code") == "not_a_lower_grade"
+
+    kept = set_grade(manager(), 1, standard)
+    expect kept.status() == 200 and kept.body == before
   })
 }
 

@@ -5,10 +5,11 @@ import server/scenarios
 import server/test_db
 import ./history { History }
 import ./quality_rules
-import ./requests { crush, post_batch, post_move, send, set_grade }
+import ./lookups { statuses }
+import ./requests { correct_result, crush, post_batch, post_move, send, set_grade }
 import ./yard {
-  Yard, heavy, light, make_batch, manager, record_temperatures, standard, test_keys, with_warm_yard,
-  with_yard,
+  Yard, heavy, light, make_batch, manager, record_temperatures, standard, test_keys, with_two_ready,
+  with_warm_yard, with_yard,
 }
 
 with scenarios, Keys, keys.KeyChecks = test_keys()
@@ -113,6 +114,15 @@ test "a failure's report stops at a pass of another mix with the same cement" {
 
     make_batch(days_ago: 9, light)
     expect held_in_yard("/holds?failed_batch=4") == ("[3,4,5]", 262)
+  })
+}
+
+test "a failure that's strong enough for its own downgraded batch still holds the one before" {
+  with_two_ready(_ => {
+    expect set_grade(manager(), 2, light).status() == 200
+    expect correct_result(manager(), 1, "5.0").json_at("passed") == "false"
+    expect statuses() == "held ready"
+    expect held_in_yard("/holds?failed_batch=2") == ("[1]", 88)
   })
 }
 

@@ -3,9 +3,12 @@ import tasks
 import server/scenarios
 import ./lookups { counts_of, held, in_doubt, lines_at }
 import ./requests {
-  Back, Kept, crush, give_back, post_grade, regrade_at, send, set_grade, void_result,
+  Back, Kept, correct_result, crush, give_back, post_grade, regrade_at, send, set_grade,
+  void_result,
 }
-import ./yard { enter_the_failure, heavy, light, manager, standard, test_keys, with_sixty_shipped }
+import ./yard {
+  enter_the_failure, heavy, light, manager, standard, test_keys, with_sixty_shipped, with_two_ready,
+}
 
 with scenarios, Keys, keys.KeyChecks = test_keys()
 
@@ -31,6 +34,22 @@ test "regraded blocks are judged at their new grade, and a later result can hold
     batch = manager().get("/batches/1")
     expect batch.int_at("blocks.in_stock") == 48
     expect batch.text_at("status") == "held" and batch.int_at("grade_id") == standard
+  })
+}
+
+test "a site's blocks of two grades are each judged again as their result is voided and corrected" {
+  with_two_ready(yard => {
+    expect send(yard.worker, 1, 50).status() == 201
+    expect regrade_at(manager(), 1, light, [twenty]).status() == 201
+    expect void_result(manager(), 1).status() == 200
+    expect in_doubt() == 50 and held().1 == 0
+
+    corrected = correct_result(manager(), 1, "5.0").int_at("id")
+    expect in_doubt() == 0
+    expect lines_at(1) == ["30 of pallet 1 as grade 1, held", "20 of pallet 1 as grade 2, ready"]
+
+    expect correct_result(manager(), corrected, "3.59").status() == 201
+    expect held().1 == 50
   })
 }
 

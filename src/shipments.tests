@@ -2,7 +2,10 @@ import keys
 import tasks
 import server/scenarios
 import ./requests { Sent, crush, post_batch, post_site, send, send_load }
-import ./yard { Yard, heavy, manager, open_site, record_temperatures, test_keys, with_yard }
+import ./yard {
+  Yard, heavy, light, make_batch, manager, open_site, record_temperatures, test_keys,
+  with_two_ready, with_yard,
+}
 
 with scenarios, Keys, keys.KeyChecks = test_keys()
 
@@ -57,6 +60,26 @@ test "a shipment goes whole or not at all" {
     expect shipped(yard) == 99
     expect yard.worker.get("/shipments?site_id=1").json_at("items") == "[{sent.body}]"
     expect yard.worker.get("/shipments?site_id=2").int_at("items.size") == 0
+  })
+}
+
+test "of a shipment's lines that are refused for a like reason, the first gives the answer" {
+  with_two_ready(yard => {
+    make_batch(days_ago: 1)
+    (too_many, unknown) = (Sent { blocks: 89 }, Sent { pallet_id: 99, blocks: 1 })
+    (wet, weaker) = (Sent { pallet_id: 3, blocks: 1 }, Sent { grade_id: light, blocks: 1 })
+    for (lines, code) in [
+      ([too_many, unknown], "too_few_blocks"),
+      ([wet, weaker], "curing"),
+      ([weaker, wet], "wrong_grade"),
+    ] {
+      refused = send_load(yard.worker, 1, lines)
+      expect refused.status() == 409 and refused.text_at("code") == code
+    }
+
+    expect send_load(yard.worker, 1, [unknown, too_many]).status() == 404
+    expect manager().get("/stock").int_at("blocks.shipped") == 0
+    expect manager().get("/shipments").json_at("items") == "[]"
   })
 }
 
