@@ -5,8 +5,9 @@ import server/db { Tx }
 import server/http
 import server/verbs { Verbs }
 import ./access { Manager }
-import ./shipments { Line, Shipment, Site }
+import ./shipments { Line, Shipment }
 import ./site_blocks { Named }
+import ./sites { Site }
 import ./units { Name }
 
 pub fn add_routes(edit router: http.Router<access.Bearer>) {
@@ -29,13 +30,13 @@ fn correct_site(manager: Manager, edit tx: Tx, id: Int, new: NewCorrection) -> S
   claim never uses access.batches_to_correct
 
   shipment = shipments.find(edit tx, id)
-  to = shipments.find_site(edit tx, new.site_id)
+  to = sites.find(edit tx, new.site_id)
   if to.id.value == shipment.site_id {
     fail error.conflict("shipment {id} already has site {to.id}", code: "same_site")
   }
 
   // Returns and regrades stay with the old site, and mustn't come to more than it was sent.
-  from = shipments.find_site(edit tx, shipment.site_id)
+  from = sites.find(edit tx, shipment.site_id)
   site_blocks.check_has(edit tx, from, shipment.lines.map(line => named(line)))
 
   save_correction(manager, edit tx, shipment, to, new.reason)
@@ -61,7 +62,7 @@ fn save_correction(manager: Manager, edit tx: Tx, shipment: Shipment, to: Site, 
 pub spec fn was_checked(shipment: Shipment, to: Site) -> Bool {
   to.id.value != shipment.site_id
     and (any shipments.find(_, _) returned found { found == shipment })
-    and any shipments.find_site(_, id) returned from {
+    and any sites.find(_, id) returned from {
       id == shipment.site_id
         and site_blocks.was_seen_to_have(from, shipment.lines.map(line => named(line)))
     }

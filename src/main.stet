@@ -25,6 +25,7 @@ import ./returns as site_returns  // A claim reads `returns` as a word of its ow
 import ./samples
 import ./shipments
 import ./site_blocks
+import ./sites
 import ./stock
 import ./weather
 
@@ -85,6 +86,7 @@ fn add_routes(edit router: http.Router<access.Bearer>) {
   batches.add_routes(edit router)
   pallets.add_routes(edit router)
   samples.add_routes(edit router)
+  sites.add_routes(edit router)
   shipments.add_routes(edit router)
   corrections.add_routes(edit router)
   site_blocks.add_routes(edit router)

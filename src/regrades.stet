@@ -11,8 +11,8 @@ import server/verbs { Verbs }
 import ./access { Manager, Regrades, Worker }
 import ./grades { Grade }
 import ./pallets
-import ./shipments { Site }
 import ./site_blocks { Named }
+import ./sites { Site }
 import ./standings
 import ./units { Count, Name, Paging }
 
@@ -72,7 +72,7 @@ data NewRegrade is Json { site_id: Int, reason: Name, to_grade_id: Int, lines: L
 fn regrade(manager: Manager, edit tx: Tx, new: NewRegrade) -> Created<Regrade> {
   claim never uses access.pallets_to_write
 
-  site = shipments.find_site(edit tx, new.site_id)
+  site = sites.find(edit tx, new.site_id)
   grade = grades.find(edit tx, new.to_grade_id)
   site_blocks.check_has(edit tx, site, new.lines.map(line => line.named()))
   for line in new.lines { check_new_grade(edit tx, line, grade) }

@@ -9,8 +9,8 @@ import server/row_ids { Id }
 import server/verbs { Verbs }
 import ./access { Returns, Worker }
 import ./pallets
-import ./shipments { Site }
 import ./site_blocks { Named }
+import ./sites { Site }
 import ./units { Count, Name, Paging }
 
 pub fn add_routes(edit router: http.Router<access.Bearer>) {
@@ -65,7 +65,7 @@ data NewReturn is Json { site_id: Int, reason: Name, lines: Lines }
 
 // No status matters here. Sound blocks join their batch's stock, and are judged with it.
 fn take_back(worker: Worker, edit tx: Tx, new: NewReturn) -> Created<Return> {
-  site = shipments.find_site(edit tx, new.site_id)
+  site = sites.find(edit tx, new.site_id)
   pallets.lock(worker, edit tx, new.lines.map(line => line.pallet_id))
   site_blocks.check_has(edit tx, site, new.lines.map(line => line.named()))
   for line in new.lines {

@@ -1,51 +1,22 @@
-// Customers' sites, and the shipments to them.
+// Loads of blocks that leave the yard for a customer's site.
 import error
 import json { Json }
 import sql { Row }
 import server/db { Page, Tx }
 import server/http { Created }
 import server/row
-import server/row_ids { Id }
+import server/row_ids
 import server/verbs { Verbs }
-import ./access { Sites, Worker }
+import ./access { Worker }
 import ./pallets
 import ./quality { Goods }
+import ./sites { Site }
 import ./standings
-import ./units { Blocks, Name, Paging, name_key }
+import ./units { Blocks, Paging }
 
 pub fn add_routes(edit router: http.Router<access.Bearer>) {
-  router.read("GET /sites", list_sites)
-  router.change("POST /sites", add_site)
   router.query("GET /shipments", list_shipments)
   router.change("POST /shipments", ship)
-}
-
-pub data Site is Json, Row { id: Id<Sites>, customer: Text, name: Text }
-
-pub fn find_site(edit tx: Tx, id: Int) -> Site {
-  tx.find<Site>(access.sites(), id) else fail error.not_found("there's no site {id}")
-}
-
-fn list_sites(_: Worker, paging: Paging) -> Page<Site> {
-  db.page<Site>(access.sites(), "id", paging.page())
-}
-
-data NewSite is Json { customer: Name, name: Name }
-
-fn add_site(worker: Worker, edit tx: Tx, new: NewSite) -> Created<Site> {
-  (customer, name) = (name_key(new.customer), name_key(new.name))
-  is_taken = tx.all<Site>("select * from {access.sites()}").any(other => {
-    name_key(other.name) == name and name_key(other.customer) == customer
-  })
-
-  if is_taken {
-    fail error.conflict("that customer already has that site", code: "name_taken")
-  }
-
-  Created(row.required(tx.execute_one<Site>("""
-    insert into {access.sites_to_write(worker)} (customer, name) values ({new.customer}, {new.name})
-    returning *
-    """)))
 }
 
 // A line names the grade that the customer was promised, so weaker blocks can't go in its place.
@@ -117,7 +88,7 @@ data NewShipment is Json { site_id: Int, lines: Lines }
 
 // If any line is refused, the transaction is rolled back, and nothing ships.
 fn ship(worker: Worker, edit tx: Tx, new: NewShipment) -> Created<Shipment> {
-  site = find_site(edit tx, new.site_id)
+  site = sites.find(edit tx, new.site_id)
   pallets.lock(worker, edit tx, new.lines.map(line => line.pallet_id))
   var promises = Set<(Int, Int)>()
   for at, line in new.lines {

@@ -1,10 +1,10 @@
 import keys
 import tasks
 import server/scenarios
-import ./requests { Sent, crush, post_batch, post_site, send, send_load }
+import ./requests { Sent, crush, post_batch, send, send_load }
 import ./yard {
-  Yard, heavy, light, make_batch, manager, open_site, record_temperatures, test_keys,
-  with_two_ready, with_yard,
+  Yard, heavy, light, make_batch, manager, record_temperatures, test_keys, with_two_ready,
+  with_yard,
 }
 
 with scenarios, Keys, keys.KeyChecks = test_keys()
@@ -80,24 +80,6 @@ test "of a shipment's lines that are refused for a like reason, the first gives 
     expect send_load(yard.worker, 1, [unknown, too_many]).status() == 404
     expect manager().get("/stock").int_at("blocks.shipped") == 0
     expect manager().get("/shipments").json_at("items") == "[]"
-  })
-}
-
-test "a customer's site is recorded once" {
-  with_yard(yard => {
-    open_site("Dock")
-    expect post_site(yard.worker, "Dock").status() == 409
-    expect yard.worker.get("/sites").int_at("items.size") == 3
-  })
-}
-
-test "a site isn't recorded again in capitals that are spelled differently" {
-  with_yard(yard => {
-    for (name, capitals) in [("Işık", "IŞIK"), ("Weiß", "WEISS")] {
-      open_site(name)
-      refused = post_site(yard.worker, capitals)
-      expect refused.status() == 409 and refused.text_at("code") == "name_taken"
-    }
   })
 }
 

@@ -10,7 +10,7 @@ import ./grades
 import ./pallets
 import ./quality { Goods }
 import ./release { Status }
-import ./shipments { Site }
+import ./sites { Site }
 import ./standings
 
 pub fn add_routes(edit router: http.Router<access.Bearer>) {
@@ -137,7 +137,7 @@ data Line is Json { pallet_id: Int, batch_id: Int, grade_id: Int, blocks: Int, s
 data OnSite is Row { pallet_id: Int, grade_id: Int, blocks: Int, goods: Goods }
 
 fn show_blocks(_: Worker, edit tx: Tx, id: Int) -> Report {
-  site = shipments.find_site(edit tx, id)
+  site = sites.find(edit tx, id)
   rows = tx.all<OnSite>("""
     select has.pallet_id, has.grade_id, has.blocks, g.min_mpa as sold_mpa,
       b.id, b.made_on, b.made_grade_id, b.cement_delivery_id
