@@ -1,4 +1,5 @@
 // The report of what failed tests have put on hold, in the yard and at customers' sites.
+import error
 import json { Json }
 import sql { Row }
 import server/db { Tx }
@@ -15,11 +16,11 @@ pub fn add_routes(edit router: http.Router<access.Bearer>) {
 
 // Each list has only what's held. `batch_ids` has every batch that's in either of the others.
 data Report is Json {
-  in_yard: Int,
-  at_sites: Int,
-  batch_ids: List<Int>,
-  pallets: List<HeldPallet>,
-  sites: List<HeldAtSite>,
+  in_yard: Int = 0,
+  at_sites: Int = 0,
+  batch_ids: List<Int> = [],
+  pallets: List<HeldPallet> = [],
+  sites: List<HeldAtSite> = [],
 }
 
 data HeldPallet is Json { id: Int, location: Text, held: Held }
@@ -34,31 +35,51 @@ pub data AtSite is Row { site_id: Int, customer: Text, site_name: Text, lot: Lot
 data Filter is http.Query { failed_batch: Int? = none }
 
 fn show_holds(_: Worker, edit tx: Tx, filter: Filter) -> Report {
-  suspects = suspect_batches(edit tx, filter.failed_batch)
-  around_failure = match filter.failed_batch {
-    some(id) => results_around(edit tx, standings.find_batch(edit tx, id).origin, suspects)
-    none => []
+  match filter.failed_batch {
+    some(id) => report_on_failure(edit tx, id)
+    none => report_on(edit tx, suspect_batches(edit tx, none), _ => true)
   }
+}
 
+// This asks two questions of each lot, and they need different results. `report_on` asks which
+// failures are nearest to it, and reads only its nearest results. But this failure may hold it from
+// behind a nearer one, and only the results between the two can show whether a pass is in the way.
+fn report_on_failure(edit tx: Tx, batch_id: Int) -> Report {
+  failure = find_result(edit tx, batch_id) else return Report {}
+  suspects = suspect_batches(edit tx, batch_id)
+  in_between = results_around(edit tx, failure.batch, suspects)
+
+  // A batch may be on many pallets, and at many sites.
+  var is_held = Map<Goods, Bool>()
+  report_on(edit tx, suspects, goods => {
+    if not is_held.has(goods) {
+      standings.take_a_break()
+      is_held[goods] = failure.holds(goods, in_between)
+    }
+
+    is_held[goods]
+  })
+}
+
+// Lists the held blocks of the suspects, apart from any that aren't wanted.
+fn report_on(
+  edit tx: Tx,
+  suspects: [Int],
+  is_wanted: fn(Goods) -> Bool fails error.Error,
+) -> Report {
   nearest = standings.nearest_results(edit tx, suspects)
 
   var pallets = List<HeldPallet>(), sites = Map<Int, HeldAtSite>(), batch_ids = Set<Int>()
   for some_ids in suspects.sorted().chunks(standings.batches_at_once) {
-    var yard_rows = lots_in_yard(edit tx, some_ids), site_rows = lots_at_sites(edit tx, some_ids)
-    if filter.failed_batch is some(id) {
-      all_goods = yard_rows.map(row => row.lot.goods) + site_rows.map(row => row.lot.goods)
-      held = held_by_failure(id, Set.of(all_goods), around_failure)
-      yard_rows.retain(row => held.has(row.lot.goods))
-      site_rows.retain(row => held.has(row.lot.goods))
-    }
-
-    for row in yard_rows {
+    for row in lots_in_yard(edit tx, some_ids) {
+      if not is_wanted(row.lot.goods) { continue }
       held = row.lot.held(nearest) else continue
       batch_ids.add(held.batch_id)
       pallets.push(HeldPallet { id: row.pallet_id, location: row.location, held })
     }
 
-    for row in site_rows {
+    for row in lots_at_sites(edit tx, some_ids) {
+      if not is_wanted(row.lot.goods) { continue }
       held = row.lot.held(nearest) else continue
       batch_ids.add(held.batch_id)
       add_held(edit sites, row, held)
@@ -75,33 +96,34 @@ fn show_holds(_: Worker, edit tx: Tx, filter: Filter) -> Report {
   }
 }
 
+fn all_results() -> sql.Rows<Tested> {
+  """
+    select b.*, g.min_mpa as made_mpa
+    from {access.batches()} b join {access.grades()} g on g.id = b.made_grade_id
+    where b.weakest_mpa is not null
+    """
+}
+
+// Returns none for a batch with no result, and fails if there's no such batch.
+fn find_result(edit tx: Tx, batch_id: Int) -> Tested? {
+  found = tx.find<Tested>(all_results(), batch_id)
+  if found is none { _ = standings.find_batch(edit tx, batch_id) }
+  found
+}
+
 // Returns the results that are related to a failure, from the day of its first suspect to that of
 // its last. No other can stop it from reaching one, by `results_in_between_are_enough`.
 fn results_around(edit tx: Tx, failed: Origin, suspects: [Int]) -> List<Tested> {
   tx.all<Tested>("""
-    select b.*, g.min_mpa as made_mpa
-    from {access.batches()} b
-      join {access.grades()} g on g.id = b.made_grade_id
+    select t.*
+    from {all_results()} t
       join (
         select min(x.made_on) as first_day, max(x.made_on) as last_day
         from {access.batches()} x where x.id = any({suspects})) span
-        on b.made_on between span.first_day and span.last_day
-    where b.weakest_mpa is not null
-      and (b.made_grade_id = {failed.made_grade_id}
-        or b.cement_delivery_id = {failed.cement_delivery_id})
+        on t.made_on between span.first_day and span.last_day
+    where t.made_grade_id = {failed.made_grade_id}
+      or t.cement_delivery_id = {failed.cement_delivery_id}
     """)
-}
-
-// A downgrade can take a failure's suspects out of its reach.
-fn held_by_failure(failed_batch: Int, suspects: Set<Goods>, results: [Tested]) -> Set<Goods> {
-  failure = results.first_where(tested => tested.batch.id == failed_batch) else return Set()
-  var held = Set<Goods>()
-  for goods in suspects {
-    standings.take_a_break()
-    if failure.holds(goods, results) { held.add(goods) }
-  }
-
-  held
 }
 
 fn Lot.held(self, nearest: Nearest) -> Held? {

@@ -71,7 +71,12 @@ test "the report can be narrowed to what one failure reaches" {
     expect manager().get("/holds").json_at("batch_ids") == "[2,3,4,5,6]"
     expect manager().get("/holds?failed_batch=3").json_at("batch_ids") == "[2,3]"
     expect manager().get("/holds?failed_batch=5").json_at("batch_ids") == "[4,5,6]"
-    expect manager().get("/holds?failed_batch=1").body == nothing_held
+
+    // Batch 1 passed, and batch 2 wasn't sampled.
+    for id in [1, 2] {
+      expect manager().get("/holds?failed_batch={id}").body == nothing_held
+    }
+
     expect manager().get("/holds?failed_batch=9").status() == 404
   })
 }
