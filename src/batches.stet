@@ -201,10 +201,7 @@ fn scrap(manager: Manager, edit tx: Tx, id: Int, wanted: Scrap) -> BatchView {
 // even if the block comes back.
 fn remove_batch(manager: Manager, edit tx: Tx, id: Int) {
   batch = standings.find_batch(edit tx, id)
-  has_shipped = tx.one<Int>(
-    "select 1 from {site_blocks.changes()} c where c.batch_id = {id} limit 1"
-  ) is not none
-  if batch.blocks.in_stock != batch.blocks.made or has_shipped {
+  if batch.blocks.in_stock != batch.blocks.made or site_blocks.was_ever_sent(edit tx, id) {
     fail error.conflict("some of its blocks have left the stock", code: "in_use")
   }
 

@@ -7,8 +7,8 @@ import server/http
 import server/verbs { Verbs }
 import ./access { Worker }
 import ./quality { Goods, Origin, Tested }
-import ./site_blocks
-import ./standings { Nearest }
+import ./site_blocks { SiteLots }
+import ./standings { Lot, Nearest }
 
 pub fn add_routes(edit router: http.Router<access.Bearer>) {
   router.query("GET /holds", show_holds)
@@ -26,11 +26,6 @@ data Report is Json {
 data HeldPallet is Json { id: Int, location: Text, held: Held }
 data HeldAtSite is Json { id: Int, customer: Text, name: Text, blocks: Int, held: List<Held> }
 data Held is Json { batch_id: Int, grade_id: Int, blocks: Int, held_by_batches: List<Int> }
-
-// Blocks of one batch and grade that are in one place.
-pub data Lot is Row { goods: Goods, grade_id: Int, blocks: Int }
-data InYard is Row { pallet_id: Int, location: Text, lot: Lot }
-pub data AtSite is Row { site_id: Int, customer: Text, site_name: Text, lot: Lot }
 
 data Filter is http.Query { failed_batch: Int? = none }
 
@@ -68,32 +63,40 @@ fn report_on(
   is_wanted: fn(Goods) -> Bool fails error.Error,
 ) -> Report {
   nearest = standings.nearest_results(edit tx, suspects)
-
-  var pallets = List<HeldPallet>(), sites = Map<Int, HeldAtSite>(), batch_ids = Set<Int>()
+  var pallets = List<HeldPallet>()
   for some_ids in suspects.sorted().chunks(standings.batches_at_once) {
     for row in lots_in_yard(edit tx, some_ids) {
-      if not is_wanted(row.lot.goods) { continue }
-      held = row.lot.held(nearest) else continue
-      batch_ids.add(held.batch_id)
-      pallets.push(HeldPallet { id: row.pallet_id, location: row.location, held })
-    }
-
-    for row in lots_at_sites(edit tx, some_ids) {
-      if not is_wanted(row.lot.goods) { continue }
-      held = row.lot.held(nearest) else continue
-      batch_ids.add(held.batch_id)
-      add_held(edit sites, row, held)
+      if is_wanted(row.lot.goods) and as_held(row.lot, nearest) is some(held) {
+        pallets.push(HeldPallet { id: row.pallet_id, location: row.location, held })
+      }
     }
   }
 
-  listed = sites.values().sorted_by(site => site.id)
+  sites = site_blocks.lots_by_site(edit tx, suspects, lot => {
+    if is_wanted(lot.goods) { as_held(lot, nearest) } else { none }
+  })
+
+  var batch_ids = Set.of(pallets.map(pallet => pallet.held.batch_id))
+  for site in sites { batch_ids.extend(site.lots.map(held => held.batch_id)) }
   Report {
     in_yard: pallets.sum(pallet => pallet.held.blocks),
-    at_sites: listed.sum(site => site.blocks),
+    at_sites: sites.sum(site => site.blocks),
     batch_ids: batch_ids.keys().sorted(),
     pallets: pallets.sorted_by(pallet => pallet.id),
-    sites: listed,
+    sites: sites.map(site => held_at_site(site)),
   }
+}
+
+fn as_held(lot: Lot, nearest: Nearest) -> Held? {
+  held_by_batches = quality.judge(lot.goods, nearest.to(lot.goods.batch)).held_by
+  if held_by_batches.is_empty() { return none }
+  Held { batch_id: lot.goods.batch.id, grade_id: lot.grade_id, blocks: lot.blocks, held_by_batches }
+}
+
+// This report calls a site's lots `held`.
+fn held_at_site(site: SiteLots<Held>) -> HeldAtSite {
+  SiteLots { id, customer, name, blocks, lots } = site
+  HeldAtSite { id, customer, name, blocks, held: lots }
 }
 
 fn all_results() -> sql.Rows<Tested> {
@@ -124,21 +127,6 @@ fn results_around(edit tx: Tx, failed: Origin, suspects: [Int]) -> List<Tested> 
     where t.made_grade_id = {failed.made_grade_id}
       or t.cement_delivery_id = {failed.cement_delivery_id}
     """)
-}
-
-fn Lot.held(self, nearest: Nearest) -> Held? {
-  held_by_batches = quality.judge(@goods, nearest.to(@goods.batch)).held_by
-  if held_by_batches.is_empty() { return none }
-  Held { batch_id: @goods.batch.id, grade_id: @grade_id, blocks: @blocks, held_by_batches }
-}
-
-fn add_held(edit sites: Map<Int, HeldAtSite>, row: AtSite, take held: Held) {
-  edit site = sites.get_or_insert_by(row.site_id, () => {
-    HeldAtSite { id: row.site_id, customer: row.customer, name: row.site_name, blocks: 0, held: [] }
-  })
-
-  site.blocks += held.blocks
-  site.held.push(held)
 }
 
 // Returns the batches that lie between the passes on either side of a failure, along either link.
@@ -182,6 +170,8 @@ fn suspect_batches(edit tx: Tx, failed_batch: Int?) -> List<Int> {
     """)
 }
 
+data InYard is Row { pallet_id: Int, location: Text, lot: Lot }
+
 fn lots_in_yard(edit tx: Tx, batch_ids: [Int]) -> List<InYard> {
   tx.all<InYard>("""
     select p.id as pallet_id, p.location, p.in_stock as blocks, b.*, g.min_mpa as sold_mpa
@@ -190,21 +180,5 @@ fn lots_in_yard(edit tx: Tx, batch_ids: [Int]) -> List<InYard> {
       join {access.grades()} g on g.id = b.grade_id
     where b.id = any({batch_ids}) and p.in_stock > 0
     order by p.id
-    """)
-}
-
-// These have the grade that their site has them as, whatever has become of their batch since.
-pub fn lots_at_sites(edit tx: Tx, batch_ids: [Int]) -> List<AtSite> {
-  tx.all<AtSite>("""
-    select has.*, site.customer, site.name as site_name, g.min_mpa as sold_mpa,
-      b.id, b.made_on, b.made_grade_id, b.cement_delivery_id
-    from (
-      select c.site_id, c.batch_id, c.grade_id, coalesce(sum(c.blocks), 0) as blocks
-      from {site_blocks.changes()} c where c.batch_id = any({batch_ids})
-      group by c.site_id, c.batch_id, c.grade_id having sum(c.blocks) > 0) has
-      join {access.sites()} site on site.id = has.site_id
-      join {access.batches()} b on b.id = has.batch_id
-      join {access.grades()} g on g.id = has.grade_id
-    order by has.site_id, has.batch_id, has.grade_id
     """)
 }

@@ -11,7 +11,7 @@ import ./pallets
 import ./quality { Goods }
 import ./release { Status }
 import ./sites { Site }
-import ./standings
+import ./standings { Lot }
 
 pub fn add_routes(edit router: http.Router<access.Bearer>) {
   router.query("GET /sites/:id/blocks", show_blocks)
@@ -21,7 +21,7 @@ pub fn add_routes(edit router: http.Router<access.Bearer>) {
 pub data Change is Row { site_id: Int, batch_id: Int, pallet_id: Int, grade_id: Int, blocks: Int }
 
 // What a site has is the sum of these. A regrade's line leaves one grade, and comes to another.
-pub fn changes() -> sql.Rows<Change> {
+fn changes() -> sql.Rows<Change> {
   """
     select s.site_id, p.batch_id, l.pallet_id, l.grade_id, l.blocks
     from {access.shipment_lines()} l
@@ -40,6 +40,80 @@ pub fn changes() -> sql.Rows<Change> {
       cross join lateral (
         select l.grade_id, -l.blocks as blocks union all select r.to_grade_id, l.blocks) side
     """
+}
+
+data Total is Row { place_id: Int, lot: Lot }
+
+// Adds the changes up for each batch, grade and `place`, which is `c.site_id` or `c.pallet_id`.
+// A lot has the grade that its site has it as, whatever has become of its batch since.
+fn add_up(some_changes: sql.Rows<Change>, place: sql.Fragment<Total>) -> sql.Rows<Total> {
+  """
+    select has.place_id, has.grade_id, has.blocks, g.min_mpa as sold_mpa,
+      b.id, b.made_on, b.made_grade_id, b.cement_delivery_id
+    from (
+      select {place} as place_id, c.batch_id, c.grade_id, coalesce(sum(c.blocks), 0) as blocks
+      from {some_changes} c
+      group by place_id, c.batch_id, c.grade_id having sum(c.blocks) > 0) has
+      join {access.batches()} b on b.id = has.batch_id
+      join {access.grades()} g on g.id = has.grade_id
+    """
+}
+
+// ## Where batches have gone
+
+// This counts blocks that have since come back.
+pub fn was_ever_sent(edit tx: Tx, batch_id: Int) -> Bool {
+  tx.one<Int>("select 1 from {changes()} c where c.batch_id = {batch_id} limit 1") is not none
+}
+
+// Returns each batch once for each strength that any site has ever had it as.
+pub fn all_goods_sent(edit tx: Tx) -> Set<Goods> {
+  Set.of(tx.all<Goods>("""
+    select b.id, b.made_on, b.made_grade_id, b.cement_delivery_id, g.min_mpa as sold_mpa
+    from (select distinct c.batch_id, c.grade_id from {changes()} c) sent
+      join {access.batches()} b on b.id = sent.batch_id
+      join {access.grades()} g on g.id = sent.grade_id
+    """))
+}
+
+// A site, and what a report says of some of its lots. `blocks` counts just those.
+pub data SiteLots<T> { id: Int, customer: Text, name: Text, blocks: Int, lots: List<T> }
+
+pub SiteLots<T: Json> is Json
+
+data AtSite is Row { total: Total, customer: Text, name: Text }
+
+// Lists what the sites have of the batches, in order of site, batch and grade. It leaves out a lot
+// if `describe` returns none, and a site if that leaves it nothing.
+pub fn lots_by_site<T: Owned + Copy>(
+  edit tx: Tx,
+  batch_ids: [Int],
+  describe: fn(Lot) -> T? fails error.Error,
+) -> List<SiteLots<T>> {
+  var by_id = Map<Int, SiteLots<T>>()
+  for some_ids in batch_ids.sorted().chunks(standings.batches_at_once) {
+    for row in lots_at_sites(edit tx, some_ids) {
+      (id, lot) = (row.total.place_id, row.total.lot)
+      described = describe(lot) else continue
+      edit site = by_id.get_or_insert_by(id, () => {
+        SiteLots { id, customer: row.customer, name: row.name, blocks: 0, lots: [] }
+      })
+
+      site.blocks += lot.blocks
+      site.lots.push(described)
+    }
+  }
+
+  by_id.values().sorted_by(site => site.id)
+}
+
+fn lots_at_sites(edit tx: Tx, batch_ids: [Int]) -> List<AtSite> {
+  by_site = add_up(changes().where("batch_id = any({batch_ids})"), place: "c.site_id")
+  tx.all<AtSite>("""
+    select t.*, site.customer, site.name
+    from {by_site} t join {access.sites()} site on site.id = t.place_id
+    order by t.place_id, t.id, t.grade_id
+    """)
 }
 
 // ## Checking a request
@@ -130,45 +204,25 @@ pub proof fn no_block_leaves_twice(
   }
 }
 
-// ## The report
+// ## The report on one site
 
 data Report is Json { blocks: Int, lines: List<Line> }
 data Line is Json { pallet_id: Int, batch_id: Int, grade_id: Int, blocks: Int, status: Status }
-data OnSite is Row { pallet_id: Int, grade_id: Int, blocks: Int, goods: Goods }
 
 fn show_blocks(_: Worker, edit tx: Tx, id: Int) -> Report {
   site = sites.find(edit tx, id)
-  rows = tx.all<OnSite>("""
-    select has.pallet_id, has.grade_id, has.blocks, g.min_mpa as sold_mpa,
-      b.id, b.made_on, b.made_grade_id, b.cement_delivery_id
-    from (
-      select c.batch_id, c.pallet_id, c.grade_id, coalesce(sum(c.blocks), 0) as blocks
-      from {changes()} c where c.site_id = {site.id}
-      group by c.batch_id, c.pallet_id, c.grade_id having sum(c.blocks) > 0) has
-      join {access.batches()} b on b.id = has.batch_id
-      join {access.grades()} g on g.id = has.grade_id
-    order by has.pallet_id, has.grade_id
-    """)
-
-  statuses = find_statuses(edit tx, Set.of(rows.map(row => row.goods)).keys())
-  lines = rows.map(row => {
+  by_pallet = add_up(changes().where("site_id = {site.id}"), place: "c.pallet_id")
+  totals = tx.all<Total>("select * from {by_pallet} t order by t.place_id, t.grade_id")
+  standing = standings.of_goods(edit tx, Set.of(totals.map(total => total.lot.goods)))
+  lines = totals.map(total => {
     Line {
-      pallet_id: row.pallet_id,
-      batch_id: row.goods.batch.id,
-      grade_id: row.grade_id,
-      blocks: row.blocks,
-      status: statuses[row.goods],
+      pallet_id: total.place_id,
+      batch_id: total.lot.goods.batch.id,
+      grade_id: total.lot.grade_id,
+      blocks: total.lot.blocks,
+      status: standing[total.lot.goods].status,
     }
   })
 
   Report { blocks: lines.sum(line => line.blocks), lines }
-}
-
-fn find_statuses(edit tx: Tx, all_goods: [Goods]) -> Map<Goods, Status> {
-  var statuses = Map<Goods, Status>()
-  for goods in all_goods.chunks(standings.batches_at_once) {
-    for i, standing in standings.of_goods(edit tx, goods) { statuses[goods[i]] = standing.status }
-  }
-
-  statuses
 }

@@ -17,6 +17,9 @@ pub data Batch is Row { origin: Origin, grade_id: Int, sold_mpa: Strength, block
 // Its blocks that are still in the yard.
 pub fn Batch.stock(self) -> Goods { Goods { batch: @origin, sold_mpa: @sold_mpa } }
 
+// Blocks of one batch and grade that are in one place.
+pub data Lot is Row { goods: Goods, grade_id: Int, blocks: Int }
+
 // The columns of a Counts, for a set of pallets.
 pub const summed_counts: Sql = """
   coalesce(sum(made), 0) as made, coalesce(sum(in_stock), 0) as in_stock,
@@ -44,12 +47,18 @@ pub fn find_batch(edit tx: Tx, id: Int) -> Batch {
 
 // Returns the standing of each batch's stock, in the same order.
 pub fn of_batches(edit tx: Tx, batches: [Batch]) -> List<Standing> {
-  of_goods(edit tx, batches.map(batch => batch.stock()))
+  assess_each(edit tx, batches.map(batch => batch.stock()), take_a_break)
 }
 
-// The same for blocks that may have shipped, as another grade than their batch has now.
-pub fn of_goods(edit tx: Tx, goods: [Goods]) -> List<Standing> {
-  assess_each(edit tx, goods, take_a_break)
+// The same for blocks that have shipped, perhaps as another grade than their batch has now. There
+// may be any number of these.
+pub fn of_goods(edit tx: Tx, all_goods: Set<Goods>) -> Map<Goods, Standing> {
+  var found = Map<Goods, Standing>()
+  for goods in all_goods.keys().chunks(batches_at_once) {
+    for i, standing in take assess_each(edit tx, goods, take_a_break) { found[goods[i]] = standing }
+  }
+
+  found
 }
 
 // Years of shipments are worked through a part at a time. A request is stopped if it reads too many
