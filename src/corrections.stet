@@ -5,20 +5,13 @@ import server/db { Tx }
 import server/http
 import server/verbs { Verbs }
 import ./access { Manager }
-import ./shipments { Line, Shipment }
+import ./shipments { Shipment }
 import ./site_blocks { Named }
 import ./sites { Site }
 import ./units { Name }
 
 pub fn add_routes(edit router: http.Router<access.Bearer>) {
   router.change("PUT /shipments/:id/site", correct_site)
-}
-
-fn named(line: Line) -> Named {
-  claim result.pallet_id == line.pallet_id and result.grade_id == line.grade_id
-  claim result.blocks == line.blocks
-
-  Named { pallet_id: line.pallet_id, grade_id: line.grade_id, blocks: line.blocks }
 }
 
 data NewCorrection is Json { site_id: Int, reason: Name }
@@ -37,7 +30,7 @@ fn correct_site(manager: Manager, edit tx: Tx, id: Int, new: NewCorrection) -> S
 
   // Returns and regrades stay with the old site, and mustn't come to more than it was sent.
   from = sites.find(edit tx, shipment.site_id)
-  site_blocks.check_has(edit tx, from, shipment.lines.map(line => named(line)))
+  site_blocks.check_has(edit tx, from, shipment.lines.map(line => line.named()))
 
   save_correction(manager, edit tx, shipment, to, new.reason)
   shipments.find(edit tx, id)
@@ -64,6 +57,6 @@ pub spec fn was_checked(shipment: Shipment, to: Site) -> Bool {
     and (any shipments.find(_, _) returned found { found == shipment })
     and any sites.find(_, id) returned from {
       id == shipment.site_id
-        and site_blocks.was_seen_to_have(from, shipment.lines.map(line => named(line)))
+        and site_blocks.was_seen_to_have(from, shipment.lines.map(line => line.named()))
     }
 }

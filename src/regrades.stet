@@ -1,6 +1,5 @@
 // Blocks that stay at a site, and that its customer accepts as another grade.
 import error
-import format
 import json { Json }
 import sql { Row }
 import server/db { Page, Tx }
@@ -11,6 +10,7 @@ import server/verbs { Verbs }
 import ./access { Manager, Regrades, Worker }
 import ./grades { Grade }
 import ./pallets
+import ./records { LineRow, Lines, Record }
 import ./site_blocks { Named }
 import ./sites { Site }
 import ./standings
@@ -41,32 +41,18 @@ data Header is Json, Row {
   recorded_by: Int,
 }
 
-data Regrade is Json { header: format.Flat<Header>, lines: List<Line> }
-
-fn Header.with_lines(self, lines: [Line]) -> Regrade {
-  Regrade { header: format.Flat(self), lines }
+Header is records.Header {
+  fn record_id(self) -> Int { @id.value }
 }
 
-data Filter is http.Query { site_id: Int? = none }
+type Regrade = Record<Header, Line>
 
-fn list_regrades(_: Worker, edit tx: Tx, filter: Filter, paging: Paging) -> Page<Regrade> {
-  var rows = access.regrades()
-  if filter.site_id is some(id) { rows = rows.where("site_id = {id}") }
-  page = tx.page<Header>(rows, "id desc", paging.page())
-  ids = page.items.map(header => header.id)
-  saved = tx.all<SavedLine>(
-    "select * from {access.regrade_lines()} where regrade_id = any({ids}) order by id"
-  )
-
-  items = page.items.map(header => {
-    header.with_lines(saved.filter(each => each.regrade_id == header.id).map(each => each.line))
-  })
-
-  Page { items, next: page.next }
+fn list_regrades(_: Worker, edit tx: Tx, filter: records.Filter, paging: Paging) -> Page<Regrade> {
+  lines: sql.Rows<LineRow<Line>> = "select *, regrade_id as record_id from {access.regrade_lines()}"
+  records.list(edit tx, access.regrades(), lines, filter, paging)
 }
 
-type Lines = List<Line> where 1 <= it.size <= 100
-data NewRegrade is Json { site_id: Int, reason: Name, to_grade_id: Int, lines: Lines }
+data NewRegrade is Json { site_id: Int, reason: Name, to_grade_id: Int, lines: Lines<Line> }
 
 // Like a downgrade, this clears nothing by itself, since the tests have to reach the new grade.
 fn regrade(manager: Manager, edit tx: Tx, new: NewRegrade) -> Created<Regrade> {
@@ -107,7 +93,7 @@ fn save_regrade(
 
   rows = lines.map(line => SavedLine { regrade_id: header.id, line })
   _ = tx.insert_all(access.regrade_lines_to_write(manager), rows)
-  header.with_lines(lines)
+  records.of(header, lines)
 }
 
 // ## What has to come before a regrade is saved

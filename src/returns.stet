@@ -1,5 +1,4 @@
 // Blocks that come back from a customer's site.
-import format
 import json { Json }
 import sql { Row }
 import server/db { Page, Tx }
@@ -9,6 +8,7 @@ import server/row_ids { Id }
 import server/verbs { Verbs }
 import ./access { Returns, Worker }
 import ./pallets
+import ./records { LineRow, Lines, Record }
 import ./site_blocks { Named }
 import ./sites { Site }
 import ./units { Count, Name, Paging }
@@ -38,30 +38,18 @@ data Header is Json, Row {
   recorded_by: Int,
 }
 
-data Return is Json { header: format.Flat<Header>, lines: List<Line> }
-
-fn Header.with_lines(self, lines: [Line]) -> Return { Return { header: format.Flat(self), lines } }
-
-data Filter is http.Query { site_id: Int? = none }
-
-fn list_returns(_: Worker, edit tx: Tx, filter: Filter, paging: Paging) -> Page<Return> {
-  var rows = access.returns()
-  if filter.site_id is some(id) { rows = rows.where("site_id = {id}") }
-  page = tx.page<Header>(rows, "id desc", paging.page())
-  ids = page.items.map(header => header.id)
-  saved = tx.all<SavedLine>(
-    "select * from {access.return_lines()} where return_id = any({ids}) order by id"
-  )
-
-  items = page.items.map(header => {
-    header.with_lines(saved.filter(each => each.return_id == header.id).map(each => each.line))
-  })
-
-  Page { items, next: page.next }
+Header is records.Header {
+  fn record_id(self) -> Int { @id.value }
 }
 
-type Lines = List<Line> where 1 <= it.size <= 100
-data NewReturn is Json { site_id: Int, reason: Name, lines: Lines }
+type Return = Record<Header, Line>
+
+fn list_returns(_: Worker, edit tx: Tx, filter: records.Filter, paging: Paging) -> Page<Return> {
+  lines: sql.Rows<LineRow<Line>> = "select *, return_id as record_id from {access.return_lines()}"
+  records.list(edit tx, access.returns(), lines, filter, paging)
+}
+
+data NewReturn is Json { site_id: Int, reason: Name, lines: Lines<Line> }
 
 // No status matters here. Sound blocks join their batch's stock, and are judged with it.
 fn take_back(worker: Worker, edit tx: Tx, new: NewReturn) -> Created<Return> {
@@ -84,7 +72,7 @@ fn save_return(worker: Worker, edit tx: Tx, site: Site, reason: Str, lines: [Lin
 
   rows = lines.map(line => SavedLine { return_id: header.id, line })
   _ = tx.insert_all(access.return_lines_to_write(worker), rows)
-  header.with_lines(lines)
+  records.of(header, lines)
 }
 
 // The site had all of the lines' blocks, and each line's were put back on its pallet.

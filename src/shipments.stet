@@ -10,6 +10,8 @@ import server/verbs { Verbs }
 import ./access { Worker }
 import ./pallets
 import ./quality { Goods }
+import ./records { LineRow, Lines, Record }
+import ./site_blocks { Named }
 import ./sites { Site }
 import ./standings
 import ./units { Blocks, Paging }
@@ -21,6 +23,13 @@ pub fn add_routes(edit router: http.Router<access.Bearer>) {
 
 // A line names the grade that the customer was promised, so weaker blocks can't go in its place.
 pub data Line is Json, Row { pallet_id: Int, grade_id: Int, blocks: Blocks }
+
+pub fn Line.named(self) -> Named {
+  claim result.pallet_id == @pallet_id and result.grade_id == @grade_id and result.blocks == @blocks
+
+  Named { pallet_id: @pallet_id, grade_id: @grade_id, blocks: @blocks }
+}
+
 data SavedLine is Row { shipment_id: Int, line: Line }
 
 pub data Correction is Json, Row {
@@ -38,6 +47,10 @@ data SavedCorrection is Row { shipment_id: Int, correction: Correction }
 
 data Header is Row { id: Int, site_id: Int, shipped_at: Moment }
 
+Header is records.Header {
+  fn record_id(self) -> Int { @id }
+}
+
 pub data Shipment is Json {
   id: Int,
   site_id: Int,
@@ -46,45 +59,48 @@ pub data Shipment is Json {
   corrections: List<Correction>? = none,  // oldest first, and left out if there are none
 }
 
-fn Header.with_lines(self, lines: [Line]) -> Shipment {
-  Shipment { id: @id, site_id: @site_id, shipped_at: @shipped_at, lines }
+fn as_shipment(record: Record<Header, Line>) -> Shipment {
+  Header { id, site_id, shipped_at } = record.header.value
+  Shipment { id, site_id, shipped_at, lines: record.lines }
+}
+
+fn all_lines() -> sql.Rows<LineRow<Line>> {
+  "select *, shipment_id as record_id from {access.shipment_lines()}"
 }
 
 pub fn find(edit tx: Tx, id: Int) -> Shipment {
   header =
     tx.find<Header>(access.shipments(), id) else fail error.not_found("there's no shipment {id}")
-  fill_in(edit tx, [header])[0]
+  with_corrections(edit tx, records.with_lines(edit tx, [header], all_lines()))[0]
 }
 
-data Filter is http.Query { site_id: Int? = none }
-
-fn list_shipments(_: Worker, edit tx: Tx, filter: Filter, paging: Paging) -> Page<Shipment> {
-  var rows = access.shipments()
-  if filter.site_id is some(id) { rows = rows.where("site_id = {id}") }
-  page = tx.page<Header>(rows, "id desc", paging.page())
-  Page { items: fill_in(edit tx, page.items), next: page.next }
+fn list_shipments(
+  _: Worker,
+  edit tx: Tx,
+  filter: records.Filter,
+  paging: Paging,
+) -> Page<Shipment> {
+  page: Page<Record<Header, Line>> =
+    records.list(edit tx, access.shipments(), all_lines(), filter, paging)
+  Page { items: with_corrections(edit tx, page.items), next: page.next }
 }
 
-// Reads each shipment's lines and corrections.
-fn fill_in(edit tx: Tx, headers: [Header]) -> List<Shipment> {
-  ids = headers.map(header => header.id)
-  saved = tx.all<SavedLine>(
-    "select * from {access.shipment_lines()} where shipment_id = any({ids}) order by id"
-  )
-
-  corrected = tx.all<SavedCorrection>(
+// Reads the corrections of each shipment's site.
+fn with_corrections(edit tx: Tx, found: [Record<Header, Line>]) -> List<Shipment> {
+  var shipments = found.map(record => as_shipment(record))
+  ids = shipments.map(shipment => shipment.id)
+  saved = tx.all<SavedCorrection>(
     "select * from {access.corrections()} where shipment_id = any({ids}) order by id"
   ).group_by(each => each.shipment_id)
 
-  headers.map(header => {
-    lines = saved.filter(each => each.shipment_id == header.id).map(each => each.line)
-    corrections = corrected.get(header.id).map(rows => rows.map(each => each.correction))
-    Shipment { ..header.with_lines(lines), corrections }
-  })
+  for edit shipment in shipments {
+    shipment.corrections = saved.get(shipment.id).map(rows => rows.map(each => each.correction))
+  }
+
+  shipments
 }
 
-type Lines = List<Line> where 1 <= it.size <= 100
-data NewShipment is Json { site_id: Int, lines: Lines }
+data NewShipment is Json { site_id: Int, lines: Lines<Line> }
 
 // If any line is refused, the transaction is rolled back, and nothing ships.
 fn ship(worker: Worker, edit tx: Tx, new: NewShipment) -> Created<Shipment> {
@@ -117,7 +133,7 @@ fn save_shipment(worker: Worker, edit tx: Tx, site: Site, lines: [Line]) -> Ship
 
   rows = lines.map(line => SavedLine { shipment_id: header.id, line })
   _ = tx.insert_all(access.shipment_lines_to_write(worker), rows)
-  header.with_lines(lines)
+  as_shipment(records.of(header, lines))
 }
 
 fn check_released(edit tx: Tx, batch_id: Int, grade_id: Int) {
