@@ -224,11 +224,11 @@ ShipmentLines is tables.Shared { name = "shipment_line" }
 pub fn shipment_lines() -> sql.Rows<ShipmentLines> { ShipmentLines.rows().read_only() }
 pub fn shipment_lines_to_write(_: Worker) -> Writable<ShipmentLines> { ShipmentLines.rows() }
 
-pub type Corrections {}
-Corrections is tables.Shared { name = "correction" }
+pub type SiteCorrections {}
+SiteCorrections is tables.Shared { name = "correction" }
 
-pub fn corrections() -> sql.Rows<Corrections> { Corrections.rows().read_only() }
-pub fn corrections_to_write(_: Manager) -> Writable<Corrections> { Corrections.rows() }
+pub fn site_corrections() -> sql.Rows<SiteCorrections> { SiteCorrections.rows().read_only() }
+pub fn site_corrections_to_write(_: Manager) -> Writable<SiteCorrections> { SiteCorrections.rows() }
 
 pub type Returns {}
 Returns is tables.Shared { name = "site_return" }

@@ -5,8 +5,8 @@ import server/test_db
 import ./main
 import ./lookups { counts_of, lines_at }
 import ./requests {
-  Back, Kept, correct_result, crush, give_back, post_batch, post_breakage, post_delivery, rebook,
-  regrade_at, send, void_result,
+  Back, Kept, correct_result, correct_shipment, crush, give_back, post_batch, post_breakage,
+  post_delivery, regrade_at, send, void_result,
 }
 import ./yard { light, manager, open_site, record_temperatures, test_keys, with_yard }
 
@@ -230,7 +230,7 @@ test "the database keeps every change of a shipment's site on record, and allows
     ])
 
     expect refusal([record_move, make_move]) is none
-    expect rebook(manager(), 1, site: 1).status() == 200
+    expect correct_shipment(manager(), 1, site: 1).status() == 200
     expect_broken("shipment_is_only_corrected", [make_move])
     expect_broken("correction_is_final", ["update correction set reason = 'b'"])
     expect_broken("correction_is_kept", ["delete from correction"])
@@ -283,25 +283,27 @@ const old_rows: Sql = """
     insert into shipment_line values (1, 1, 1, 1, 50)
   """
 
-const steps_before_returns = 29
+// The migrations of an older build, which end just before the first that has `words` in it.
+fn steps_before(words: Str) -> [db.Step] {
+  at = Migrations.steps.find_where(step => step.statement().with_placeholders().contains(words))
+  Migrations.steps[..at else panic("a step has those words")]
+}
 
 test "blocks that shipped before there were returns can come back" {
-  test_db.run(main.main, Migrations.steps[..steps_before_returns], inserts: [old_rows], () => {
+  test_db.run(main.main, steps_before("create table site_return"), inserts: [old_rows], () => {
     expect give_back(manager(), 1, [Back { sound: 12, broken: 3 }]).status() == 201
     expect counts_of(1) == `{"made":88,"in_stock":50,"shipped":35,"tested":0,"broken":3}`
     expect lines_at(1) == ["35 of pallet 1 as grade 1, curing"]
   })
 }
 
-const steps_before_corrections = 42
-
-test "a shipment from before there were corrections looks the same, and can be corrected" {
-  test_db.run(main.main, Migrations.steps[..steps_before_corrections], inserts: [old_rows], () => {
+test "a shipment from before sites could be corrected looks the same, and its site can be" {
+  test_db.run(main.main, steps_before("create table correction"), inserts: [old_rows], () => {
     lines = `"lines":[{"pallet_id":1,"grade_id":1,"blocks":50}]`
     expect manager().get("/shipments").json_at("items.0").ends_with("{lines}}")
 
     open_site("Mill")
-    expect rebook(manager(), 1, site: 2).int_at("corrections.size") == 1
+    expect correct_shipment(manager(), 1, site: 2).int_at("corrections.size") == 1
     expect lines_at(1).is_empty()
     expect lines_at(2) == ["50 of pallet 1 as grade 1, curing"]
   })
@@ -327,10 +329,8 @@ const old_void_test: Sql = """
       values (default, 1, array_fill(51, array[38]), 51, 1, now(), 'mistyped')
   """
 
-const steps_before_corrected_results = 47
-
 test "a test that was voided before results could be corrected can be, and keeps its reason" {
-  steps = Migrations.steps[..steps_before_corrected_results]
+  steps = steps_before("add column corrects")
   test_db.run(main.main, steps, inserts: [old_rows, old_void_test], () => {
     before = manager().get("/tests").json_at("items.0")
     expect before.ends_with(`"void_reason":"mistyped"}`)

@@ -14,7 +14,6 @@ import ./accounts
 import ./batches
 import ./calendar
 import ./cement
-import ./corrections
 import ./database
 import ./doubts
 import ./grades
@@ -25,6 +24,7 @@ import ./returns as site_returns  // A claim reads `returns` as a word of its ow
 import ./samples
 import ./shipments
 import ./site_blocks
+import ./site_corrections
 import ./sites
 import ./stock
 import ./weather
@@ -52,13 +52,13 @@ claim never uses access.regrade_lines_to_write except [regrades.save_regrade]
 
 // No route changes a shipment's site unless it has found, in the same transaction, that the old
 // site has all of the shipment's blocks.
-claim before corrections.save_correction(_, _, shipment, to, _) inside db.change {
-  corrections.was_checked(shipment, to)
+claim before site_corrections.save_correction(_, _, shipment, to, _) inside db.change {
+  site_corrections.was_checked(shipment, to)
 }
 
 claim never uses access.shipments_to_write except [shipments.save_shipment]
-claim never uses access.shipments_to_correct except [corrections.save_correction]
-claim never uses access.corrections_to_write except [corrections.save_correction]
+claim never uses access.shipments_to_correct except [site_corrections.save_correction]
+claim never uses access.site_corrections_to_write except [site_corrections.save_correction]
 
 // No route saves a batch from more than three days ago, unless its caller is a manager.
 claim before batches.save_batch(caller, _, made_on, _, _) inside db.change {
@@ -88,7 +88,7 @@ fn add_routes(edit router: http.Router<access.Bearer>) {
   samples.add_routes(edit router)
   sites.add_routes(edit router)
   shipments.add_routes(edit router)
-  corrections.add_routes(edit router)
+  site_corrections.add_routes(edit router)
   site_blocks.add_routes(edit router)
   site_returns.add_routes(edit router)
   regrades.add_routes(edit router)

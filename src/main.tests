@@ -4,7 +4,7 @@ import server/request_search
 import server/scenarios { anonymous }
 import server/test_db
 import ./requests {
-  Back, Kept, correct_result, crush, give_back, post_batch, post_grade, post_move, rebook,
+  Back, Kept, correct_result, correct_shipment, crush, give_back, post_batch, post_grade, post_move,
   regrade_at, scrap_batch, send, set_grade,
 }
 import ./yard {
@@ -59,7 +59,7 @@ fn set_up_shift(name: Str) -> Customer {
   _ = send(worker, pallet_id, 2)
   shipment_id = send(worker, pallet_id, 4).int_at("id")
   open_site("{name} annex")
-  for site in [2, 1] { _ = rebook(manager(), shipment_id, site) }
+  for site in [2, 1] { _ = correct_shipment(manager(), shipment_id, site) }
   _ = give_back(worker, 1, [Back { pallet_id, sound: 1 }])
   _ = regrade_at(manager(), 1, light, [Kept { pallet_id, blocks: 1 }])
   _ = post_move(worker, pallet_id, to: "gate")

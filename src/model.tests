@@ -5,8 +5,8 @@ import keys
 import time { Date }
 import server/scenarios { Reply, TestClient, move_clock }
 import ./requests {
-  Back, Kept, correct_result, crush, give_back, post_batch, rebook, regrade_at, scrap_batch,
-  set_grade, void_result,
+  Back, Kept, correct_result, correct_shipment, crush, give_back, post_batch, regrade_at,
+  scrap_batch, set_grade, void_result,
 }
 import ./yard { manager, test_keys, with_yard }
 
@@ -431,7 +431,7 @@ fn Model.keep_as(edit self, site: Int, grade: Grade, lines: [Chosen]) {
 
 fn Model.rebook(edit self, nth: Int, site: Int) {
   if @shipments.is_empty() {
-    expect rebook(manager(), 1, site).status() == 404
+    expect correct_shipment(manager(), 1, site).status() == 404
     return
   }
 
@@ -445,7 +445,7 @@ fn Model.rebook(edit self, nth: Int, site: Int) {
 
   var after = copy self
   refusals: List<Text> = if site == from_site_id { ["same_site"] } else { after.lift(lines) }
-  expect_outcome(rebook(manager(), at + 1, site), 200, refusals)
+  expect_outcome(correct_shipment(manager(), at + 1, site), 200, refusals)
   if not refusals.is_empty() { return }
 
   self = after

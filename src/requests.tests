@@ -136,7 +136,12 @@ pub fn regrade_at(client: TestClient, site: Int, to_grade: Int, lines: [Kept]) -
 }
 
 // Corrects a shipment's site.
-pub fn rebook(client: TestClient, shipment_id: Int, site: Int, reason: Str = "wrong job") -> Reply {
+pub fn correct_shipment(
+  client: TestClient,
+  shipment_id: Int,
+  site: Int,
+  reason: Str = "wrong job",
+) -> Reply {
   body = json.object().put("site_id", site).put("reason", reason)
   client.put("/shipments/{shipment_id}/site", body.finish())
 }

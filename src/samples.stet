@@ -92,10 +92,15 @@ fn save_void(manager: Manager, edit tx: Tx, id: Int, reason: Str) {
   )
 }
 
-data Correction is Json { strengths_mpa: Strengths, reason: Name }
+data ResultCorrection is Json { strengths_mpa: Strengths, reason: Name }
 
 // The new result is of the blocks that the old test crushed, so its pallet needn't have any left.
-fn correct_test(manager: Manager, edit tx: Tx, id: Int, new: Correction) -> Created<StrengthTest> {
+fn correct_test(
+  manager: Manager,
+  edit tx: Tx,
+  id: Int,
+  new: ResultCorrection,
+) -> Created<StrengthTest> {
   claim never uses access.pallets_to_write
 
   wrong = find(edit tx, id)

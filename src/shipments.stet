@@ -32,7 +32,7 @@ pub fn Line.named(self) -> Named {
 
 data SavedLine is Row { shipment_id: Int, line: Line }
 
-pub data Correction is Json, Row {
+pub data SiteCorrection is Json, Row {
   from_site_id: Int,
   to_site_id: Int,
   reason: Text,
@@ -41,9 +41,9 @@ pub data Correction is Json, Row {
 }
 
 // A correction is never deleted, so a repeated reply can always show it.
-pub Correction is row_ids.Searchable { skip reason }
+pub SiteCorrection is row_ids.Searchable { skip reason }
 
-data SavedCorrection is Row { shipment_id: Int, correction: Correction }
+data SavedSiteCorrection is Row { shipment_id: Int, correction: SiteCorrection }
 
 data Header is Row { id: Int, site_id: Int, shipped_at: Moment }
 
@@ -56,7 +56,7 @@ pub data Shipment is Json {
   site_id: Int,
   shipped_at: Moment,
   lines: List<Line>,
-  corrections: List<Correction>? = none,  // oldest first, and left out if there are none
+  corrections: List<SiteCorrection>? = none,  // oldest first, and left out if there are none
 }
 
 fn as_shipment(record: Record<Header, Line>) -> Shipment {
@@ -71,7 +71,7 @@ fn all_lines() -> sql.Rows<LineRow<Line>> {
 pub fn find(edit tx: Tx, id: Int) -> Shipment {
   header =
     tx.find<Header>(access.shipments(), id) else fail error.not_found("there's no shipment {id}")
-  with_corrections(edit tx, records.with_lines(edit tx, [header], all_lines()))[0]
+  with_site_corrections(edit tx, records.with_lines(edit tx, [header], all_lines()))[0]
 }
 
 fn list_shipments(
@@ -82,15 +82,14 @@ fn list_shipments(
 ) -> Page<Shipment> {
   page: Page<Record<Header, Line>> =
     records.list(edit tx, access.shipments(), all_lines(), filter, paging)
-  Page { items: with_corrections(edit tx, page.items), next: page.next }
+  Page { items: with_site_corrections(edit tx, page.items), next: page.next }
 }
 
-// Reads the corrections of each shipment's site.
-fn with_corrections(edit tx: Tx, found: [Record<Header, Line>]) -> List<Shipment> {
+fn with_site_corrections(edit tx: Tx, found: [Record<Header, Line>]) -> List<Shipment> {
   var shipments = found.map(record => as_shipment(record))
   ids = shipments.map(shipment => shipment.id)
-  saved = tx.all<SavedCorrection>(
-    "select * from {access.corrections()} where shipment_id = any({ids}) order by id"
+  saved = tx.all<SavedSiteCorrection>(
+    "select * from {access.site_corrections()} where shipment_id = any({ids}) order by id"
   ).group_by(each => each.shipment_id)
 
   for edit shipment in shipments {

@@ -15,7 +15,10 @@ const dot_above = '\u{307}'
 // encode its accents differently. Turkish pairs i with İ and ı with I, so all four are one letter.
 pub fn name_key(name: Str) -> Text {
   folded = unicode.name_key(name)
-  if not folded.contains("ı") and not folded.contains("\u{307}") { return folded }
+
+  // This only saves time. The rest changes nothing but these two characters, few names have either,
+  // and each new name is compared with every one on record.
+  if not folded.contains("ı") and not folded.contains("{dot_above}") { return folded }
 
   var key = ""
   for c in unicode.nfd(folded).replace("ı", "i").chars {

@@ -6,7 +6,7 @@ import server/http
 import server/verbs { Verbs }
 import ./access { Manager }
 import ./shipments { Shipment }
-import ./site_blocks { Named }
+import ./site_blocks
 import ./sites { Site }
 import ./units { Name }
 
@@ -14,10 +14,10 @@ pub fn add_routes(edit router: http.Router<access.Bearer>) {
   router.change("PUT /shipments/:id/site", correct_site)
 }
 
-data NewCorrection is Json { site_id: Int, reason: Name }
+data NewSiteCorrection is Json { site_id: Int, reason: Name }
 
 // Nothing leaves the yard, so no status matters here.
-fn correct_site(manager: Manager, edit tx: Tx, id: Int, new: NewCorrection) -> Shipment {
+fn correct_site(manager: Manager, edit tx: Tx, id: Int, new: NewSiteCorrection) -> Shipment {
   claim never uses access.pallets_to_write
   claim never uses access.batches_to_write
   claim never uses access.batches_to_correct
@@ -39,7 +39,7 @@ fn correct_site(manager: Manager, edit tx: Tx, id: Int, new: NewCorrection) -> S
 // main.stet has the rule that any caller of this has to keep.
 fn save_correction(manager: Manager, edit tx: Tx, shipment: Shipment, to: Site, reason: Str) {
   tx.execute("""
-    insert into {access.corrections_to_write(manager)}
+    insert into {access.site_corrections_to_write(manager)}
       (shipment_id, from_site_id, to_site_id, reason, recorded_by)
     values ({shipment.id}, {shipment.site_id}, {to.id}, {reason}, {manager.worker.account_id})
     """)

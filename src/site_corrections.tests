@@ -3,7 +3,7 @@ import tasks
 import server/scenarios { Reply, anonymous, move_clock }
 import ./lookups { counts_of, held, in_doubt, lines_at }
 import ./requests {
-  Back, Kept, Sent, give_back, rebook, regrade_at, send_load, set_grade, void_result,
+  Back, Kept, Sent, correct_shipment, give_back, regrade_at, send_load, set_grade, void_result,
 }
 import ./yard {
   Yard, add_person, enter_the_failure, light, manager, open_site, standard, test_keys,
@@ -30,7 +30,7 @@ fn sites_in(path: Str) -> List<(Int, Int)> {
 
 // The site that each of a shipment's corrections is from, and the one that it's to.
 fn moves(shipment: Reply) -> List<(Int, Int)> {
-  json.decode<List<shipments.Correction>>(shipment.json_at("corrections"))
+  json.decode<List<shipments.SiteCorrection>>(shipment.json_at("corrections"))
     .map(each => { (each.from_site_id, each.to_site_id) })
 }
 
@@ -38,7 +38,7 @@ test "a corrected shipment counts as sent to its new site, and keeps its time an
   with_three_sites(yard => {
     before = yard.worker.get("/shipments")
     move_clock(1h)
-    corrected = rebook(add_person("meg", :manager), 2, site: 2, "booked to the wrong job")
+    corrected = correct_shipment(add_person("meg", :manager), 2, site: 2, "booked to the wrong job")
     expect corrected.status() == 200
     expect corrected.body
       == `{"id":2,"site_id":2,"shipped_at":`
@@ -68,7 +68,7 @@ test "a corrected shipment counts as sent to its new site, and keeps its time an
 test "the report of holds follows a correction" {
   with_three_sites(_ => {
     enter_the_failure()
-    expect rebook(manager(), 3, site: 3).status() == 200
+    expect correct_shipment(manager(), 3, site: 3).status() == 200
     expect held() == (114, 60)
     for path in ["/holds", "/holds?failed_batch=2"] { expect sites_in(path) == [(1, 50), (3, 10)] }
   })
@@ -78,7 +78,7 @@ test "the report of doubts follows a correction, however old the shipment is" {
   with_three_sites(_ => {
     _ = void_result(manager(), 1)
     move_clock(24h * 400)
-    expect rebook(manager(), 1, site: 3).status() == 200
+    expect correct_shipment(manager(), 1, site: 3).status() == 200
     expect in_doubt() == 60
     expect sites_in("/in-doubt") == [(1, 20), (2, 10), (3, 30)]
 
@@ -93,7 +93,7 @@ test "corrected blocks keep the grade that they were shipped as" {
   with_three_sites(_ => {
     enter_the_failure()
     _ = set_grade(manager(), 1, light)
-    expect rebook(manager(), 1, site: 3).status() == 200
+    expect correct_shipment(manager(), 1, site: 3).status() == 200
     expect lines_at(3) == ["30 of pallet 1 as grade 1, held"]
 
     batch = manager().get("/batches/1")
@@ -104,11 +104,11 @@ test "corrected blocks keep the grade that they were shipped as" {
 test "all of a shipment's lines move, and can be moved back" {
   with_three_sites(yard => {
     _ = send_load(yard.worker, 1, [Sent { blocks: 5 }, Sent { pallet_id: 2, blocks: 7 }])
-    expect rebook(manager(), 4, site: 3).status() == 200
+    expect correct_shipment(manager(), 4, site: 3).status() == 200
     expect lines_at(3) == ["5 of pallet 1 as grade 1, ready", "7 of pallet 2 as grade 1, ready"]
     expect lines_at(1) == ["50 of pallet 1 as grade 1, ready"]
 
-    back = rebook(manager(), 4, site: 1)
+    back = correct_shipment(manager(), 4, site: 1)
     expect yard.worker.get("/sites/1/blocks").int_at("blocks") == 62
     expect yard.worker.get("/sites/3/blocks").body == `{"blocks":0,"lines":[]}`
     expect moves(back) == [(1, 3), (3, 1)]
@@ -119,16 +119,16 @@ test "all of a shipment's lines move, and can be moved back" {
 test "a correction needs the manager, a shipment, another site and a reason" {
   with_three_sites(yard => {
     before = manager().get("/shipments").body
-    expect rebook(anonymous(), 1, site: 2).status() == 401
-    expect rebook(yard.worker, 1, site: 2).status() == 403
-    expect rebook(yard.tester, 1, site: 2).status() == 403
+    expect correct_shipment(anonymous(), 1, site: 2).status() == 401
+    expect correct_shipment(yard.worker, 1, site: 2).status() == 403
+    expect correct_shipment(yard.tester, 1, site: 2).status() == 403
 
-    same = rebook(manager(), 1, site: 1)
+    same = correct_shipment(manager(), 1, site: 1)
     expect same.status() == 409 and same.text_at("code") == "same_site"
-    expect rebook(manager(), 1, site: 99).status() == 404
-    expect rebook(manager(), 99, site: 2).status() == 404
+    expect correct_shipment(manager(), 1, site: 99).status() == 404
+    expect correct_shipment(manager(), 99, site: 2).status() == 404
     for reason in ["", " wrong job", "a".repeat(101)[..]] {
-      expect rebook(manager(), 1, site: 2, reason).status() == 400
+      expect correct_shipment(manager(), 1, site: 2, reason).status() == 400
     }
 
     expect manager().get("/shipments").body == before
@@ -139,18 +139,18 @@ test "blocks that have come back can't be moved to another site, and come back a
   with_three_sites(yard => {
     _ = give_back(yard.worker, 1, [Back { sound: 20, broken: 1 }])
     before = manager().get("/shipments").body
-    refused = rebook(manager(), 1, site: 3)
+    refused = correct_shipment(manager(), 1, site: 3)
     expect refused.status() == 409 and refused.text_at("code") == "not_at_site"
     expect manager().get("/shipments").body == before
 
     // What came back could all have been from shipment 1.
-    expect rebook(manager(), 2, site: 3).status() == 200
+    expect correct_shipment(manager(), 2, site: 3).status() == 200
     expect lines_at(1) == ["9 of pallet 1 as grade 1, ready"]
     expect give_back(yard.worker, 1, [Back { sound: 10 }]).text_at("code") == "not_at_site"
 
     expect give_back(yard.worker, 3, [Back { sound: 20 }]).status() == 201
-    expect rebook(manager(), 2, site: 1).text_at("code") == "not_at_site"
-    expect rebook(manager(), 2, site: 3).text_at("code") == "same_site"
+    expect correct_shipment(manager(), 2, site: 1).text_at("code") == "not_at_site"
+    expect correct_shipment(manager(), 2, site: 3).text_at("code") == "same_site"
   })
 }
 
@@ -159,7 +159,7 @@ test "the old site needs what a shipment's lines of one pallet add up to" {
     line = Sent { pallet_id: 2, blocks: 5 }
     _ = send_load(yard.worker, 3, [line, line])
     _ = give_back(yard.worker, 3, [Back { pallet_id: 2, sound: 1 }])
-    expect rebook(manager(), 4, site: 1).text_at("code") == "not_at_site"
+    expect correct_shipment(manager(), 4, site: 1).text_at("code") == "not_at_site"
   })
 }
 
@@ -167,10 +167,10 @@ test "a load that was regraded at the wrong site can be corrected once that's un
   with_three_sites(_ => {
     enter_the_failure()
     _ = regrade_at(manager(), 2, light, [Kept { blocks: 4 }])
-    expect rebook(manager(), 3, site: 3).text_at("code") == "not_at_site"
+    expect correct_shipment(manager(), 3, site: 3).text_at("code") == "not_at_site"
 
     _ = regrade_at(manager(), 2, standard, [Kept { grade_id: light, blocks: 4 }])
-    expect rebook(manager(), 3, site: 3).status() == 200
+    expect correct_shipment(manager(), 3, site: 3).status() == 200
     expect lines_at(2).is_empty()
 
     expect regrade_at(manager(), 3, light, [Kept { blocks: 4 }]).status() == 201
@@ -183,7 +183,7 @@ test "a correction and a return or a regrade that race can't both have the same 
   with_three_sites(yard => {
     replies = simulate(only: [], () => {
       tasks.map_index(2, i => {
-        if i == 0 { return rebook(manager(), 3, site: 3) }
+        if i == 0 { return correct_shipment(manager(), 3, site: 3) }
         if is_return { return give_back(yard.worker, 2, [Back { sound: 10 }]) }
         regrade_at(manager(), 2, light, [Kept { blocks: 10 }])
       })
@@ -203,7 +203,7 @@ test "two corrections that race can't both have the last of a site's blocks" {
   with_three_sites(yard => {
     _ = give_back(yard.worker, 1, [Back { sound: 20 }])
     statuses = simulate(only: [], () => {
-      tasks.map_index(2, i => rebook(manager(), 1 + i, site: 2 + i).status())
+      tasks.map_index(2, i => correct_shipment(manager(), 1 + i, site: 2 + i).status())
     })
 
     expect statuses.sorted() == [200, 409]
@@ -214,7 +214,8 @@ test "two corrections that race can't both have the last of a site's blocks" {
 
 test "corrections of one shipment that race are recorded one after the other" {
   with_three_sites(_ => {
-    replies = simulate(only: [], () => tasks.map_index(2, i => rebook(manager(), 1, site: 2 + i)))
+    replies =
+      simulate(only: [], () => tasks.map_index(2, i => correct_shipment(manager(), 1, site: 2 + i)))
     [first, last] = replies.sorted_by(reply => reply.int_at("corrections.size")) else panic("two")
     (via, end) = (first.int_at("site_id"), last.int_at("site_id"))
     expect moves(last) == [(1, via), (via, end)]
@@ -225,12 +226,12 @@ test "corrections of one shipment that race are recorded one after the other" {
 test "a retry doesn't correct a shipment twice, even if a reply is lost" {
   with_three_sites(_ => {
     keyed = manager().with_header("idempotency-key", "k")
-    _ = simulate(only: [:lost_reply], () => rebook(keyed, 1, site: 2))
-    expect moves(rebook(keyed, 1, site: 2)) == [(1, 2)]
+    _ = simulate(only: [:lost_reply], () => correct_shipment(keyed, 1, site: 2))
+    expect moves(correct_shipment(keyed, 1, site: 2)) == [(1, 2)]
 
     // Nor does a late one undo the next correction.
-    expect rebook(manager(), 1, site: 3).status() == 200
-    expect moves(rebook(keyed, 1, site: 2)) == [(1, 2)]
+    expect correct_shipment(manager(), 1, site: 3).status() == 200
+    expect moves(correct_shipment(keyed, 1, site: 2)) == [(1, 2)]
     expect lines_at(3) == ["30 of pallet 1 as grade 1, ready"]
   })
 }
