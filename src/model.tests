@@ -52,13 +52,17 @@ type Cement = Int where 1 <= it <= 2
 type MadeOn = Int where 22 <= it <= 27
 type Day = Int where 23 <= it <= 30
 type BatchId = Int where 1 <= it <= 8
-type PalletId = Int where 1 <= it <= 16  // Batch n has pallets 2n - 1 and 2n.
+type PalletId = Int where 1 <= it <= 16
 type TestId = Int where 1 <= it <= 10
 type Site = Int where 1 <= it <= 2
 type Few = Int where 1 <= it <= 4
 
-// The second is small enough to run out.
+// Every batch has a large pallet, and then one that's small enough to run out.
 const pallet_sizes = [100, 4]
+
+fn large_pallet_of(batch_id: Int) -> Int { 2 * batch_id - 1 }
+fn small_pallet_of(batch_id: Int) -> Int { 2 * batch_id }
+fn batch_id_of(pallet_id: Int) -> Int { (pallet_id + 1) / 2 }
 
 data Made { day: MadeOn, grade: Grade, cement: Cement, sample: Sample? }
 
@@ -84,24 +88,24 @@ data Pick { nth: Nth, share: Share, broken: Nth = 0, grade: Grade? = none }
 type Action =
   | make(Made, by: Person)
   | remove(BatchId)
-  | test_one(PalletId, Sample)
+  | crush(PalletId, Sample)
   | void(TestId)
-  | correct(TestId, Sample, is_miscounted: Bool)
+  | correct_result(TestId, Sample, is_miscounted: Bool)
   | ship(Site, Order, Order?)
   | ship_all_ready(Site, with_one_more: PalletId?)
-  | break_some(PalletId, Few)
-  | regrade(BatchId, Grade)
+  | break_blocks(PalletId, Few)
+  | downgrade(BatchId, Grade)
   | take_back(Site, Pick, Pick?)
-  | keep_as(Site, Grade, Pick, Pick?)
+  | regrade(Site, Grade, Pick, Pick?)
   | scrap(BatchId, is_miscounted: Bool)
-  | rebook(shipment: Nth, Site)
+  | correct_site(shipment: Nth, Site)
   | temperature(Day, Sky?)
   | set_table(Rates)
   | next_day
 
 type Actions = List<Action> where it.size <= 12
 
-data Lot { id: Int, made: Made, grade: Grade, has_shipped: Bool = false }
+data Batch { id: Int, made: Made, grade: Grade, has_shipped: Bool = false }
 data Blocks is Json { made: Int, in_stock: Int, shipped: Int = 0, tested: Int = 0, broken: Int = 0 }
 data Pallet is Json { id: Int, batch_id: Int, blocks: Blocks }
 data Block { site: Int, pallet_id: Int, grade: Grade }
@@ -124,7 +128,7 @@ data Result is Json {
 
 data Model {
   clients: List<TestClient>,  // one for each Person
-  lots: List<Lot> = [],
+  batches: List<Batch> = [],
   last_batch_id: Int = 0,
   pallets: List<Pallet> = [],
   at_sites: List<Block> = [],  // one for each block
@@ -137,12 +141,12 @@ data Model {
 
 // ## What the model says of a batch
 
-fn Model.find_lot(self, id: Int) -> Lot? { copy @lots.first_where(lot => lot.id == id) }
+fn Model.find_batch(self, id: Int) -> Batch? { copy @batches.first_where(batch => batch.id == id) }
 
-fn Model.lot_on(self, pallet_id: Int) -> Lot? { @find_lot((pallet_id + 1) / 2) }
+fn Model.batch_on(self, pallet_id: Int) -> Batch? { @find_batch(batch_id_of(pallet_id)) }
 
-fn Model.blocks_of(self, lot: Lot) -> Blocks {
-  total(@pallets.filter(pallet => pallet.batch_id == lot.id))
+fn Model.blocks_of(self, batch: Batch) -> Blocks {
+  total(@pallets.filter(pallet => pallet.batch_id == batch.id))
 }
 
 fn total(pallets: [Pallet]) -> Blocks {
@@ -155,70 +159,76 @@ fn total(pallets: [Pallet]) -> Blocks {
   }
 }
 
-// The related batches from `lot` outward, in one direction, starting with itself.
-fn Model.walk(self, lot: Lot, is_forward: Bool, is_related: fn(Made) -> Bool) -> List<Lot> {
-  var line = @lots.filter(other => is_related(other.made)).sorted_by(other => other.made.day)
+// The related batches from `batch` outward, in one direction, starting with itself.
+fn Model.walk(self, batch: Batch, is_forward: Bool, is_related: fn(Made) -> Bool) -> List<Batch> {
+  var line = @batches.filter(other => is_related(other.made)).sorted_by(other => other.made.day)
   if not is_forward { line.reverse() }
-  while line[0].id != lot.id { _ = line.remove(0) }
+  while line[0].id != batch.id { _ = line.remove(0) }
   line
 }
 
-fn Model.strengths(self, lot: Lot) -> List<F64> {
+fn Model.strengths(self, batch: Batch) -> List<F64> {
   @results
-    .filter(each => each.batch_id == lot.id and each.void_reason is none)
+    .filter(each => each.batch_id == batch.id and each.void_reason is none)
     .flat_map(each => each.strengths_mpa)
 }
 
-fn Model.first_tested(self, line: [Lot]) -> Lot? {
+fn Model.first_tested(self, line: [Batch]) -> Batch? {
   copy line.first_where(other => not @strengths(other).is_empty())
 }
 
-fn Model.has_passed(self, tested: Lot, lot: Lot, sold_as: Grade) -> Bool {
-  grade = if tested.made.grade == lot.made.grade { sold_as } else { tested.made.grade }
+fn Model.has_passed(self, tested: Batch, batch: Batch, sold_as: Grade) -> Bool {
+  grade = if tested.made.grade == batch.made.grade { sold_as } else { tested.made.grade }
   @strengths(tested).all(mpa => mpa >= grade.mpa)
 }
 
-// The four ways that a failure can come to `lot`.
-fn Model.ways_out(self, lot: Lot) -> List<List<Lot>> {
-  var lines = List<List<Lot>>()
+// The four ways that a failure can come to `batch`.
+fn Model.ways_out(self, batch: Batch) -> List<List<Batch>> {
+  var lines = List<List<Batch>>()
   for is_forward in [false, true] {
-    lines.push(@walk(lot, is_forward, other => other.grade == lot.made.grade))
-    lines.push(@walk(lot, is_forward, other => other.cement == lot.made.cement))
+    lines.push(@walk(batch, is_forward, other => other.grade == batch.made.grade))
+    lines.push(@walk(batch, is_forward, other => other.cement == batch.made.cement))
   }
 
   lines
 }
 
-fn Model.held_by(self, lot: Lot, sold_as: Grade) -> List<Int> {
-  nearest = @ways_out(lot).filter_map(line => @first_tested(line))
-  @lots
-    .filter(other => nearest.has(other) and not @has_passed(other, lot, sold_as))
+fn Model.held_by(self, batch: Batch, sold_as: Grade) -> List<Int> {
+  nearest = @ways_out(batch).filter_map(line => @first_tested(line))
+  @batches
+    .filter(other => nearest.has(other) and not @has_passed(other, batch, sold_as))
     .sorted_by(other => other.made.day)
     .map(other => other.id)
 }
 
-fn Model.is_held(self, lot: Lot, sold_as: Grade) -> Bool { not @held_by(lot, sold_as).is_empty() }
+fn Model.is_held(self, batch: Batch, sold_as: Grade) -> Bool {
+  not @held_by(batch, sold_as).is_empty()
+}
 
-fn Model.has_failed(self, lot: Lot) -> Bool { not @has_passed(lot, lot, lot.made.grade) }
+fn Model.has_failed(self, batch: Batch) -> Bool { not @has_passed(batch, batch, batch.made.grade) }
 
-// Whether `failed` is met before any pass, on some way out from `lot`.
-fn Model.is_in_reach(self, lot: Lot, sold_as: Grade, failed: Lot) -> Bool {
-  @ways_out(lot).any(line => {
+// Whether `failed` is met before any pass, on some way out from `batch`.
+fn Model.is_in_reach(self, batch: Batch, sold_as: Grade, failed: Batch) -> Bool {
+  @ways_out(batch).any(line => {
     tested = line.filter(other => not @strengths(other).is_empty())
-    first_pass = tested.find_where(other => @has_passed(other, lot, sold_as)) else tested.size
+    first_pass = tested.find_where(other => @has_passed(other, batch, sold_as)) else tested.size
     tested[..first_pass].has(failed)
   })
 }
 
-fn Model.covered_by(self, lot: Lot, sold_as: Grade) -> Int? {
-  run = @walk(lot, true, other => other.grade == lot.made.grade and other.cement == lot.made.cement)
+fn Model.covered_by(self, batch: Batch, sold_as: Grade) -> Int? {
+  run = @walk(
+    batch,
+    true,
+    other => other.grade == batch.made.grade and other.cement == batch.made.cement,
+  )
   tested = try @first_tested(run)
-  if @has_passed(tested, lot, sold_as) { tested.id } else { none }
+  if @has_passed(tested, batch, sold_as) { tested.id } else { none }
 }
 
-fn Model.percent(self, lot: Lot, before: Int) -> Int {
+fn Model.percent(self, batch: Batch, before: Int) -> Int {
   var percent = 0
-  for day in lot.made.day + 1..before {
+  for day in batch.made.day + 1..before {
     percent += @rates.percent(if day < @today { @skies.get(day) } else { some(@rates.expected) })
   }
 
@@ -226,18 +236,18 @@ fn Model.percent(self, lot: Lot, before: Int) -> Int {
 }
 
 // No table here takes more than ten days from today.
-fn Model.cured_on(self, lot: Lot) -> Int? {
-  for day in lot.made.day..=@today + 10 {
-    if @percent(lot, day) == 100 { return day }
+fn Model.cured_on(self, batch: Batch) -> Int? {
+  for day in batch.made.day..=@today + 10 {
+    if @percent(batch, day) == 100 { return day }
   }
 
   none
 }
 
-fn Model.status(self, lot: Lot) -> Str {
-  if @is_held(lot, lot.grade) { return "held" }
-  if @percent(lot, @today) < 100 { return "curing" }
-  if @covered_by(lot, lot.grade) is none { "awaiting_test" } else { "ready" }
+fn Model.status(self, batch: Batch) -> Str {
+  if @is_held(batch, batch.grade) { return "held" }
+  if @percent(batch, @today) < 100 { return "curing" }
+  if @covered_by(batch, batch.grade) is none { "awaiting_test" } else { "ready" }
 }
 
 // ## Acting on both
@@ -271,25 +281,31 @@ fn Model.make(edit self, made: Made, person: Person) {
   @last_batch_id += 1
   id = @last_batch_id
   expect added.int_at("id") == id
-  @lots.push(Lot { id, made, grade: made.grade })
+  @batches.push(Batch { id, made, grade: made.grade })
   for i, size in pallet_sizes {
     blocks = Blocks { made: size, in_stock: size }
-    @pallets.push(Pallet { id: 2 * id - 1 + i, batch_id: id, blocks })
+    @pallets.push(Pallet { id: large_pallet_of(id) + i, batch_id: id, blocks })
   }
 
-  if made.sample is some(sample) { @test_one(2 * id - id % 2, sample) }
+  if made.sample is some(sample) {
+    @crush(if id % 2 == 0 { small_pallet_of(id) } else { large_pallet_of(id) }, sample)
+  }
 }
 
-fn Model.test_one(edit self, pallet_id: Int, sample: Sample) {
+fn Model.crush(edit self, pallet_id: Int, sample: Sample) {
   expected = @take_blocks(pallet_id, 1, blocks => blocks.tested += 1)
   expect outcome(crush(manager(), pallet_id, "{sample.mpa}"), 201) == expected
   if expected == "done" {
-    @results.push(Result { batch_id: (pallet_id + 1) / 2, pallet_id, strengths_mpa: [sample.mpa] })
+    @results.push(Result {
+      batch_id: batch_id_of(pallet_id),
+      pallet_id,
+      strengths_mpa: [sample.mpa],
+    })
   }
 }
 
 // It leaves the pallets alone, whatever they have left.
-fn Model.correct(edit self, id: Int, sample: Sample, is_miscounted: Bool) {
+fn Model.correct_result(edit self, id: Int, sample: Sample, is_miscounted: Bool) {
   strengths = if is_miscounted { "{sample.mpa}, 9" } else { "{sample.mpa}" }
   given = outcome(correct_result(manager(), id, strengths, "lab sheet"), 201)
   wrong = copy @results.get(id - 1) else {
@@ -310,7 +326,7 @@ data LineBody is Json { pallet_id: Int, grade_id: Int, blocks: Int }
 
 fn Model.ship(edit self, site: Int, lines: [Line]) {
   bodies = lines.map(line => {
-    grade = line.grade else @lot_on(line.pallet_id)?.grade else Grade.standard
+    grade = line.grade else @batch_on(line.pallet_id)?.grade else Grade.standard
     LineBody { pallet_id: line.pallet_id, grade_id: grade.id, blocks: line.blocks }
   })
 
@@ -332,11 +348,11 @@ fn Model.load(edit self, site: Int, lines: [Line]) -> Text {
   }
 
   for line in lines {
-    lot = @lot_on(line.pallet_id) else panic("its blocks were taken")
-    if (line.grade else lot.grade) != lot.grade { return "wrong_grade" }
-    if @status(lot) != "ready" { return @status(lot) }
-    @at_sites.grow_by(line.blocks, Block { site, pallet_id: line.pallet_id, grade: lot.grade })
-    for edit each in @lots { each.has_shipped = each.has_shipped or each.id == lot.id }
+    batch = @batch_on(line.pallet_id) else panic("its blocks were taken")
+    if (line.grade else batch.grade) != batch.grade { return "wrong_grade" }
+    if @status(batch) != "ready" { return @status(batch) }
+    @at_sites.grow_by(line.blocks, Block { site, pallet_id: line.pallet_id, grade: batch.grade })
+    for edit each in @batches { each.has_shipped = each.has_shipped or each.id == batch.id }
   }
 
   "done"
@@ -366,7 +382,7 @@ fn Model.choose(self, site: Int, first: Pick, second: Pick?) -> List<Chosen> {
 fn Model.lift(edit self, lines: [Chosen]) -> List<Text> {
   var refusals = List<Text>()
   for line in lines {
-    if @lot_on(line.block.pallet_id) is none { refusals.push("missing") }
+    if @batch_on(line.block.pallet_id) is none { refusals.push("missing") }
     for _ in 0..line.blocks {
       match @at_sites.find(line.block) {
         some(at) => _ = @at_sites.remove(at)
@@ -409,7 +425,7 @@ fn Model.take_back(edit self, site: Int, lines: [Chosen]) {
   }
 }
 
-fn Model.keep_as(edit self, site: Int, grade: Grade, lines: [Chosen]) {
+fn Model.regrade(edit self, site: Int, grade: Grade, lines: [Chosen]) {
   bodies = lines.map(line => {
     Kept { pallet_id: line.block.pallet_id, grade_id: line.block.grade.id, blocks: line.blocks }
   })
@@ -418,7 +434,7 @@ fn Model.keep_as(edit self, site: Int, grade: Grade, lines: [Chosen]) {
   var refusals = after.lift(lines)
   for line in lines {
     if line.block.grade == grade { refusals.push("same_grade") }
-    if @lot_on(line.block.pallet_id) is some(lot) and grade.mpa > lot.made.grade.mpa {
+    if @batch_on(line.block.pallet_id) is some(batch) and grade.mpa > batch.made.grade.mpa {
       refusals.push("not_a_lower_grade")
     }
 
@@ -429,7 +445,7 @@ fn Model.keep_as(edit self, site: Int, grade: Grade, lines: [Chosen]) {
   if refusals.is_empty() { self = after }
 }
 
-fn Model.rebook(edit self, nth: Int, site: Int) {
+fn Model.correct_site(edit self, nth: Int, site: Int) {
   if @shipments.is_empty() {
     expect correct_shipment(manager(), 1, site).status() == 404
     return
@@ -455,15 +471,15 @@ fn Model.rebook(edit self, nth: Int, site: Int) {
 }
 
 fn Model.scrap(edit self, id: Int, is_miscounted: Bool) {
-  lot = @find_lot(id) else {
+  batch = @find_batch(id) else {
     expect scrap_batch(manager(), id, 1).status() == 404
     return
   }
 
-  in_stock = @blocks_of(lot).in_stock
+  in_stock = @blocks_of(batch).in_stock
   count = if is_miscounted or in_stock == 0 { in_stock + 1 } else { in_stock }
   var refusals = List<Text>()
-  if @status(lot) != "held" { refusals.push("not_held") }
+  if @status(batch) != "held" { refusals.push("not_held") }
   if count != in_stock { refusals.push("wrong_count") }
   expect_outcome(scrap_batch(manager(), id, count), 200, refusals)
   if not refusals.is_empty() { return }
@@ -480,21 +496,21 @@ fn Model.act(edit self, action: Action) {
     :make(made, person) => @make(made, person)
     :remove(id) => {
       removed = outcome(manager().delete("/batches/{id}"), 204)
-      lot = @find_lot(id) else {
+      batch = @find_batch(id) else {
         expect removed == "missing"
         return
       }
 
-      is_unused = @blocks_of(lot).in_stock == @blocks_of(lot).made and not lot.has_shipped
-      is_last = @lots.last_where(other => other.made.day == lot.made.day)?.id == id
-      must_stay = @is_held(lot, lot.made.grade) and not is_last
+      is_unused = @blocks_of(batch).in_stock == @blocks_of(batch).made and not batch.has_shipped
+      is_last = @batches.last_where(other => other.made.day == batch.made.day)?.id == id
+      must_stay = @is_held(batch, batch.made.grade) and not is_last
       expect removed == if not is_unused { "in_use" } else if must_stay { "held" } else { "done" }
       if removed == "done" {
-        @lots.retain(other => other.id != id)
+        @batches.retain(other => other.id != id)
         @pallets.retain(pallet => pallet.batch_id != id)
       }
     }
-    :test_one(pallet_id, sample) => @test_one(pallet_id, sample)
+    :crush(pallet_id, sample) => @crush(pallet_id, sample)
     :void(id) => {
       voided = outcome(void_result(manager(), id, "mistyped"), 200)
       edit result = @results.get(id - 1) else {
@@ -505,14 +521,14 @@ fn Model.act(edit self, action: Action) {
       expect voided == if result.void_reason is none { "done" } else { "void" }
       if voided == "done" { result.void_reason = "mistyped" }
     }
-    :correct(id, sample, is_miscounted) => @correct(id, sample, is_miscounted)
+    :correct_result(id, sample, is_miscounted) => @correct_result(id, sample, is_miscounted)
     :ship(site, first, second) => {
       var lines: List<Line> = [first.line()]
       if second is some(order) { lines.push(order.line()) }
       @ship(site, lines)
     }
     :ship_all_ready(site, one_more) => {
-      ready = @lots.filter(lot => @status(lot) == "ready").map(lot => lot.id)
+      ready = @batches.filter(batch => @status(batch) == "ready").map(batch => batch.id)
       var lines = @pallets
         .filter(pallet => ready.has(pallet.batch_id) and pallet.blocks.in_stock > 0)
         .map(pallet => Line { pallet_id: pallet.id, blocks: 1 })
@@ -520,26 +536,26 @@ fn Model.act(edit self, action: Action) {
       if one_more is some(pallet_id) { lines.insert(lines.size / 2, Line { pallet_id, blocks: 1 }) }
       if not lines.is_empty() { @ship(site, lines) }
     }
-    :break_some(pallet_id, count) => {
+    :break_blocks(pallet_id, count) => {
       reply = manager().post("/pallets/{pallet_id}/breakages", "\{\"blocks\":{count}}")
       expected = @take_blocks(pallet_id, count, blocks => blocks.broken += count)
       expect outcome(reply, 200) == expected
     }
-    :regrade(id, grade) => {
-      regraded = outcome(set_grade(manager(), id, grade.id), 200)
-      edit lot = @lots.first_where(lot => lot.id == id) else {
-        expect regraded == "missing"
+    :downgrade(id, grade) => {
+      downgraded = outcome(set_grade(manager(), id, grade.id), 200)
+      edit batch = @batches.first_where(batch => batch.id == id) else {
+        expect downgraded == "missing"
         return
       }
 
-      is_allowed = grade.mpa <= lot.made.grade.mpa
-      expect regraded == if is_allowed { "done" } else { "not_a_lower_grade" }
-      if is_allowed { lot.grade = grade }
+      is_allowed = grade.mpa <= batch.made.grade.mpa
+      expect downgraded == if is_allowed { "done" } else { "not_a_lower_grade" }
+      if is_allowed { batch.grade = grade }
     }
     :take_back(site, first, second) => @take_back(site, @choose(site, first, second))
-    :keep_as(site, grade, first, second) => @keep_as(site, grade, @choose(site, first, second))
+    :regrade(site, grade, first, second) => @regrade(site, grade, @choose(site, first, second))
     :scrap(id, is_miscounted) => @scrap(id, is_miscounted)
-    :rebook(nth, site) => @rebook(nth, site)
+    :correct_site(nth, site) => @correct_site(nth, site)
     :temperature(day, some(sky)) => {
       reply = manager().put("/temperatures/{date(day)}", "\{\"celsius\":{sky.celsius}}")
       expect reply.status() == if day <= @today { 200 } else { 400 }
@@ -581,25 +597,25 @@ data ShownBatch is Json {
   blocks: Blocks,
 }
 
-fn Model.show(self, lot: Lot) -> ShownBatch {
-  cured_on = @cured_on(lot)
-  is_cleared = @covered_by(lot, lot.grade) is not none and not @is_held(lot, lot.grade)
+fn Model.show(self, batch: Batch) -> ShownBatch {
+  cured_on = @cured_on(batch)
+  is_cleared = @covered_by(batch, batch.grade) is not none and not @is_held(batch, batch.grade)
   var missing = 0
-  for day in lot.made.day + 1..@today {
-    if not @skies.has(day) and @percent(lot, day) < 100 { missing += 1 }
+  for day in batch.made.day + 1..@today {
+    if not @skies.has(day) and @percent(batch, day) < 100 { missing += 1 }
   }
 
   ShownBatch {
-    id: lot.id,
-    grade_id: lot.grade.id,
-    status: @status(lot),
-    cured_percent: F64(@percent(lot, @today)),
+    id: batch.id,
+    grade_id: batch.grade.id,
+    status: @status(batch),
+    cured_percent: F64(@percent(batch, @today)),
     days_without_temperature: missing,
     cured_on: cured_on.map(day => date(day)),
     can_ship_on: if is_cleared { cured_on.map(day => date(day)) } else { none },
-    covered_by_batch: @covered_by(lot, lot.grade),
-    held_by_batches: @held_by(lot, lot.grade),
-    blocks: @blocks_of(lot),
+    covered_by_batch: @covered_by(batch, batch.grade),
+    held_by_batches: @held_by(batch, batch.grade),
+    blocks: @blocks_of(batch),
   }
 }
 
@@ -617,29 +633,37 @@ data Holds is Json {
 
 const site_names: List<Text> = ["Quay", "Mill"]
 
-fn Model.held(self, lot: Lot, sold_as: Grade, blocks: Int, failed: Lot?) -> Held? {
-  if blocks == 0 or not @is_held(lot, sold_as) { return none }
-  if failed is some(one) and not @is_in_reach(lot, sold_as, one) { return none }
-  Held { batch_id: lot.id, grade_id: sold_as.id, blocks, held_by_batches: @held_by(lot, sold_as) }
+fn Model.held(self, batch: Batch, sold_as: Grade, blocks: Int, failed: Batch?) -> Held? {
+  if blocks == 0 or not @is_held(batch, sold_as) { return none }
+  if failed is some(one) and not @is_in_reach(batch, sold_as, one) { return none }
+  Held {
+    batch_id: batch.id,
+    grade_id: sold_as.id,
+    blocks,
+    held_by_batches: @held_by(batch, sold_as),
+  }
 }
 
-fn Model.blocks_at(self, site: Int, lot: Lot, grade: Grade) -> Int {
+fn Model.blocks_at(self, site: Int, batch: Batch, grade: Grade) -> Int {
   @at_sites.count(block => {
-    block.site == site and (block.pallet_id + 1) / 2 == lot.id and block.grade == grade
+    block.site == site and batch_id_of(block.pallet_id) == batch.id and block.grade == grade
   })
 }
 
-fn Model.held_at(self, site: Int, failed: Lot?) -> List<Held> {
-  @lots.flat_map(lot => {
-    Grade.all.filter_map(grade => @held(lot, grade, @blocks_at(site, lot, grade), failed))
+fn Model.held_at(self, site: Int, failed: Batch?) -> List<Held> {
+  @batches.flat_map(batch => {
+    Grade.all.filter_map(grade => @held(batch, grade, @blocks_at(site, batch, grade), failed))
   })
 }
 
 // The report of holds, which may be narrowed to one failure.
-fn Model.holds(self, failed: Lot?) -> Holds {
+fn Model.holds(self, failed: Batch?) -> Holds {
   pallets = @pallets.filter_map(pallet => {
-    lot = try @find_lot(pallet.batch_id)
-    HeldPallet { id: pallet.id, held: try @held(lot, lot.grade, pallet.blocks.in_stock, failed) }
+    batch = try @find_batch(pallet.batch_id)
+    HeldPallet {
+      id: pallet.id,
+      held: try @held(batch, batch.grade, pallet.blocks.in_stock, failed),
+    }
   })
 
   var sites = List<HeldAtSite>()
@@ -653,7 +677,9 @@ fn Model.holds(self, failed: Lot?) -> Holds {
   Holds {
     in_yard: pallets.sum(pallet => pallet.held.blocks),
     at_sites: sites.sum(site => site.blocks),
-    batch_ids: @lots.map(lot => lot.id).filter(id => all_held.any(held => held.batch_id == id)),
+    batch_ids: @batches
+      .map(batch => batch.id)
+      .filter(id => all_held.any(held => held.batch_id == id)),
     pallets,
     sites,
   }
@@ -663,19 +689,19 @@ data InDoubt is Json { batch_id: Int, grade_id: Int, blocks: Int, reason: Text }
 data DoubtsAtSite is Json { id: Int, name: Text, blocks: Int, lots: List<InDoubt> }
 data Doubts is Json { blocks: Int, sites: List<DoubtsAtSite> }
 
-fn Model.is_fit(self, lot: Lot, sold_as: Grade) -> Bool {
-  @percent(lot, @today) == 100
-    and @covered_by(lot, sold_as) is not none
-    and not @is_held(lot, sold_as)
+fn Model.is_fit(self, batch: Batch, sold_as: Grade) -> Bool {
+  @percent(batch, @today) == 100
+    and @covered_by(batch, sold_as) is not none
+    and not @is_held(batch, sold_as)
 }
 
 fn Model.in_doubt_at(self, site: Int) -> List<InDoubt> {
-  @lots.flat_map(lot => {
+  @batches.flat_map(batch => {
     Grade.all.filter_map(grade => {
-      blocks = @blocks_at(site, lot, grade)
-      if blocks == 0 or @is_held(lot, grade) or @is_fit(lot, grade) { return none }
-      reason = if @percent(lot, @today) < 100 { "curing" } else { "awaiting_test" }
-      InDoubt { batch_id: lot.id, grade_id: grade.id, blocks, reason }
+      blocks = @blocks_at(site, batch, grade)
+      if blocks == 0 or @is_held(batch, grade) or @is_fit(batch, grade) { return none }
+      reason = if @percent(batch, @today) < 100 { "curing" } else { "awaiting_test" }
+      InDoubt { batch_id: batch.id, grade_id: grade.id, blocks, reason }
     })
   })
 }
@@ -692,7 +718,9 @@ fn Model.doubts(self) -> Doubts {
 }
 
 fn Model.shipped_and_fit(self) -> Int {
-  @at_sites.count(block => @lot_on(block.pallet_id) is some(lot) and @is_fit(lot, block.grade))
+  @at_sites.count(
+    block => @batch_on(block.pallet_id) is some(batch) and @is_fit(batch, block.grade)
+  )
 }
 
 data SiteLine is Json { pallet_id: Int, batch_id: Int, grade_id: Int, blocks: Int, status: Text }
@@ -703,7 +731,7 @@ fn Model.site_blocks(self, site: Int) -> SiteBlocks {
     Grade.all.filter_map(grade => {
       blocks = @at_sites.count(block => block == Block { site, pallet_id: pallet.id, grade })
       if blocks == 0 { return none }
-      status = @status(Lot { ..try @lot_on(pallet.id), grade })
+      status = @status(Batch { ..try @batch_on(pallet.id), grade })
       SiteLine {
         pallet_id: pallet.id,
         batch_id: pallet.batch_id,
@@ -721,13 +749,13 @@ data GradeStock is Json { grade_id: Int, ready: Int, curing: Int, awaiting_test:
 data Stock is Json { blocks: Blocks, in_stock: List<GradeStock> }
 
 fn Model.stock_of(self, grade: Grade, status: Str) -> Int {
-  lots = @lots.filter(lot => lot.grade == grade and @status(lot) == status)
-  lots.sum(lot => @blocks_of(lot).in_stock)
+  batches = @batches.filter(batch => batch.grade == grade and @status(batch) == status)
+  batches.sum(batch => @blocks_of(batch).in_stock)
 }
 
 fn Model.stock(self) -> Stock {
   grades = Grade.all.filter(grade => {
-    @lots.any(lot => lot.grade == grade and @blocks_of(lot).in_stock > 0)
+    @batches.any(batch => batch.grade == grade and @blocks_of(batch).in_stock > 0)
   })
 
   in_stock = grades.map(grade => {
@@ -745,7 +773,7 @@ fn Model.stock(self) -> Stock {
 
 fn Model.compare(self) {
   listed = json.decode<List<ShownBatch>>(manager().get("/batches").json_at("items"))
-  expect listed.reversed() == @lots.map(lot => @show(lot))
+  expect listed.reversed() == @batches.map(batch => @show(batch))
   expect json.decode<List<Pallet>>(manager().get("/pallets").json_at("items")) == @pallets
   expect json.decode<List<Result>>(manager().get("/tests").json_at("items")).reversed() == @results
   expect json.decode<Stock>(manager().get("/stock").body) == @stock()
@@ -760,7 +788,7 @@ fn Model.compare(self) {
   expect holds == @holds(none)
   expect doubts == @doubts()
   expect @shipped_and_fit() + holds.at_sites + doubts.blocks == total(@pallets).shipped
-  for failed in @lots.filter(lot => @has_failed(lot)) {
+  for failed in @batches.filter(batch => @has_failed(batch)) {
     expect json.decode<Holds>(manager().get("/holds?failed_batch={failed.id}").body)
       == @holds(failed)
   }
@@ -776,7 +804,7 @@ fn run_both(history: [MadeEarly; 8], actions: [Action]) {
       // Ship whatever can go, so that later failures find blocks at the sites.
       if made.sample is not none {
         for id in 1..=at + 1 {
-          model.ship(1 + at % 2, [Line { pallet_id: 2 * id - 1, blocks: 1 }])
+          model.ship(1 + at % 2, [Line { pallet_id: large_pallet_of(id), blocks: 1 }])
         }
       }
     }
@@ -812,14 +840,14 @@ test "they agree as shipped blocks are failed, downgraded and cleared" {
   run_both(history, [
     :ship_all_ready(1, with_one_more: 15),
     :ship_all_ready(1, with_one_more: 1),
-    :test_one(7, :weak),
-    :regrade(1, :light),
-    :regrade(4, :light),
+    :crush(7, :weak),
+    :downgrade(1, :light),
+    :downgrade(4, :light),
     :ship_all_ready(2, with_one_more: none),
-    :test_one(11, :fair),
-    :break_some(6, 3),
+    :crush(11, :fair),
+    :break_blocks(6, 3),
     :void(5),
-    :regrade(1, :standard),
+    :downgrade(1, :standard),
     :remove(8),
     :remove(1),
     :set_table(:too_hot),
@@ -851,12 +879,12 @@ test "they agree as shipped blocks go from fit to in doubt to held, and back" {
   set_time_limit(2m)
   run_both(history, [
     :void(1),
-    :test_one(3, :fair),
-    :test_one(5, :weak),
+    :crush(3, :fair),
+    :crush(5, :weak),
 
     // Batch 4 fails. The last two passes keep that from holding batch 1, but don't cover it.
-    :test_one(7, :weak),
-    :regrade(1, :light),
+    :crush(7, :weak),
+    :downgrade(1, :light),
     :ship_all_ready(2, with_one_more: none),
     :set_table(:wintry),
     :void(6),
@@ -865,7 +893,7 @@ test "they agree as shipped blocks go from fit to in doubt to held, and back" {
     :temperature(29, :warm),
     :next_day,
     :void(7),
-    :test_one(9, :strong),
+    :crush(9, :strong),
   ])
 }
 
@@ -891,21 +919,21 @@ test "they agree as a recall brings blocks back, regrades them and scraps them" 
     :take_back(1, one, none),
     :remove(1),
     :scrap(2, is_miscounted: false),
-    :test_one(3, :weak),
-    :test_one(7, :fair),
-    :keep_as(1, :standard, Pick { ..one, nth: 3 }, Pick { ..one, nth: 4 }),
-    :keep_as(1, :light, one, Pick { ..all, nth: 3 }),
-    :keep_as(1, :heavy, one, none),
-    :keep_as(2, :light, Pick { ..all, share: :too_many }, none),
-    :keep_as(2, :light, one, one),
-    :regrade(2, :light),
+    :crush(3, :weak),
+    :crush(7, :fair),
+    :regrade(1, :standard, Pick { ..one, nth: 3 }, Pick { ..one, nth: 4 }),
+    :regrade(1, :light, one, Pick { ..all, nth: 3 }),
+    :regrade(1, :heavy, one, none),
+    :regrade(2, :light, Pick { ..all, share: :too_many }, none),
+    :regrade(2, :light, one, one),
+    :downgrade(2, :light),
     :take_back(2, Pick { ..one, broken: 1 }, Pick { ..one, grade: :light }),
     :scrap(3, is_miscounted: true),
     :scrap(3, is_miscounted: false),
     :take_back(2, Pick { ..all, broken: 1 }, none),
     :void(6),
     :void(2),
-    :keep_as(1, :heavy, Pick { ..one, nth: 12 }, none),
+    :regrade(1, :heavy, Pick { ..one, nth: 12 }, none),
     :ship_all_ready(2, with_one_more: none),
   ])
 }
@@ -927,23 +955,23 @@ test "they agree as loads are corrected before and after returns and regrades" {
   one = Pick { nth: 0, share: :one }
   set_time_limit(2m)
   run_both(history, [
-    :rebook(0, 2),
+    :correct_site(0, 2),
     :take_back(2, one, none),
-    :rebook(0, 1),
-    :rebook(2, 2),
-    :rebook(0, 1),
-    :rebook(2, 1),
+    :correct_site(0, 1),
+    :correct_site(2, 2),
+    :correct_site(0, 1),
+    :correct_site(2, 1),
     :ship_all_ready(1, with_one_more: 1),
-    :test_one(3, :weak),
-    :regrade(1, :light),
+    :crush(3, :weak),
+    :downgrade(1, :light),
     :ship_all_ready(1, with_one_more: none),
-    :rebook(5, 2),
-    :rebook(6, 2),
-    :keep_as(2, :light, Pick { ..one, share: :all }, none),
-    :rebook(5, 1),
+    :correct_site(5, 2),
+    :correct_site(6, 2),
+    :regrade(2, :light, Pick { ..one, share: :all }, none),
+    :correct_site(5, 1),
     :void(2),
-    :rebook(6, 1),
-    :rebook(4, 2),
+    :correct_site(6, 1),
+    :correct_site(4, 2),
   ])
 }
 
@@ -959,10 +987,10 @@ test "they agree as results are corrected, with or without stock" (
     history[i] = Made { ..each, sample: each.sample else Sample.strong }
   }
 
-  var actions: List<Action> = [2, 4, 6, 8].map(id => Action.break_some(2 * id, 3))
+  var actions: List<Action> = [2, 4, 6, 8].map(id => Action.break_blocks(small_pallet_of(id), 3))
   for fix in fixes {
     if fix.is_voided_first { actions.push(:void(fix.id)) }
-    actions.push(:correct(fix.id, fix.sample, fix.is_miscounted))
+    actions.push(:correct_result(fix.id, fix.sample, fix.is_miscounted))
   }
 
   set_time_limit(5m)
