@@ -3,12 +3,12 @@
 import json { Json }
 import keys
 import time { Date }
-import server/scenarios { Reply, TestClient, move_clock }
+import server/scenarios { Reply, move_clock }
 import ./requests {
-  Back, Kept, correct_result, correct_shipment, crush, give_back, post_batch, regrade_at,
-  scrap_batch, set_grade, void_result,
+  Back, Kept, Sent, correct_result, correct_shipment, crush, give_back, post_batch, post_breakage,
+  put_temperature, regrade_at, scrap_batch, send_load, set_grade, void_result,
 }
-import ./yard { manager, test_keys, with_yard }
+import ./yard { Yard, manager, test_keys, with_yard }
 
 with scenarios, Keys, keys.KeyChecks = test_keys()
 
@@ -71,13 +71,8 @@ type MadeEarly = Made where it.day <= 24
 
 type Person = worker | tester | manager
 
-// With no grade, it asks for the batch's own.
-data Line { pallet_id: Int, blocks: Int, grade: Grade? = none }
+// A line of a shipment. With no grade, it asks for the batch's own.
 data Order { pallet_id: PalletId, blocks: Few, grade: Grade? }
-
-fn Order.line(self) -> Line {
-  Line { pallet_id: @pallet_id, blocks: @blocks, grade: @grade }
-}
 
 type Nth = Int where 0 <= it <= 15
 type Share = one | all | too_many
@@ -109,13 +104,13 @@ data Batch { id: Int, made: Made, grade: Grade, has_shipped: Bool = false }
 data Blocks is Json { made: Int, in_stock: Int, shipped: Int = 0, tested: Int = 0, broken: Int = 0 }
 data Pallet is Json { id: Int, batch_id: Int, blocks: Blocks }
 data Block { site: Int, pallet_id: Int, grade: Grade }
-data Moved is Json { from_site_id: Int, to_site_id: Int }
+data SiteCorrection is Json { from_site_id: Int, to_site_id: Int }
 
 data Shipment is Json {
   id: Int,
   site_id: Int,
-  lines: List<LineBody>,
-  corrections: List<Moved> = [],
+  lines: List<Sent>,
+  corrections: List<SiteCorrection> = [],
 }
 
 data Result is Json {
@@ -127,7 +122,6 @@ data Result is Json {
 }
 
 data Model {
-  clients: List<TestClient>,  // one for each Person
   batches: List<Batch> = [],
   last_batch_id: Int = 0,
   pallets: List<Pallet> = [],
@@ -250,118 +244,376 @@ fn Model.status(self, batch: Batch) -> Str {
   if @covered_by(batch, batch.grade) is none { "awaiting_test" } else { "ready" }
 }
 
-// ## Acting on both
+// ## What each request does to the model
+//
+// Each returns the refusals that the server may give, and is done if there are none. One that's
+// refused may be left half done, so it's tried on a copy.
 
-// This is "done" if the reply has the status `success`, and otherwise "missing" or a conflict's
-// code.
-fn outcome(reply: Reply, success: Int) -> Text {
-  if reply.status() == success { return "done" }
-  if reply.status() == 404 { return "missing" }
-  expect reply.status() == 409
-  reply.text_at("code")
+// A refusal's name is its reply's code, except that a 404 has none.
+table Refusal       | status: Int {
+  bad_day           | 400
+  too_old           | 403
+  not_found         | 404
+  in_use            | 409
+  too_few_blocks    | 409
+  wrong_grade       | 409
+  held              | 409
+  curing            | 409
+  awaiting_test     | 409
+  void              | 409
+  corrected         | 409
+  wrong_count       | 409
+  not_held          | 409
+  not_a_lower_grade | 409
+  not_at_site       | 409
+  same_grade        | 409
+  same_site         | 409
 }
 
-// Takes blocks out of stock, counts them by `count`, and returns the outcome.
-fn Model.take_blocks(edit self, pallet_id: Int, blocks: Int, count: fn(edit Blocks)) -> Text {
-  edit pallet = @pallets.first_where(pallet => pallet.id == pallet_id) else return "missing"
-  if blocks > pallet.blocks.in_stock { return "too_few_blocks" }
-  pallet.blocks.in_stock -= blocks
-  count(edit pallet.blocks)
-  "done"
+fn Model.set_temperature(edit self, day: Int, sky: Sky) -> List<Refusal> {
+  if day > @today { return [:bad_day] }
+  @skies[day] = sky
+  []
 }
 
-fn Model.make(edit self, made: Made, person: Person) {
-  client = @clients[Int(person)]
-  added = post_batch(client, "{date(made.day)}", made.grade.id, made.cement, pallet_sizes)
-  if person != :manager and not [@today, @today - 1, @today - 2, @today - 3].has(made.day) {
-    expect added.status() == 403 and added.text_at("code") == "too_old"
-    return
-  }
+fn Model.remove_temperature(edit self, day: Int) -> List<Refusal> {
+  if @skies.swap_remove(day) is none { [:not_found] } else { [] }
+}
+
+fn Model.make(edit self, made: Made, person: Person) -> List<Refusal> {
+  is_recent = [@today, @today - 1, @today - 2, @today - 3].has(made.day)
+  if person != :manager and not is_recent { return [:too_old] }
 
   @last_batch_id += 1
   id = @last_batch_id
-  expect added.int_at("id") == id
   @batches.push(Batch { id, made, grade: made.grade })
   for i, size in pallet_sizes {
     blocks = Blocks { made: size, in_stock: size }
     @pallets.push(Pallet { id: large_pallet_of(id) + i, batch_id: id, blocks })
   }
 
+  []
+}
+
+fn Model.remove(edit self, id: Int) -> List<Refusal> {
+  batch = @find_batch(id) else return [:not_found]
+  if @blocks_of(batch).in_stock != @blocks_of(batch).made or batch.has_shipped { return [:in_use] }
+
+  is_last = @batches.last_where(other => other.made.day == batch.made.day)?.id == id
+  if @is_held(batch, batch.made.grade) and not is_last { return [:held] }
+
+  @batches.retain(other => other.id != id)
+  @pallets.retain(pallet => pallet.batch_id != id)
+  []
+}
+
+fn Model.downgrade(edit self, id: Int, grade: Grade) -> List<Refusal> {
+  edit batch = @batches.first_where(batch => batch.id == id) else return [:not_found]
+  if grade.mpa > batch.made.grade.mpa { return [:not_a_lower_grade] }
+  batch.grade = grade
+  []
+}
+
+fn Model.scrap(edit self, id: Int, count: Int) -> List<Refusal> {
+  batch = @find_batch(id) else return [:not_found]
+  var refusals = List<Refusal>()
+  if @status(batch) != "held" { refusals.push(:not_held) }
+  if count != @blocks_of(batch).in_stock { refusals.push(:wrong_count) }
+
+  for edit pallet in @pallets {
+    if pallet.batch_id == id {
+      pallet.blocks.broken += replace(edit pallet.blocks.in_stock, 0)
+    }
+  }
+
+  refusals
+}
+
+// Takes blocks out of stock, and counts them by `count`.
+fn Model.take_blocks(
+  edit self,
+  pallet_id: Int,
+  blocks: Int,
+  count: fn(edit Blocks),
+) -> List<Refusal> {
+  edit pallet = @pallets.first_where(pallet => pallet.id == pallet_id) else return [:not_found]
+  if blocks > pallet.blocks.in_stock { return [:too_few_blocks] }
+  pallet.blocks.in_stock -= blocks
+  count(edit pallet.blocks)
+  []
+}
+
+fn Model.break_blocks(edit self, pallet_id: Int, count: Int) -> List<Refusal> {
+  @take_blocks(pallet_id, count, blocks => blocks.broken += count)
+}
+
+fn Model.crush(edit self, pallet_id: Int, sample: Sample) -> List<Refusal> {
+  @results.push(Result { batch_id: batch_id_of(pallet_id), pallet_id, strengths_mpa: [sample.mpa] })
+  @take_blocks(pallet_id, 1, blocks => blocks.tested += 1)
+}
+
+fn Model.void(edit self, id: Int, reason: Str) -> List<Refusal> {
+  edit result = @results.get(id - 1) else return [:not_found]
+  if result.void_reason is not none { return [:void] }
+  result.void_reason = reason
+  []
+}
+
+// It leaves the pallets alone, whatever they have left.
+fn Model.correct_result(edit self, id: Int, strengths_mpa: [F64], reason: Str) -> List<Refusal> {
+  wrong = copy @results.get(id - 1) else return [:not_found]
+  if @results.any(other => other.corrects == id) { return [:corrected] }
+  if strengths_mpa.size != wrong.strengths_mpa.size { return [:wrong_count] }
+
+  if wrong.void_reason is none { @results[id - 1].void_reason = reason }
+  @results.push(Result { ..wrong, strengths_mpa, void_reason: none, corrects: id })
+  []
+}
+
+fn Model.ship(edit self, site: Int, lines: [Sent]) -> List<Refusal> {
+  for line in lines {
+    refusals = @take_blocks(line.pallet_id, line.blocks, blocks => blocks.shipped += line.blocks)
+    if not refusals.is_empty() { return refusals }
+  }
+
+  for line in lines {
+    batch = @batch_on(line.pallet_id) else panic("its blocks were taken")
+    if line.grade_id != batch.grade.id { return [:wrong_grade] }
+    if @status(batch) != "ready" {
+      return [Refusal.from_name(@status(batch)) else panic("any other status is a refusal")]
+    }
+
+    @at_sites.grow_by(line.blocks, Block { site, pallet_id: line.pallet_id, grade: batch.grade })
+    for edit each in @batches { each.has_shipped = each.has_shipped or each.id == batch.id }
+  }
+
+  @shipments.push(Shipment { id: @shipments.size + 1, site_id: site, lines })
+  []
+}
+
+// A line that names `blocks` like `block`. In a return, `broken` of those are broken.
+data Chosen { block: Block, blocks: Int, broken: Int = 0 }
+
+// Takes the blocks off their site one at a time.
+fn Model.take_off_site(edit self, lines: [Chosen]) -> List<Refusal> {
+  var refusals = List<Refusal>()
+  for line in lines {
+    if @batch_on(line.block.pallet_id) is none { refusals.push(:not_found) }
+    for _ in 0..line.blocks {
+      match @at_sites.find(line.block) {
+        some(at) => _ = @at_sites.remove(at)
+        none => refusals.push(:not_at_site)
+      }
+    }
+  }
+
+  refusals
+}
+
+fn Model.take_back(edit self, lines: [Chosen]) -> List<Refusal> {
+  refusals = @take_off_site(lines)
+  if not refusals.is_empty() { return refusals }
+
+  for line in lines {
+    edit pallet =
+      @pallets.first_where(pallet => pallet.id == line.block.pallet_id) else panic("it shipped")
+    pallet.blocks.shipped -= line.blocks
+    pallet.blocks.in_stock += line.blocks - line.broken
+    pallet.blocks.broken += line.broken
+  }
+
+  []
+}
+
+fn Model.regrade(edit self, grade: Grade, lines: [Chosen]) -> List<Refusal> {
+  var refusals = @take_off_site(lines)
+  for line in lines {
+    if line.block.grade == grade { refusals.push(:same_grade) }
+    if @batch_on(line.block.pallet_id) is some(batch) and grade.mpa > batch.made.grade.mpa {
+      refusals.push(:not_a_lower_grade)
+    }
+
+    @at_sites.grow_by(line.blocks, Block { ..line.block, grade })
+  }
+
+  refusals
+}
+
+fn Model.correct_site(edit self, id: Int, site: Int) -> List<Refusal> {
+  before = copy @shipments.get(id - 1) else return [:not_found]
+  if site == before.site_id { return [:same_site] }
+
+  lines = before.lines.map(line => {
+    grade = Grade.all[line.grade_id - 1]
+    block = Block { site: before.site_id, pallet_id: line.pallet_id, grade }
+    Chosen { block, blocks: line.blocks }
+  })
+
+  refusals = @take_off_site(lines)
+  for line in lines { @at_sites.grow_by(line.blocks, Block { ..line.block, site }) }
+  @shipments[id - 1].site_id = site
+  @shipments[id - 1].corrections.push(SiteCorrection {
+    from_site_id: before.site_id,
+    to_site_id: site,
+  })
+
+  refusals
+}
+
+// ## Acting on both
+
+data Driver { yard: Yard, model: Model = Model {} }
+
+fn Driver.act(edit self, action: Action) {
+  match action {
+    :make(made, person) => @make(made, person)
+    :remove(id) => @remove(id)
+    :crush(pallet_id, sample) => @crush(pallet_id, sample)
+    :void(id) => @void(id)
+    :correct_result(id, sample, is_miscounted) => @correct_result(id, sample, is_miscounted)
+    :ship(site, first, second) => @ship_orders(site, first, second)
+    :ship_all_ready(site, one_more) => @ship_all_ready(site, one_more)
+    :break_blocks(pallet_id, count) => @break_blocks(pallet_id, count)
+    :downgrade(id, grade) => @downgrade(id, grade)
+    :take_back(site, first, second) => @take_back(site, @choose(site, first, second))
+    :regrade(site, grade, first, second) => @regrade(site, grade, @choose(site, first, second))
+    :scrap(id, is_miscounted) => @scrap(id, is_miscounted)
+    :correct_site(nth, site) => @correct_site(nth, site)
+    :temperature(day, some(sky)) => @set_temperature(day, sky)
+    :temperature(day, none) => @remove_temperature(day)
+    :set_table(rates) => @set_table(rates)
+    :next_day => @next_day()
+  }
+}
+
+// Expects a refusal that the model allows, or else `success`, and then keeps the model's change.
+fn Driver.expect_same(
+  edit self,
+  reply: Reply,
+  success: Int,
+  change: fn(edit Model) -> List<Refusal>,
+) {
+  var after = copy @model
+  refusals = change(edit after).map(refusal => "{refusal.status} {refusal.name}")
+  if refusals.is_empty() {
+    expect reply.status() == success
+    @model = after
+  } else {
+    code = if reply.status() == 404 { "not_found" } else { reply.text_at("code") }
+    expect refusals.has("{reply.status()} {code}")
+  }
+}
+
+fn Driver.next_day(edit self) {
+  move_clock(24h)
+  @model.today += 1
+}
+
+fn Driver.set_table(edit self, rates: Rates) {
+  table = """
+    \{"expected_celsius": {rates.expected.celsius}, "bands": [
+      \{"from_celsius": 5, "percent_per_day": {rates.cool}},
+      \{"from_celsius": 15, "percent_per_day": {rates.warm}}]}
+    """
+
+  expect manager().put("/curing-table", table).status() == 200
+  @model.rates = rates
+}
+
+fn Driver.set_temperature(edit self, day: Int, sky: Sky) {
+  reply = put_temperature(manager(), "{date(day)}", sky.celsius)
+  @expect_same(reply, 200, model => model.set_temperature(day, sky))
+}
+
+fn Driver.remove_temperature(edit self, day: Int) {
+  reply = manager().delete("/temperatures/{date(day)}")
+  @expect_same(reply, 204, model => model.remove_temperature(day))
+}
+
+fn Driver.make(edit self, made: Made, person: Person) {
+  client = match person {
+    :worker => @yard.worker
+    :tester => @yard.tester
+    :manager => manager()
+  }
+
+  reply = post_batch(client, "{date(made.day)}", made.grade.id, made.cement, pallet_sizes)
+  @expect_same(reply, 201, model => model.make(made, person))
+  if reply.status() != 201 { return }
+
+  id = @model.last_batch_id
+  expect reply.int_at("id") == id
   if made.sample is some(sample) {
     @crush(if id % 2 == 0 { small_pallet_of(id) } else { large_pallet_of(id) }, sample)
   }
 }
 
-fn Model.crush(edit self, pallet_id: Int, sample: Sample) {
-  expected = @take_blocks(pallet_id, 1, blocks => blocks.tested += 1)
-  expect outcome(crush(manager(), pallet_id, "{sample.mpa}"), 201) == expected
-  if expected == "done" {
-    @results.push(Result {
-      batch_id: batch_id_of(pallet_id),
-      pallet_id,
-      strengths_mpa: [sample.mpa],
-    })
-  }
+fn Driver.remove(edit self, id: Int) {
+  @expect_same(manager().delete("/batches/{id}"), 204, model => model.remove(id))
 }
 
-// It leaves the pallets alone, whatever they have left.
-fn Model.correct_result(edit self, id: Int, sample: Sample, is_miscounted: Bool) {
-  strengths = if is_miscounted { "{sample.mpa}, 9" } else { "{sample.mpa}" }
-  given = outcome(correct_result(manager(), id, strengths, "lab sheet"), 201)
-  wrong = copy @results.get(id - 1) else {
-    expect given == "missing"
-    return
-  }
-
-  is_corrected = @results.any(other => other.corrects == id)
-  expect given
-    == if is_corrected { "corrected" } else if is_miscounted { "wrong_count" } else { "done" }
-  if given != "done" { return }
-
-  if wrong.void_reason is none { @results[id - 1].void_reason = "lab sheet" }
-  @results.push(Result { ..wrong, strengths_mpa: [sample.mpa], void_reason: none, corrects: id })
+fn Driver.downgrade(edit self, id: Int, grade: Grade) {
+  @expect_same(set_grade(manager(), id, grade.id), 200, model => model.downgrade(id, grade))
 }
 
-data LineBody is Json { pallet_id: Int, grade_id: Int, blocks: Int }
+fn Driver.scrap(edit self, id: Int, is_miscounted: Bool) {
+  in_stock = @model.find_batch(id).map(batch => @model.blocks_of(batch).in_stock) else 0
+  count = if is_miscounted or in_stock == 0 { in_stock + 1 } else { in_stock }
+  @expect_same(scrap_batch(manager(), id, count), 200, model => model.scrap(id, count))
+}
 
-fn Model.ship(edit self, site: Int, lines: [Line]) {
-  bodies = lines.map(line => {
-    grade = line.grade else @batch_on(line.pallet_id)?.grade else Grade.standard
-    LineBody { pallet_id: line.pallet_id, grade_id: grade.id, blocks: line.blocks }
+fn Driver.break_blocks(edit self, pallet_id: Int, count: Int) {
+  reply = post_breakage(manager(), pallet_id, count)
+  @expect_same(reply, 200, model => model.break_blocks(pallet_id, count))
+}
+
+fn Driver.crush(edit self, pallet_id: Int, sample: Sample) {
+  reply = crush(manager(), pallet_id, "{sample.mpa}")
+  @expect_same(reply, 201, model => model.crush(pallet_id, sample))
+}
+
+fn Driver.void(edit self, id: Int) {
+  @expect_same(void_result(manager(), id, "mistyped"), 200, model => model.void(id, "mistyped"))
+}
+
+fn Driver.correct_result(edit self, id: Int, sample: Sample, is_miscounted: Bool) {
+  strengths: List<F64> = if is_miscounted { [sample.mpa, 9.0] } else { [sample.mpa] }
+  reply = correct_result(manager(), id, strengths.map(mpa => "{mpa}").join(", "), "lab sheet")
+  @expect_same(reply, 201, model => model.correct_result(id, strengths, "lab sheet"))
+}
+
+// With no grade, it asks for the batch's own.
+fn Driver.line(self, pallet_id: Int, blocks: Int = 1, grade: Grade? = none) -> Sent {
+  asked = grade else @model.batch_on(pallet_id)?.grade else Grade.standard
+  Sent { pallet_id, grade_id: asked.id, blocks }
+}
+
+fn Driver.ship(edit self, site: Int, lines: [Sent]) {
+  @expect_same(send_load(manager(), site, lines), 201, model => model.ship(site, lines))
+}
+
+fn Driver.ship_orders(edit self, site: Int, first: Order, second: Order?) {
+  lines = [some(first), second].filter_map(each => {
+    each.map(order => @line(order.pallet_id, order.blocks, order.grade))
   })
 
-  body = json.object().put("site_id", site).put("lines", bodies).finish()
-  var after = copy self
-  expected = after.load(site, lines)
-  expect outcome(manager().post("/shipments", body), 201) == expected
-  if expected != "done" { return }
-
-  self = after
-  @shipments.push(Shipment { id: @shipments.size + 1, site_id: site, lines: bodies })
+  @ship(site, lines)
 }
 
-// Returns the outcome of a shipment, and may leave a refused one half done.
-fn Model.load(edit self, site: Int, lines: [Line]) -> Text {
-  for line in lines {
-    taken = @take_blocks(line.pallet_id, line.blocks, blocks => blocks.shipped += line.blocks)
-    if taken != "done" { return taken }
-  }
+// Ships a block from each pallet that's ready, with one from `one_more` in the middle of the load.
+fn Driver.ship_all_ready(edit self, site: Int, one_more: Int?) {
+  ready = @model.batches.filter(batch => @model.status(batch) == "ready").map(batch => batch.id)
+  var lines = @model.pallets
+    .filter(pallet => ready.has(pallet.batch_id) and pallet.blocks.in_stock > 0)
+    .map(pallet => @line(pallet.id))
 
-  for line in lines {
-    batch = @batch_on(line.pallet_id) else panic("its blocks were taken")
-    if (line.grade else batch.grade) != batch.grade { return "wrong_grade" }
-    if @status(batch) != "ready" { return @status(batch) }
-    @at_sites.grow_by(line.blocks, Block { site, pallet_id: line.pallet_id, grade: batch.grade })
-    for edit each in @batches { each.has_shipped = each.has_shipped or each.id == batch.id }
-  }
-
-  "done"
+  if one_more is some(pallet_id) { lines.insert(lines.size / 2, @line(pallet_id)) }
+  if not lines.is_empty() { @ship(site, lines) }
 }
 
-data Chosen { block: Block, blocks: Int, broken: Int }
-
-fn Model.choose(self, site: Int, first: Pick, second: Pick?) -> List<Chosen> {
-  var here = @at_sites.filter(block => block.site == site)
+// Turns picks into lines, by what the site has now.
+fn Driver.choose(self, site: Int, first: Pick, second: Pick?) -> List<Chosen> {
+  var here = @model.at_sites.filter(block => block.site == site)
   if here.is_empty() { here.push(Block { site, pallet_id: 1, grade: :standard }) }
   [some(first), second].filter_map(each => {
     pick = try each
@@ -378,208 +630,27 @@ fn Model.choose(self, site: Int, first: Pick, second: Pick?) -> List<Chosen> {
   })
 }
 
-// Takes the blocks off their site one at a time, and returns every refusal that applies.
-fn Model.lift(edit self, lines: [Chosen]) -> List<Text> {
-  var refusals = List<Text>()
-  for line in lines {
-    if @batch_on(line.block.pallet_id) is none { refusals.push("missing") }
-    for _ in 0..line.blocks {
-      match @at_sites.find(line.block) {
-        some(at) => _ = @at_sites.remove(at)
-        none => refusals.push("not_at_site")
-      }
-    }
-  }
-
-  refusals
-}
-
-fn expect_outcome(reply: Reply, success: Int, refusals: [Text]) {
-  given = outcome(reply, success)
-  expect if refusals.is_empty() { given == "done" } else { refusals.has(given) }
-}
-
-fn Model.take_back(edit self, site: Int, lines: [Chosen]) {
+fn Driver.take_back(edit self, site: Int, lines: [Chosen]) {
   bodies = lines.map(line => {
-    (block, broken) = (line.block, line.broken)
-    Back {
-      pallet_id: block.pallet_id,
-      grade_id: block.grade.id,
-      sound: line.blocks - broken,
-      broken,
-    }
+    Chosen { block, blocks, broken } = line
+    Back { pallet_id: block.pallet_id, grade_id: block.grade.id, sound: blocks - broken, broken }
   })
 
-  var after = copy self
-  refusals = after.lift(lines)
-  expect_outcome(give_back(@clients[Int(Person.worker)], site, bodies), 201, refusals)
-  if not refusals.is_empty() { return }
-
-  self = after
-  for body in bodies {
-    edit pallet =
-      @pallets.first_where(pallet => pallet.id == body.pallet_id) else panic("it shipped")
-    pallet.blocks.shipped -= body.sound + body.broken
-    pallet.blocks.in_stock += body.sound
-    pallet.blocks.broken += body.broken
-  }
+  @expect_same(give_back(@yard.worker, site, bodies), 201, model => model.take_back(lines))
 }
 
-fn Model.regrade(edit self, site: Int, grade: Grade, lines: [Chosen]) {
+fn Driver.regrade(edit self, site: Int, grade: Grade, lines: [Chosen]) {
   bodies = lines.map(line => {
     Kept { pallet_id: line.block.pallet_id, grade_id: line.block.grade.id, blocks: line.blocks }
   })
 
-  var after = copy self
-  var refusals = after.lift(lines)
-  for line in lines {
-    if line.block.grade == grade { refusals.push("same_grade") }
-    if @batch_on(line.block.pallet_id) is some(batch) and grade.mpa > batch.made.grade.mpa {
-      refusals.push("not_a_lower_grade")
-    }
-
-    after.at_sites.grow_by(line.blocks, Block { ..line.block, grade })
-  }
-
-  expect_outcome(regrade_at(manager(), site, grade.id, bodies), 201, refusals)
-  if refusals.is_empty() { self = after }
+  reply = regrade_at(manager(), site, grade.id, bodies)
+  @expect_same(reply, 201, model => model.regrade(grade, lines))
 }
 
-fn Model.correct_site(edit self, nth: Int, site: Int) {
-  if @shipments.is_empty() {
-    expect correct_shipment(manager(), 1, site).status() == 404
-    return
-  }
-
-  at = nth % @shipments.size
-  from_site_id = @shipments[at].site_id
-  lines = @shipments[at].lines.map(line => {
-    grade = Grade.all[line.grade_id - 1]
-    block = Block { site: from_site_id, pallet_id: line.pallet_id, grade }
-    Chosen { block, blocks: line.blocks, broken: 0 }
-  })
-
-  var after = copy self
-  refusals: List<Text> = if site == from_site_id { ["same_site"] } else { after.lift(lines) }
-  expect_outcome(correct_shipment(manager(), at + 1, site), 200, refusals)
-  if not refusals.is_empty() { return }
-
-  self = after
-  for line in lines { @at_sites.grow_by(line.blocks, Block { ..line.block, site }) }
-  @shipments[at].site_id = site
-  @shipments[at].corrections.push(Moved { from_site_id, to_site_id: site })
-}
-
-fn Model.scrap(edit self, id: Int, is_miscounted: Bool) {
-  batch = @find_batch(id) else {
-    expect scrap_batch(manager(), id, 1).status() == 404
-    return
-  }
-
-  in_stock = @blocks_of(batch).in_stock
-  count = if is_miscounted or in_stock == 0 { in_stock + 1 } else { in_stock }
-  var refusals = List<Text>()
-  if @status(batch) != "held" { refusals.push("not_held") }
-  if count != in_stock { refusals.push("wrong_count") }
-  expect_outcome(scrap_batch(manager(), id, count), 200, refusals)
-  if not refusals.is_empty() { return }
-
-  for edit pallet in @pallets {
-    if pallet.batch_id == id {
-      pallet.blocks.broken += replace(edit pallet.blocks.in_stock, 0)
-    }
-  }
-}
-
-fn Model.act(edit self, action: Action) {
-  match action {
-    :make(made, person) => @make(made, person)
-    :remove(id) => {
-      removed = outcome(manager().delete("/batches/{id}"), 204)
-      batch = @find_batch(id) else {
-        expect removed == "missing"
-        return
-      }
-
-      is_unused = @blocks_of(batch).in_stock == @blocks_of(batch).made and not batch.has_shipped
-      is_last = @batches.last_where(other => other.made.day == batch.made.day)?.id == id
-      must_stay = @is_held(batch, batch.made.grade) and not is_last
-      expect removed == if not is_unused { "in_use" } else if must_stay { "held" } else { "done" }
-      if removed == "done" {
-        @batches.retain(other => other.id != id)
-        @pallets.retain(pallet => pallet.batch_id != id)
-      }
-    }
-    :crush(pallet_id, sample) => @crush(pallet_id, sample)
-    :void(id) => {
-      voided = outcome(void_result(manager(), id, "mistyped"), 200)
-      edit result = @results.get(id - 1) else {
-        expect voided == "missing"
-        return
-      }
-
-      expect voided == if result.void_reason is none { "done" } else { "void" }
-      if voided == "done" { result.void_reason = "mistyped" }
-    }
-    :correct_result(id, sample, is_miscounted) => @correct_result(id, sample, is_miscounted)
-    :ship(site, first, second) => {
-      var lines: List<Line> = [first.line()]
-      if second is some(order) { lines.push(order.line()) }
-      @ship(site, lines)
-    }
-    :ship_all_ready(site, one_more) => {
-      ready = @batches.filter(batch => @status(batch) == "ready").map(batch => batch.id)
-      var lines = @pallets
-        .filter(pallet => ready.has(pallet.batch_id) and pallet.blocks.in_stock > 0)
-        .map(pallet => Line { pallet_id: pallet.id, blocks: 1 })
-
-      if one_more is some(pallet_id) { lines.insert(lines.size / 2, Line { pallet_id, blocks: 1 }) }
-      if not lines.is_empty() { @ship(site, lines) }
-    }
-    :break_blocks(pallet_id, count) => {
-      reply = manager().post("/pallets/{pallet_id}/breakages", "\{\"blocks\":{count}}")
-      expected = @take_blocks(pallet_id, count, blocks => blocks.broken += count)
-      expect outcome(reply, 200) == expected
-    }
-    :downgrade(id, grade) => {
-      downgraded = outcome(set_grade(manager(), id, grade.id), 200)
-      edit batch = @batches.first_where(batch => batch.id == id) else {
-        expect downgraded == "missing"
-        return
-      }
-
-      is_allowed = grade.mpa <= batch.made.grade.mpa
-      expect downgraded == if is_allowed { "done" } else { "not_a_lower_grade" }
-      if is_allowed { batch.grade = grade }
-    }
-    :take_back(site, first, second) => @take_back(site, @choose(site, first, second))
-    :regrade(site, grade, first, second) => @regrade(site, grade, @choose(site, first, second))
-    :scrap(id, is_miscounted) => @scrap(id, is_miscounted)
-    :correct_site(nth, site) => @correct_site(nth, site)
-    :temperature(day, some(sky)) => {
-      reply = manager().put("/temperatures/{date(day)}", "\{\"celsius\":{sky.celsius}}")
-      expect reply.status() == if day <= @today { 200 } else { 400 }
-      if day <= @today { @skies[day] = sky }
-    }
-    :temperature(day, none) => {
-      status = if @skies.swap_remove(day) is none { 404 } else { 204 }
-      expect manager().delete("/temperatures/{date(day)}").status() == status
-    }
-    :set_table(rates) => {
-      table = """
-        \{"expected_celsius": {rates.expected.celsius}, "bands": [
-          \{"from_celsius": 5, "percent_per_day": {rates.cool}},
-          \{"from_celsius": 15, "percent_per_day": {rates.warm}}]}
-        """
-
-      expect manager().put("/curing-table", table).status() == 200
-      @rates = rates
-    }
-    :next_day => {
-      move_clock(24h)
-      @today += 1
-    }
-  }
+fn Driver.correct_site(edit self, nth: Int, site: Int) {
+  id = if @model.shipments.is_empty() { 1 } else { 1 + nth % @model.shipments.size }
+  @expect_same(correct_shipment(manager(), id, site), 200, model => model.correct_site(id, site))
 }
 
 // ## Comparing them
@@ -771,48 +842,52 @@ fn Model.stock(self) -> Stock {
   Stock { blocks: total(@pallets), in_stock }
 }
 
-fn Model.compare(self) {
+// Expects each of the server's lists and reports to be the model's.
+fn expect_agreement(model: Model) {
   listed = json.decode<List<ShownBatch>>(manager().get("/batches").json_at("items"))
-  expect listed.reversed() == @batches.map(batch => @show(batch))
-  expect json.decode<List<Pallet>>(manager().get("/pallets").json_at("items")) == @pallets
-  expect json.decode<List<Result>>(manager().get("/tests").json_at("items")).reversed() == @results
-  expect json.decode<Stock>(manager().get("/stock").body) == @stock()
+  expect listed.reversed() == model.batches.map(batch => model.show(batch))
+  expect json.decode<List<Pallet>>(manager().get("/pallets").json_at("items")) == model.pallets
+  expect json.decode<List<Result>>(manager().get("/tests").json_at("items")).reversed()
+    == model.results
+  expect json.decode<Stock>(manager().get("/stock").body) == model.stock()
   shipments = json.decode<List<Shipment>>(manager().get("/shipments").json_at("items"))
-  expect shipments.reversed() == @shipments
+  expect shipments.reversed() == model.shipments
   for site in 1..=site_names.size {
-    expect json.decode<SiteBlocks>(manager().get("/sites/{site}/blocks").body) == @site_blocks(site)
+    expect json.decode<SiteBlocks>(manager().get("/sites/{site}/blocks").body)
+      == model.site_blocks(site)
   }
 
   holds = json.decode<Holds>(manager().get("/holds").body)
   doubts = json.decode<Doubts>(manager().get("/in-doubt").body)
-  expect holds == @holds(none)
-  expect doubts == @doubts()
-  expect @shipped_and_fit() + holds.at_sites + doubts.blocks == total(@pallets).shipped
-  for failed in @batches.filter(batch => @has_failed(batch)) {
+  expect holds == model.holds(none)
+  expect doubts == model.doubts()
+  expect model.shipped_and_fit() + holds.at_sites + doubts.blocks == total(model.pallets).shipped
+  for failed in model.batches.filter(batch => model.has_failed(batch)) {
     expect json.decode<Holds>(manager().get("/holds?failed_batch={failed.id}").body)
-      == @holds(failed)
+      == model.holds(failed)
   }
 }
 
 fn run_both(history: [MadeEarly; 8], actions: [Action]) {
   with_yard(yard => {
-    var model = Model { clients: [yard.worker, yard.tester, manager()] }
-    for day in 23..=28 { model.act(:temperature(day, :warm)) }
+    var driver = Driver { yard }
+    for day in 23..=28 { driver.act(:temperature(day, :warm)) }
     for at, made in history {
-      model.make(made, :manager)
+      driver.act(:make(made, by: :manager))
 
       // Ship whatever can go, so that later failures find blocks at the sites.
       if made.sample is not none {
         for id in 1..=at + 1 {
-          model.ship(1 + at % 2, [Line { pallet_id: large_pallet_of(id), blocks: 1 }])
+          order = Order { pallet_id: large_pallet_of(id), blocks: 1, grade: none }
+          driver.act(:ship(1 + at % 2, order, none))
         }
       }
     }
 
-    model.compare()
+    expect_agreement(driver.model)
     for action in actions {
-      model.act(action)
-      model.compare()
+      driver.act(action)
+      expect_agreement(driver.model)
     }
   })
 }
