@@ -2,13 +2,12 @@
 """Asks for the reports in a yard with ten years of shipments, from 8,000 batches."""
 import json
 import os
-import secrets
 import subprocess
 import time
-import urllib.request
 from concurrent.futures import ThreadPoolExecutor
 
-TOKEN = secrets.token_hex(16)
+from server import call_for_bytes, ok, running
+
 BATCHES = 8_000
 PALLETS = 10  # in each batch, and each goes to another site
 SITES = 500
@@ -66,35 +65,16 @@ RECALL = f"""
 """
 
 
-def call(method, path, body=None):
-    request = urllib.request.Request(
-        os.environ["URL"] + path,
-        method=method,
-        data=None if body is None else json.dumps(body).encode(),
-        headers={"authorization": f"Bearer {TOKEN}", "content-type": "application/json"},
-    )
-    with urllib.request.urlopen(request, timeout=60) as reply:
-        return reply.read()
-
-
-def wait_until_up():
-    for _ in range(600):
-        try:
-            return call("GET", "/healthz")
-        except OSError:
-            time.sleep(0.1)
-    raise AssertionError("the server didn't start")
-
-
 def report(path):
     started = time.monotonic()
-    body = call("GET", path)
+    status, body = call_for_bytes("GET", path)
+    assert status == 200, (path, status, body)
     print(f"{path}: {len(body)} bytes in {time.monotonic() - started:.2f} s")
     return json.loads(body)
 
 
 def set_table(bands):
-    call("PUT", "/curing-table", {"bands": bands, "expected_celsius": 15})
+    ok("PUT", "/curing-table", {"bands": bands, "expected_celsius": 15})
 
 
 def run_sql(statements):
@@ -102,13 +82,14 @@ def run_sql(statements):
     subprocess.run(psql, check=True)
 
 
-def check():
+def check_doubts():
+    """Loads the history, and then puts a few of its lots in doubt, and then all of them."""
     set_table([{"from_celsius": 15, "percent_per_day": 25}])
     run_sql(HISTORY)
     assert report("/in-doubt") == {"blocks": 0, "sites": []}
 
     # The first test covered every fourth batch of the first delivery.
-    call("POST", "/tests/1/void", {"reason": "wrong batch"})
+    ok("POST", "/tests/1/void", {"reason": "wrong batch"})
     lots = [lot for site in report("/in-doubt")["sites"] for lot in site["lots"]]
     assert sorted(lot["batch_id"] for lot in lots) == sorted([*range(1, 41, 4)] * PALLETS)
     assert {(lot["blocks"], lot["reason"]) for lot in lots} == {(BLOCKS, "awaiting_test")}
@@ -141,7 +122,7 @@ def check_recall():
     # With no pass left, one failure of each grade holds all but the regraded blocks. Those are only
     # held where another mix failed with their cement.
     for batch in range(4):
-        call("POST", "/tests", {"pallet_id": batch * PALLETS + 1, "strengths_mpa": [5]})
+        ok("POST", "/tests", {"pallet_id": batch * PALLETS + 1, "strengths_mpa": [5]})
     holds = report("/holds")
     at_sites, regraded = SHIPPED - BATCHES * 8 + 5000, BATCHES * 20
     held = [lot for site in holds["sites"] for lot in site["held"]]
@@ -159,13 +140,13 @@ def check_corrected_results():
     """Every tenth delivery's four void tests are corrected to failures, which each reach all years."""
     for first in range(1, BATCHES // 10, 40):
         for test_id in range(first, first + 4):
-            call("POST", f"/tests/{test_id}/correction", {"strengths_mpa": [5], "reason": "lab sheet"})
+            ok("POST", f"/tests/{test_id}/correction", {"strengths_mpa": [5], "reason": "lab sheet"})
     assert report("/holds?failed_batch=37")["batch_ids"] == sorted({*range(1, 41), *range(1, BATCHES, 4)})
 
 
-def check_correction():
+def check_corrected_site():
     """The third shipment ever sent was all of pallet 3, to site 4."""
-    call("PUT", "/shipments/3/site", {"site_id": SITES + 1, "reason": "wrong job"})
+    ok("PUT", "/shipments/3/site", {"site_id": SITES + 1, "reason": "wrong job"})
     dock = report(f"/sites/{SITES + 1}/blocks")
     assert dock["blocks"] == 5000 + BLOCKS
     assert dock["lines"][1] == {
@@ -176,13 +157,9 @@ def check_correction():
     assert [each["id"] for each in listed] == [BATCHES * PALLETS + 1, 3]
 
 
-server = subprocess.Popen([os.environ["PROGRAM"]], env={**os.environ, "ADMIN_TOKEN": TOKEN})
-try:
-    wait_until_up()
-    check()
+# Each check starts from the yard that the one before it left.
+with running():
+    check_doubts()
     check_recall()
     check_corrected_results()
-    check_correction()
-finally:
-    server.terminate()
-    server.wait()
+    check_corrected_site()
