@@ -83,7 +83,7 @@ fn report_on(
     at_sites: sites.sum(site => site.blocks),
     batch_ids: batch_ids.keys().sorted(),
     pallets: pallets.sorted_by(pallet => pallet.id),
-    sites: sites.map(site => held_at_site(site)),
+    sites: as_held_at_sites(sites),
   }
 }
 
@@ -94,9 +94,14 @@ fn as_held(lot: Lot, nearest: Nearest) -> Held? {
 }
 
 // This report calls a site's lots `held`.
-fn held_at_site(site: SiteLots<Held>) -> HeldAtSite {
-  SiteLots { id, customer, name, blocks, lots } = site
-  HeldAtSite { id, customer, name, blocks, held: lots }
+fn as_held_at_sites(take sites: List<SiteLots<Held>>) -> List<HeldAtSite> {
+  var renamed = List<HeldAtSite>()
+  for site in take sites {
+    SiteLots { id, customer, name, blocks, lots } = take site
+    renamed.push(HeldAtSite { id, customer, name, blocks, held: lots })
+  }
+
+  renamed
 }
 
 fn all_results() -> sql.Rows<Tested> {

@@ -46,7 +46,7 @@ pub fn with_lines<H: Header, L: Row + Owned + Copy>(
 ) -> List<Record<H, L>> {
   ids = headers.map(header => header.record_id())
   rows = tx.all<LineRow<L>>("select * from {lines} l where l.record_id = any({ids}) order by l.id")
-  headers.map(header => {
-    of(header, rows.filter(row => row.record_id == header.record_id()).map(row => row.line))
-  })
+  var by_id = Map.of(ids, id => (id, List<L>()))
+  for row in rows { by_id[row.record_id].push(row.line) }
+  headers.map(header => of(header, by_id[header.record_id()]))
 }
